@@ -1,0 +1,126 @@
+// The only state that connections share. A room passes messages between a shopper's connection and
+// one helper's. Its key is the invitation code, and it's never used for a second helper.
+import codec
+import shared_state { Queue, SharedState, Table, Visitor }
+import tasks
+import ./messages { FromHelper }
+
+// How far a helper may fall behind, in bytes.
+const max_backlog = 4 << 20
+
+const room_changed = tasks.Notify.new()
+
+type Room {
+  is_taken: Bool = false,
+  // This stays short, since a helper's connection waits for it to empty before it reads on.
+  from_helper: List<FromHelper> = [],
+  to_helper: Queue<Text> = Queue(),
+  backlog: Int = 0,  // the bytes in `to_helper`
+}
+
+pub type State { rooms: Table<Text, Room> = Table() }
+
+pub shared port Rooms = SharedState<State>
+
+fn Room.visit_tables(edit self, edit visitor: Visitor) { @to_helper.visit(edit visitor) }
+
+fn State.visit_tables(edit self, edit visitor: Visitor) {
+  @rooms.visit_with_rows(edit visitor, Room.visit_tables)
+}
+
+pub fn new() -> SharedState<State> { shared_state.new(State {}, State.visit_tables) }
+
+// What wakes both of a room's connections.
+pub fn changes(code: Str) -> tasks.Notify { room_changed.derive_from_text(code) }
+
+// The shopper's end of a room. Dropping it closes the room, with whatever is still in it.
+pub unique type Invitation { pub readonly code: Text } cleanup close(code)
+
+pub fn invite() -> Invitation {
+  code = codec.hex(Random.bytes(16))
+  shared_state.change(Rooms, (state, _) => state.rooms.put(code, Room {}))
+  Invitation { code }
+}
+
+fn close(code: Str) {
+  shared_state.change(Rooms, (state, tx) => {
+    state.rooms.remove(code)
+    tx.wake_all(changes(code))
+  })
+}
+
+pub fn Invitation.has_mail(self) -> Bool {
+  shared_state.read(Rooms, state => not state.rooms.at(@code).from_helper.is_empty())
+}
+
+pub fn Invitation.receive(self) -> List<FromHelper> {
+  if not @has_mail() { return [] }
+  shared_state.change(Rooms, (state, tx) => {
+    tx.wake_all(changes(@code))
+    replace(edit state.rooms.at_to_edit(@code).from_helper, [])
+  })
+}
+
+// Returns false if the helper has fallen too far behind to be sent this.
+pub fn Invitation.send(self, text: Str) -> Bool {
+  shared_state.change(Rooms, (state, tx) => {
+    edit room = state.rooms.at_to_edit(@code)
+    if room.backlog + text.size > max_backlog { return false }
+    room.backlog += text.size
+    room.to_helper.push_back(text)
+    tx.wake_all(changes(@code))
+    true
+  })
+}
+
+// The helper's end of a room. However the connection ends, dropping it tells the shopper.
+pub unique type Seat { pub readonly code: Text } cleanup post(code, :left)
+
+// Returns none if there's no such room, or a helper has already used it.
+pub fn join(code: Str) -> Seat? {
+  if not shared_state.change(Rooms, (state, _) => state.admit(code)) { return none }
+  seat = Seat { code }
+  seat.send(:joined)
+  seat
+}
+
+fn State.admit(edit self, code: Str) -> Bool {
+  edit room = @rooms.get_to_edit(code) else return false
+  not replace(edit room.is_taken, true)
+}
+
+fn post(code: Str, message: FromHelper) {
+  shared_state.change(Rooms, (state, tx) => {
+    edit room = state.rooms.get_to_edit(code) else return
+    room.from_helper.push(message)
+    tx.wake_all(changes(code))
+  })
+}
+
+pub fn Seat.send(self, message: FromHelper) { post(@code, message) }
+
+pub fn Seat.is_open(self) -> Bool { shared_state.read(Rooms, state => state.rooms.has(@code)) }
+
+// Whether the shopper's connection has yet to take something that this helper sent.
+pub fn Seat.is_unanswered(self) -> Bool {
+  shared_state.read(
+    Rooms,
+    state => state.rooms.get(@code) is some(room) and not room.from_helper.is_empty(),
+  )
+}
+
+// Whether there's something to receive, or the room has closed.
+pub fn Seat.has_news(self) -> Bool {
+  shared_state.read(Rooms, state => state.rooms.get(@code)?.backlog != 0)
+}
+
+pub fn Seat.receive(self) -> Text? {
+  shared_state.change(Rooms, (state, _) => state.take_for_helper(@code))
+}
+
+fn State.take_for_helper(edit self, code: Str) -> Text? {
+  edit room = try @rooms.get_to_edit(code)
+  text = try room.to_helper.pop_front()
+  room.backlog -= text.size
+  text
+}

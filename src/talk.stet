@@ -1,0 +1,119 @@
+// Handles one connection, which is a shopper's or a helper's.
+import net
+import tasks
+import server/listener { Connection, EndReason }
+import ./rooms { Invitation }
+import ./session { Session }
+import ./wire
+
+const max_line_size = 8192
+
+pub const options: listener.Options = listener.Options {
+  read_timeout: 60s,
+  shutdown_timeout: 4s,
+  files_per_connection: 0,
+  memory_per_connection: 4 << 20,
+  limits: tasks.Limits { cpu: :per_slice(10s), memory: 16 << 20 },
+}
+
+pub fn handle_connection(edit connection: Connection) {
+  connection.mark_idle()
+  greeting = wire.parse_greeting(connection.read_line(max_line_size).utf8_lossy())
+
+  // Either side may only listen for a long time. TCP keepalive drops a dead one.
+  connection.idle_timeout = forever
+  match greeting {
+    some(:shopper) => serve_shopper(edit connection)
+    some(:helper(code)) => serve_helper(edit connection, code)
+    none => connection.send("bye bad-line\n")
+  }
+}
+
+// Why an invitation came to an end.
+type Ending = helper_gone | bad_line
+
+fn serve_shopper(edit connection: Connection) {
+  var session = Session.new()
+  while host_one_helper(edit connection, edit session) is :helper_gone {
+    connection.send(session.take_mail().to_shopper.map(wire.for_shopper).join(""))
+  }
+
+  connection.send("bye bad-line\n")
+}
+
+// Invites a helper, and runs the session for as long as that invitation lasts.
+fn host_one_helper(edit connection: Connection, edit session: Session) -> Ending {
+  invitation = rooms.invite()
+  connection.send("invite {invitation.code}\n")
+  loop {
+    if next_shopper_line(edit connection, invitation, forever) is some(line) {
+      message = wire.parse_shopper(line) else return :bad_line
+      session.hear_shopper(message)
+      if message is :dismiss { return :helper_gone }
+    }
+
+    for message in invitation.receive() {
+      session.hear_helper(message)
+      if message is :left { return :helper_gone }
+    }
+
+    mail = session.take_mail()
+    for_helper = mail.to_helper.map(wire.for_helper).join("")
+    is_keeping_up = for_helper.is_empty() or invitation.send(for_helper)
+    connection.send(mail.to_shopper.map(wire.for_shopper).join(""))
+    if not is_keeping_up {
+      session.hear_helper(:left)
+      return :helper_gone
+    }
+  }
+}
+
+// Returns none if the helper sends something first, the time runs out, or only part of a line
+// comes.
+fn next_shopper_line(
+  edit connection: Connection,
+  invitation: Invitation,
+  timeout: Duration,
+) -> Text? {
+  connection.mark_idle()
+  changes = rooms.changes(invitation.code)
+  if connection.wait_for_more_input_or(changes, timeout, () => invitation.has_mail())
+      is not :input {
+    return none
+  }
+
+  // A whole line is read without a wait, and one that's already too long is refused without one.
+  // The extra byte is for a CR.
+  if not connection.buffered().has('\n') and connection.buffered_size() <= max_line_size + 1 {
+    return none
+  }
+
+  connection.read_line(max_line_size).utf8_lossy()
+}
+
+fn serve_helper(edit connection: Connection, code: Str) {
+  seat = rooms.join(code) else return connection.send("bye bad-code\n")
+  changes = rooms.changes(code)
+  loop {
+    // Taking one line at a time keeps a helper from flooding the shopper's connection.
+    connection.flush()
+    if not changes.wait_until(forever, () => not seat.is_unanswered()) { fail EndReason.draining }
+    while seat.receive() is some(text) { connection.send(text) }
+    if not seat.is_open() { return connection.send("bye ended\n") }
+
+    connection.mark_idle()
+    line = connection.read_line_or(max_line_size, changes, () => seat.has_news()) else continue
+    seat.send(wire.parse_helper(line.utf8_lossy()))
+  }
+}
+
+// The listener calls this whenever a connection ends, unless handle_connection returned normally.
+pub fn send_goodbye(socket: net.Conn, reason: EndReason) {
+  match reason {
+    :full => _ = Net.write(socket, "bye full\n")
+    :draining => _ = Net.write(socket, "bye shutdown\n")
+    :idle => _ = Net.write(socket, "bye idle\n")
+    :too_long => _ = Net.write(socket, "bye too-long\n")
+    :stopped(_) | :closed | :aborted => {}
+  }
+}
