@@ -116,3 +116,100 @@ test "a shutdown doesn't wait for an idle session" with scenarios {
     expect receive("shopper") == "bye shutdown\n"
   })
 }
+
+const checkout = """
+  page Checkout
+  item heading Your basket
+  item heading-link Pears
+  item text Two pounds
+  item field Quantity
+  item heading Payment
+  item private Card number
+  item text We never keep it
+  item button Pay now
+  item link Help
+  value 3 2
+  value 5 4111 1111
+  end
+  focus 0
+
+  """
+
+const checkout_for_helper = """
+  page 1 Checkout
+  item 0 heading Your basket
+  item 1 heading-link Pears
+  item 2 text Two pounds
+  item 3 field Quantity
+  value 3 2
+  item 4 heading Payment
+  item 5 private Card number
+  item 6 text We never keep it
+  item 7 button Pay now
+  item 8 link Help
+  end
+  focus 0
+
+  """
+
+// Leaves a shopper at the top of the checkout page, with a helper who can see it.
+fn pair_at_checkout() {
+  _ = pair()
+  expect send("shopper", checkout) == "page 1\n"
+  expect receive("helper") == checkout_for_helper
+}
+
+test "the helper follows the page and the focus, but nothing in a private field" with scenarios {
+  with_server(() => {
+    pair_at_checkout()
+    expect send("shopper", "focus 3\nvalue 3 12\nvalue 3\nfocus 5\n") == ""
+    expect receive("helper") == "focus 3\nvalue 3 12\nvalue 3\nfocus 5\n"
+    expect send("shopper", "focus 5 typing\nvalue 5 4\nvalue 5 42\nfocus 5\n") == ""
+    expect receive("helper") == ""
+    expect send("shopper", "away\npage Thanks\rfocus 1\nend\n") == "page 2\n"
+    expect receive("helper") == "away\nno-page\npage 2 Thanks focus 1\nend\n"
+  })
+}
+
+test "a helper who joins late is shown the page as it is" with scenarios {
+  with_server(() => {
+    code = code_in(send("shopper", "shopper\n"))
+    _ = send("shopper", checkout)
+    expect send("helper", "helper {code}\n") == "welcome\n{checkout_for_helper}"
+  })
+}
+
+test "a dismissed helper sees nothing more, nor does another shopper's" with scenarios {
+  with_server(() => {
+    pair_at_checkout()
+    _ = pair("neighbor", "neighbor's helper")
+    _ = send("shopper", "dismiss\npage My bank\nend\n")
+    expect receive("helper") == "bye ended\n"
+    expect receive("neighbor's helper") == ""
+  })
+}
+
+test "a line that doesn't fit the page drops the page, until the next one" with scenarios {
+  with_server(() => {
+    pair_at_checkout()
+    (line, refusal) = each(
+      ("focus 9", "no-such-item"),
+      ("value 9 x", "no-such-item"),
+      ("value 2 x", "not-a-field"),
+      ("item link Late", "out-of-order"),
+      ("end", "out-of-order"),
+    )
+    expect send("shopper", "{line}\nfocus 1\nvalue 5 4111\n") == "refused {refusal}\n"
+    expect receive("helper") == "no-page\n"
+    expect send("shopper", "page Again\nend\n") == "page 2\n"
+  })
+}
+
+test "a helper who stops reading is dropped, and doesn't hold the shopper up" with scenarios {
+  with_server(() => {
+    _ = pair()
+    long_page = "page Terms\n{"item text {"x".repeat(8000)}\n".repeat(125)}end\n"
+    for number in 1..=5 { expect send("shopper", long_page) == "page {number}\n" }
+    expect send("shopper", long_page).starts_with("page 6\nleft\ninvite ")
+  })
+}

@@ -1,5 +1,7 @@
 // How each message is spelled as a line of text.
 import ./messages { FromHelper, FromShopper, ToHelper, ToShopper }
+import ./page { Focus, Kind, Page }
+import ./phrase
 
 pub type Greeting = shopper | helper(code: Text)
 
@@ -12,24 +14,73 @@ pub fn parse_greeting(line: Str) -> Greeting? {
 }
 
 pub fn parse_shopper(line: Str) -> FromShopper? {
-  match line.words().list() {
-    ["dismiss"] => :dismiss
+  match split_word(line) {
+    ("page", title) => :page(phrase.of(title))
+    ("item", rest) => {
+      (word, label) = split_word(rest)
+      :item(try Kind.all.first_where(kind => kind.word == word), phrase.of(label))
+    }
+    ("value", rest) => {
+      (item, text) = split_word(rest)
+      :value(try parse_number(item), phrase.of(text))
+    }
+    ("end", "") => :end
+    ("focus", rest) => :focus(try parse_focus(rest))
+    ("away", "") => :away
+    ("dismiss", "") => :dismiss
+    else => none
+  }
+}
+
+fn parse_focus(text: Str) -> Focus? {
+  match split_word(text) {
+    (item, "") => Focus { item: try parse_number(item) }
+    (item, "typing") => Focus { item: try parse_number(item), is_typing: true }
     else => none
   }
 }
 
 pub fn parse_helper(_line: Str) -> FromHelper { :garbled }
 
+// Returns the first word, and all that follows it.
+fn split_word(text: Str) -> (Str, Str) {
+  (word, rest) = text.trim().cut(' ')
+  (word, (rest else "").trim())
+}
+
+fn parse_number(text: Str) -> Size? { Size.of(try text.parse_digits(10)) }
+
 pub fn for_shopper(message: ToShopper) -> Text {
   match message {
     :helper_joined => "joined\n"
     :helper_left => "left\n"
+    :page_accepted(number) => "page {number}\n"
+    :refused(refusal) => "refused {refusal.word}\n"
   }
 }
 
 pub fn for_helper(message: ToHelper) -> Text {
   match message {
     :welcome => "welcome\n"
+    :page(page) => outline(page)
+    :no_page => "no-page\n"
+    :value(item, text) => line_with("value {item}", text)
+    :focus(item) => "focus {item}\n"
+    :away => "away\n"
     :refused(refusal) => "refused {refusal.word}\n"
   }
+}
+
+fn outline(page: Page) -> Text {
+  var lines = line_with("page {page.number}", page.title)
+  for number, item in page.items {
+    lines.add(line_with("item {number} {item.kind.word}", item.label))
+    if item.value != "" { lines.add(line_with("value {number}", item.value)) }
+  }
+
+  lines + "end\n"
+}
+
+fn line_with(start: Str, text: Str) -> Text {
+  if text.is_empty() { "{start}\n" } else { "{start} {text}\n" }
 }

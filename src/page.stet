@@ -1,0 +1,64 @@
+// The outline of a page: its items, numbered from 0 in the order that they're read aloud.
+import ./phrase { Phrase }
+
+pub const max_items = 10_000
+pub const max_text_size = 1 << 20
+
+// A heading that's also a link or a button has a kind of its own, since two jumps stop at it.
+pub table Kind   | word: Str {
+  text           | "text"
+  heading        | "heading"
+  link           | "link"
+  button         | "button"
+  field          | "field"
+  private_field  | "private"
+  heading_link   | "heading-link"
+  heading_button | "heading-button"
+}
+
+pub type Item { pub readonly kind: Kind, pub readonly label: Phrase, pub readonly value: Phrase }
+  // What's in a private field is never kept, so no code can pass it on.
+  claim if @kind is :private_field { @value == "" }
+
+// `is_typing` means that the screen reader passes keys to the page, where a letter would be typed.
+pub data Focus { item: Size, is_typing: Bool = false }
+
+pub type Page {
+  pub readonly number: Int,
+  pub readonly title: Phrase,
+  pub readonly items: List<Item> = [],
+  text_size: Int = 0,  // the bytes in all labels and values
+}
+
+pub type PageError = too_large | no_such_item | not_a_field
+
+pub fn Page.new(number: Int, title: Phrase) -> Page { Page { number, title } }
+
+pub fn Page.add(edit self, kind: Kind, label: Phrase) fails PageError {
+  if @items.size >= max_items or @text_size + label.size > max_text_size {
+    fail PageError.too_large
+  }
+
+  @text_size += label.size
+  @items.push(Item { kind, label, value: "" })
+}
+
+pub spec fn Page.is_private(self, item: Int) -> Bool {
+  0 <= item < @items.size and @items[item].kind is :private_field
+}
+
+// Returns whether the value was kept.
+pub fn Page.set_value(edit self, item: Size, value: Phrase) -> Bool fails PageError {
+  // Not even the size of a private value leaves a trace.
+  claim if (old self).is_private(item) { succeeds and not result and identical(self, old self) }
+
+  edit field = @items.get(item) else fail PageError.no_such_item
+  if field.kind is :private_field { return false }
+  if field.kind is not :field { fail PageError.not_a_field }
+
+  text_size = @text_size - field.value.size + value.size
+  if text_size > max_text_size { fail PageError.too_large }
+  @text_size = text_size
+  field.value = value
+  true
+}

@@ -1,0 +1,16 @@
+test "a page holds its limit of items, and no more" {
+  var page = Page.new(1, "Shop")
+  for _ in 0..10_000 { page.add(:link, "Pears") }
+  expect page.add(:link, "Plums") fails :too_large
+}
+
+test "labels and values share one limit, and a replaced value frees its room" {
+  var page = Page.new(1, "Shop")
+  page.add(:field, "")
+  page.add(:private_field, "x".repeat((1 << 20) - 4))
+  expect page.set_value(0, "pear") and page.set_value(0, "plum")
+  expect page.set_value(0, "pears") fails :too_large
+  expect page.add(:text, "x") fails :too_large
+  expect not page.set_value(1, "a long secret")
+  expect page.items.map(item => item.value) == ["plum", ""]
+}
