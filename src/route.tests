@@ -1,0 +1,53 @@
+import ./reader
+
+fn keys_to(kinds: [Kind], from: Focus, target: Size) -> Text {
+  find(kinds, from, target).map(step => step.key.word).join(" ")
+}
+
+const shop: List<Kind> = [
+  :text,
+  :link,
+  :link,
+  :link,
+  :heading,
+  :text,
+  :text,
+  :heading_link,
+  :text,
+  :text,
+  :button,
+  :text,
+  :link,
+  :text,
+  :text,
+  :text,
+  :text,
+]
+
+expect keys_to(shop, Focus { item: 0 }, 7) == "h h"
+expect keys_to(shop, Focus { item: 0 }, 9) == "f up"
+expect keys_to(shop, Focus { item: 0 }, 15) == "ctrl+end up"
+expect keys_to(shop, Focus { item: 12 }, 7) == "shift+h"
+expect keys_to(shop, Focus { item: 10, is_typing: true }, 12) == "escape k"
+expect keys_to(shop, Focus { item: 10, is_typing: true }, 10) == ""
+
+test "every route lands on its target, and no route is shorter" (generated: List<Kind>) {
+  kinds = generated.first_items(16)
+  words = kinds.map(kind => "{kind.word}")
+  for from in 0..kinds.size {
+    for target in 0..kinds.size {
+      steps = find(kinds, Focus { item: from }, target)
+      var at: Int = from
+      for step in steps {
+        at = reader.press(words, at, step.key.word) else panic("nowhere to go")
+      }
+
+      expect at == target
+      expect steps.size == reader.fewest_presses(words, from, target)
+    }
+  }
+}
+
+test "the largest page is crossed even if it has nothing to jump to" {
+  expect find(List.filled(10_000, Kind.text), Focus { item: 0 }, 5000).size == 5000
+}
