@@ -1,0 +1,135 @@
+// Keeps the shopper's directions true as the focus, the pointer and the page change.
+import ./page { Focus, Kind }
+import ./route { Step, leads }
+
+// `from` and `steps` advance as the shopper follows them.
+pub data Directions { number: Int, from: Focus, target: Size, steps: List<Step> }
+
+pub table Reason | word: Str {
+  moved          | "moved"
+  page_changed   | "page-changed"
+  repointed      | "repointed"
+  canceled       | "canceled"
+  repeated       | "repeated"
+}
+
+// What the shopper has to be told at once about the directions that they hold.
+pub type Update =
+  | advanced(Directions)
+  | arrived(number: Int)
+  | withdrawn(number: Int, reason: Reason)
+
+pub type Guide {
+  pub readonly kinds: List<Kind> = [],
+  pub readonly focus: Focus? = none,
+  pub readonly target: Size? = none,
+  pub readonly standing: Directions? = none,  // given, and not yet finished or withdrawn
+  given_count: Int = 0,
+}
+  claim if @focus is some(focus) { focus.item < @kinds.size }
+  claim if @target is some(target) { target < @kinds.size }
+  // Directions that stand lead from the reported focus to the item pointed at, on the present page.
+  claim if @standing is some(directions) {
+    @focus == directions.from
+      and @target == directions.target
+      and directions.from.item != directions.target
+      and leads(@kinds, directions.from, directions.steps, directions.target)
+  }
+
+// Someone who held `before`, and is told `update`, holds `after`. So directions never change or
+// lapse without the shopper being told.
+pub spec fn is_told(before: Directions?, update: Update?, after: Directions?) -> Bool {
+  match update {
+    none => after == before
+    some(:advanced(rest)) => before?.number == rest.number and after == rest
+    some(:arrived(number) | :withdrawn(number, _)) => before?.number == number and after is none
+  }
+}
+
+pub fn Guide.new() -> Guide { Guide {} }
+
+// Items are known only by their positions, so neither the focus nor the pointer carries over.
+pub fn Guide.change_page(edit self, take kinds: List<Kind>) -> Update? {
+  claim is_told(old @standing, result, @standing)
+  claim @kinds == old kinds and @standing is none and @focus is none and @target is none
+
+  update = @withdraw(:page_changed)
+  @focus = none
+  @target = none
+  @kinds = kinds
+  update
+}
+
+// `focus` is none when it has left the page.
+pub fn Guide.move_to(edit self, focus: Focus?) -> Update? {
+  require focus is not some(place) or place.item < @kinds.size
+  claim is_told(old @standing, result, @standing)
+  claim @focus == focus
+
+  // The pointer stays until the shopper gets there, so wrong turns are corrected.
+  claim if result is some(:arrived(_)) {
+    focus?.item == old @target
+  } else {
+    @target == old @target
+  }
+
+  if focus == @focus { return none }
+  standing = @standing.take()
+  @focus = focus
+  directions = try standing
+  if focus?.item == directions.target {
+    @target = none
+    return :arrived(directions.number)
+  }
+
+  next = directions.steps[0].to
+  if focus != next { return :withdrawn(directions.number, :moved) }
+  rest = Directions { ..directions, from: next, steps: copy directions.steps[1..] }
+  @standing = rest
+  :advanced(rest)
+}
+
+// `target` is none to stop pointing.
+pub fn Guide.point_at(edit self, target: Size?) -> Update? {
+  require target is not some(item) or item < @kinds.size
+  claim is_told(old @standing, result, @standing)
+  claim @target == target
+
+  if target == @target { return none }
+  update = @withdraw(if target is none { :canceled } else { :repointed })
+  @target = target
+  update
+}
+
+// The pointer stays, so new directions become due.
+pub fn Guide.withdraw(edit self, reason: Reason) -> Update? {
+  claim is_told(old @standing, result, @standing) and @standing is none
+
+  :withdrawn((try @standing.take()).number, reason)
+}
+
+pub fn Guide.is_due(self) -> Bool {
+  @focus is not none and @target is not none and @standing is none
+}
+
+// Directions are worked out only as they're spoken, so they can't go stale while they wait. They
+// have no steps if the shopper is there already, and then they don't stand.
+pub fn Guide.give(edit self) -> Directions {
+  require @is_due()
+  claim result.from == @focus and result.target == old @target
+  claim leads(@kinds, result.from, result.steps, result.target)
+  claim if result.steps.is_empty() { @standing is none } else { @standing == result }
+
+  from = @focus else panic("directions are due only with a focus")
+  target = @target else panic("directions are due only with a target")
+  @given_count += 1
+  directions = Directions {
+    number: @given_count,
+    from,
+    target,
+    steps: route.find(@kinds, from, target),
+  }
+
+  if from.item == target { @target = none } else { @standing = directions }
+  directions
+}
