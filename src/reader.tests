@@ -26,15 +26,22 @@ fn is_stop(key: Str, kind: Str) -> Bool {
   }
 }
 
-pub fn fewest_presses(kinds: [Text], from: Int, target: Int) -> Int {
-  var reached = Set.of([from]), presses = 0
-  while not reached.has(target) {
-    for at in reached.keys() {
-      reached.extend(keys.filter_map(key => press(kinds, at, key)))
+// The least that a route to each item costs, at 1 for each press and 4 for each run of the same
+// key.
+pub fn lowest_costs(kinds: [Text], from: Int) -> List<Int> {
+  var costs = List.filled_by(kinds.size, item => if item == from { 0 } else { 1000 })
+  loop {
+    before = copy costs
+    for start in 0..kinds.size {
+      for key in keys {
+        var at = start
+        for count in 1..=kinds.size {
+          at = press(kinds, at, key) else break
+          costs[at] = min(costs[at], costs[start] + 4 + count)
+        }
+      }
     }
 
-    presses += 1
+    if costs == before { return costs }
   }
-
-  presses
 }

@@ -1,8 +1,11 @@
-// Finds the fewest keystrokes from the shopper's focus to an item.
+// Finds a short way from the shopper's focus to an item.
 import ./page { Focus, Kind }
 
-// The only keys that a shopper is ever given. None of them presses or changes anything. Between
-// routes of the same length, the search prefers the keys that come first here.
+// "H 9 times" is easier to follow by ear than "H, then F, then H twice, then K". So a route costs 1
+// for each press, and this much more for each key that has to be named.
+const key_change_cost = 4
+
+// The only keys that a shopper is ever given. None of them presses or changes anything.
 pub table Key      | word: Str   | spoken: Str {
   next_heading     | "h"         | "H"
   previous_heading | "shift+h"   | "Shift H"
@@ -67,14 +70,13 @@ pub fn find(kinds: [Kind], from: Focus, target: Size) -> List<Step> {
   claim every step in result { not step.to.is_typing }
 
   if from.item == target { return [] }
-  arrivals = search(kinds, from.item)
-  var steps = List<Step>(), at = target
-  while at != from.item {
-    invariant at < kinds.size and leads(kinds, Focus { item: at }, steps, target)
+  trails = search(kinds, from.item, target)
+  var steps = List<Step>(), at = trails.size - 1
+  while trails[at].last is some(last) {
+    invariant 0 <= at < trails.size and leads(kinds, Focus { item: trails[at].item }, steps, target)
 
-    arrival = arrivals[at] else panic("the arrow keys reach every item")
-    steps.insert(0, Step { key: arrival.key, to: Focus { item: at } })
-    at = arrival.from
+    steps.insert(0, Step { key: last.key, to: Focus { item: trails[at].item } })
+    at = last.before
   }
 
   if from.is_typing {
@@ -84,38 +86,59 @@ pub fn find(kinds: [Kind], from: Focus, target: Size) -> List<Step> {
   steps
 }
 
-// The last keystroke of a shortest route to an item.
-data Arrival { from: Size, key: Key }
+// A way to reach `item`: the trail at index `before`, and then one more key. The trail that has no
+// keys is at the start.
+data Trail { item: Size, last: Press? }
+data Press { before: Size, key: Key }
 
-spec fn are_real(kinds: [Kind], arrivals: [Arrival?]) -> Bool {
-  arrivals.size == kinds.size and every item in 0..kinds.size {
-    if arrivals[item] is some(arrival) {
-      lands(kinds, Focus { item: arrival.from }, arrival.key, Focus { item })
+spec fn are_real(kinds: [Kind], start: Int, trails: [Trail]) -> Bool {
+  every trail in trails {
+    if trail.last is some(last) {
+      last.before < trails.size
+        and lands(kinds, Focus { item: trails[last.before].item }, last.key, Focus {
+          item: trail.item,
+        })
+    } else {
+      trail.item == start
     }
   }
 }
 
-// A breadth-first search. It returns how each item other than `start` is reached.
-fn search(kinds: [Kind], start: Size) -> List<Arrival?> {
-  claim are_real(kinds, result)
+// Dijkstra's search, over each item paired with the key that reached it. The last trail that it
+// returns is a cheapest one to the target.
+fn search(kinds: [Kind], start: Size, target: Size) -> List<Trail> {
+  claim are_real(kinds, start, result) and result.last()?.item == target
 
   moves = Key.all.map(key => landings(kinds, key))
-  var arrivals: List<Arrival?> = List.filled(kinds.size, none), queue = Deque<Size>()
-  queue.push_back(start)
-  while queue.pop_front() is some(from) {
-    invariant are_real(kinds, arrivals)
+  var lowest_costs = Key.all.map(_ => List.filled(kinds.size, Int.max_value()))
+  var is_reached = List.filled(kinds.size, false)
+  var trails: List<Trail> = [Trail { item: start, last: none }], waiting = Heap<(Int, Size)>()
+  waiting.push((0, 0), (a, b) => a < b)
+  loop {
+    invariant are_real(kinds, start, trails)
 
-    for index, key in Key.all {
-      invariant are_real(kinds, arrivals)
+    (cost, index) = waiting.pop((a, b) => a < b) else panic("the arrow keys reach every item")
+    trail = trails[index]
+    if trail.item == target {
+      trails.push(trail)
+      return trails
+    }
 
-      if moves[index][from] is some(to) and to != start and arrivals[to] is none {
-        arrivals[to] = Arrival { from, key }
-        queue.push_back(to)
-      }
+    // A change of key is cheapest from the first trail to reach an item, so later ones only go on.
+    may_change_key = not replace(edit is_reached[trail.item], true)
+    for row, key in Key.all {
+      invariant are_real(kinds, start, trails) and index < trails.size and trails[index] == trail
+
+      is_change = trail.last?.key != key
+      if is_change and not may_change_key { continue }
+      to = moves[row][trail.item] else continue
+      next_cost = cost + 1 + if is_change { key_change_cost } else { 0 }
+      if next_cost >= lowest_costs[row][to] { continue }
+      lowest_costs[row][to] = next_cost
+      waiting.push((next_cost, trails.size), (a, b) => a < b)
+      trails.push(Trail { item: to, last: Press { before: index, key } })
     }
   }
-
-  arrivals
 }
 
 // Returns where the key goes from each item.

@@ -25,16 +25,18 @@ const shop: List<Kind> = [
 ]
 
 expect keys_to(shop, Focus { item: 0 }, 7) == "h h"
+expect keys_to(shop, Focus { item: 0 }, 3) == "k k k"  // and not "h up"
 expect keys_to(shop, Focus { item: 0 }, 9) == "f up"
 expect keys_to(shop, Focus { item: 0 }, 15) == "ctrl+end up"
 expect keys_to(shop, Focus { item: 12 }, 7) == "shift+h"
 expect keys_to(shop, Focus { item: 10, is_typing: true }, 12) == "escape k"
 expect keys_to(shop, Focus { item: 10, is_typing: true }, 10) == ""
 
-test "every route lands on its target, and no route is shorter" (generated: List<Kind>) {
+test "every route lands on its target, and no route is cheaper" (generated: List<Kind>) {
   kinds = generated.first_items(16)
   words = kinds.map(kind => "{kind.word}")
   for from in 0..kinds.size {
+    lowest_costs = reader.lowest_costs(words, from)
     for target in 0..kinds.size {
       steps = find(kinds, Focus { item: from }, target)
       var at: Int = from
@@ -43,7 +45,7 @@ test "every route lands on its target, and no route is shorter" (generated: List
       }
 
       expect at == target
-      expect steps.size == reader.fewest_presses(words, from, target)
+      expect steps.size + 4 * steps.chunks_by(step => step.key).size == lowest_costs[target]
     }
   }
 }
