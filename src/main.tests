@@ -213,3 +213,60 @@ test "a helper who stops reading is dropped, and doesn't hold the shopper up" wi
     expect send("shopper", long_page).starts_with("page 6\nleft\ninvite ")
   })
 }
+
+const to_pay_now = "directions 1 1 0 7 f*3 Press F 3 times, to reach Pay now, button.\n"
+
+// Leaves the shopper with directions to the Pay button, and time to have heard them.
+fn point_at_pay_now() {
+  pair_at_checkout()
+  expect send("helper", "point 1 7\n") == "pointing 7\n{to_pay_now}"
+  expect receive("shopper") == to_pay_now
+  wait(10s)
+}
+
+test "pointing becomes keystrokes, and both sides follow them to the end" with scenarios {
+  with_server(() => {
+    point_at_pay_now()
+    expect send("shopper", "focus 3\n") == "progress 1 3 f*2\n"
+    expect send("shopper", "focus 5\nfocus 7\n") == "progress 1 5 f\narrived 1\n"
+    expect receive("helper")
+      == "focus 3\nprogress 1 3 f*2\nfocus 5\nprogress 1 5 f\nfocus 7\narrived 1\n"
+  })
+}
+
+test "a shopper who starts typing is told to leave the field first" with scenarios {
+  with_server(() => {
+    point_at_pay_now()
+    expect send("shopper", "focus 5 typing\n")
+      == "withdrawn 1 moved\n"
+        + "directions 2 1 5 7 escape,f Press Escape, then F, to reach Pay now, button.\n"
+  })
+}
+
+test "a new page withdraws directions as it begins, and pointing at the old one is refused"
+    with scenarios {
+  with_server(() => {
+    point_at_pay_now()
+    expect send("shopper", "page Basket\n") == "withdrawn 1 page-changed\n"
+    expect receive("helper") == "withdrawn 1 page-changed\nno-page\n"
+    expect send("helper", "point 1 7\npoint 2 0\n") == "refused stale-page\n".repeat(2)
+    expect send("shopper", "item button\nend\nfocus 0\n") == "page 2\n"
+    _ = receive("helper")
+    expect send("helper", "point 1 0\npoint 2 1\npoint 2\n")
+      == "refused stale-page\nrefused no-such-item\nrefused unknown-command\n"
+    _ = send("helper", "point 2 0\n")
+    expect receive("shopper") == "directions 2 2 0 0 - You are on an unlabeled button.\narrived 2\n"
+  })
+}
+
+test "the shopper can have directions repeated, and either side can cancel them" with scenarios {
+  with_server(() => {
+    point_at_pay_now()
+    expect send("shopper", "repeat\n")
+      == "withdrawn 1 repeated\ndirections 2 1 0 7 f*3 Press F 3 times, to reach Pay now, button.\n"
+    (side, line) = each(("shopper", "cancel\n"), ("helper", "unpoint\n"), ("shopper", "dismiss\n"))
+    expect send(side, line).contains("withdrawn 2 canceled\n")
+    wait(10s)
+    expect not send("shopper", "focus 1\n").contains("directions")
+  })
+}

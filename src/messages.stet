@@ -1,4 +1,5 @@
 // All that the shopper, the helper and the relay can say to each other. wire.stet spells it.
+import ./guide { Directions, Update }
 import ./page { Focus, Kind, Page }
 import ./phrase { Phrase }
 
@@ -9,11 +10,21 @@ pub type FromShopper =
   | end
   | focus(Focus)
   | away
+  | repeat
+  | cancel
   | dismiss
 
-pub type FromHelper = joined | garbled | left
+pub type FromHelper = joined | point(page: Size, item: Size) | unpoint | garbled | left
 
-pub type ToShopper = helper_joined | helper_left | page_accepted(number: Int) | refused(Refusal)
+// Both sides are sent these, so that the helper knows what the shopper has heard.
+pub type Guidance = given(page: Int, directions: Directions, sentence: Text) | updated(Update)
+
+pub type ToShopper =
+  | helper_joined
+  | helper_left
+  | page_accepted(number: Int)
+  | guidance(Guidance)
+  | refused(Refusal)
 
 pub type ToHelper =
   | welcome
@@ -22,12 +33,15 @@ pub type ToHelper =
   | value(item: Size, text: Phrase)
   | focus(item: Size)
   | away
+  | pointing(item: Size?)
+  | guidance(Guidance)
   | refused(Refusal)
 
 pub table Refusal | word: Str {
   unknown_command | "unknown-command"
   out_of_order    | "out-of-order"
   page_too_large  | "page-too-large"
+  stale_page      | "stale-page"
   no_such_item    | "no-such-item"
   not_a_field     | "not-a-field"
 }

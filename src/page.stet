@@ -5,15 +5,15 @@ pub const max_items = 10_000
 pub const max_text_size = 1 << 20
 
 // A heading that's also a link or a button has a kind of its own, since two jumps stop at it.
-pub table Kind   | word: Str {
-  text           | "text"
-  heading        | "heading"
-  link           | "link"
-  button         | "button"
-  field          | "field"
-  private_field  | "private"
-  heading_link   | "heading-link"
-  heading_button | "heading-button"
+pub table Kind   | word: Str        | spoken: Str {
+  text           | "text"           | "text"
+  heading        | "heading"        | "heading"
+  link           | "link"           | "link"
+  button         | "button"         | "button"
+  field          | "field"          | "field"
+  private_field  | "private"        | "private field"
+  heading_link   | "heading-link"   | "heading link"
+  heading_button | "heading-button" | "heading button"
 }
 
 pub type Item { pub readonly kind: Kind, pub readonly label: Phrase, pub readonly value: Phrase }
@@ -33,6 +33,8 @@ pub type Page {
 pub type PageError = too_large | no_such_item | not_a_field
 
 pub fn Page.new(number: Int, title: Phrase) -> Page { Page { number, title } }
+
+pub fn Page.kinds(self) -> List<Kind> { @items.map(item => item.kind) }
 
 pub fn Page.add(edit self, kind: Kind, label: Phrase) fails PageError {
   if @items.size >= max_items or @text_size + label.size > max_text_size {

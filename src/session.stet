@@ -1,7 +1,9 @@
 // The rules of one shopper's session. The shopper's connection owns it, and nothing here waits.
-import ./messages { FromHelper, FromShopper, Refusal, ToHelper, ToShopper }
+import ./guide { Guide, Update }
+import ./messages { FromHelper, FromShopper, Guidance, Refusal, ToHelper, ToShopper }
 import ./page { Focus, Kind, Page, PageError }
 import ./phrase { Phrase }
+import ./wording
 
 pub data Mail { to_shopper: List<ToShopper> = [], to_helper: List<ToHelper> = [] }
 
@@ -13,9 +15,11 @@ pub type Session {
   has_helper: Bool = false,
   view: View = :blank,
   pages_begun: Int = 0,
-  focus: Focus? = none,
+  guide: Guide = Guide.new(),
   mail: Mail = Mail {},
 }
+  // Routes are worked out on the page that the shopper last sent, and on no other.
+  claim if @view is :shown(page) { @guide.kinds == page.kinds() } else { @guide.kinds.is_empty() }
 
 pub fn Session.new() -> Session { Session {} }
 
@@ -55,13 +59,18 @@ fn Session.obey_shopper(edit self, message: FromShopper) {
     :end => @show_page()
     :focus(focus) => @move_to(focus)
     :away => @set_focus(none)
-    :dismiss => @lose_helper()
+    :repeat => @announce(@guide.withdraw(:repeated))
+    :cancel => @point_at(none)
+    :dismiss => {
+      @lose_helper()
+      @point_at(none)
+    }
   }
 }
 
 fn Session.begin_page(edit self, title: Phrase) {
   @pages_begun += 1
-  @leave_page(:loading(Page.new(@pages_begun, title)))
+  @change_view(:loading(Page.new(@pages_begun, title)))
 }
 
 fn Session.add_item(edit self, kind: Kind, label: Phrase) {
@@ -80,20 +89,22 @@ fn Session.show_page(edit self) {
   :loading(page) = copy @view else fail Refusal.out_of_order
   @tell_shopper(:page_accepted(page.number))
   @tell_helper(:page(page))
-  @view = :shown(page)
+  @change_view(:shown(page))
 }
 
 // Only the first refusal is sent, since the rest of a long outline may already be on its way.
 fn Session.drop_page(edit self, refusal: Refusal) {
   if @view is :dropped { return }
   @tell_shopper(:refused(refusal))
-  @leave_page(:dropped)
+  @change_view(:dropped)
 }
 
-fn Session.leave_page(edit self, take next: View) {
-  if @view is :shown(_) { @tell_helper(:no_page) }
-  @focus = none
+fn Session.change_view(edit self, take next: View) {
+  was_shown = @view is :shown(_)
+  update = @guide.change_page(if next is :shown(page) { page.kinds() } else { [] })
   @view = next
+  @announce(update)
+  if was_shown { @tell_helper(:no_page) }
 }
 
 fn Session.move_to(edit self, focus: Focus) {
@@ -103,22 +114,61 @@ fn Session.move_to(edit self, focus: Focus) {
 }
 
 fn Session.set_focus(edit self, focus: Focus?) {
-  if focus?.item != @focus?.item {
+  if focus?.item != @guide.focus?.item {
     @tell_helper(if focus is some(now) { :focus(now.item) } else { :away })
   }
 
-  @focus = focus
+  @announce(@guide.move_to(focus))
 }
 
 pub fn Session.hear_helper(edit self, message: FromHelper) {
   // Nothing that a helper sends changes the page or moves the focus.
-  claim identical(@view, old @view) and @focus == old @focus
+  claim identical(@view, old @view) and @guide.focus == old @guide.focus
 
   match message {
     :joined => @welcome_helper()
+    :point(page, item) => @hear_point(page, item)
+    :unpoint => @point_at(none)
     :garbled => @tell_helper(:refused(:unknown_command))
     :left => @lose_helper()
   }
+}
+
+// The helper names the page too, since it may have changed while the line was on its way.
+fn Session.hear_point(edit self, number: Size, item: Size) {
+  if @view is not :shown(page) or page.number != number {
+    return @tell_helper(:refused(:stale_page))
+  }
+
+  if item >= @guide.kinds.size { return @tell_helper(:refused(:no_such_item)) }
+  @point_at(item)
+}
+
+fn Session.point_at(edit self, target: Size?) {
+  @announce(@guide.point_at(target))
+  @tell_helper(:pointing(target))
+}
+
+// Sends what's waiting to be spoken.
+pub fn Session.speak(edit self) {
+  if @guide.is_due() { @give_directions() }
+}
+
+fn Session.give_directions(edit self) {
+  directions = @guide.give()
+  :shown(page) = @view else panic("there's a focus only on a page that's shown")
+  sentence = wording.sentence(directions.steps, page.items[directions.target])
+  @tell_both(:given(page.number, directions, sentence))
+  if directions.steps.is_empty() { @announce(:arrived(directions.number)) }
+}
+
+fn Session.announce(edit self, update: Update?) {
+  if update is some(news) { @tell_both(:updated(news)) }
+}
+
+fn Session.tell_both(edit self, guidance: Guidance) {
+  @tell_shopper(:guidance(guidance))
+  @tell_helper(:guidance(guidance))
 }
 
 fn Session.welcome_helper(edit self) {
@@ -126,7 +176,8 @@ fn Session.welcome_helper(edit self) {
   @tell_shopper(:helper_joined)
   @tell_helper(:welcome)
   if @view is :shown(page) { @tell_helper(:page(page)) }
-  if @focus is some(focus) { @tell_helper(:focus(focus.item)) }
+  if @guide.focus is some(focus) { @tell_helper(:focus(focus.item)) }
+  if @guide.target is some(item) { @tell_helper(:pointing(item)) }
 }
 
 fn Session.lose_helper(edit self) {

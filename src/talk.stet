@@ -57,6 +57,9 @@ fn host_one_helper(edit connection: Connection, edit session: Session) -> Ending
       if message is :left { return :helper_gone }
     }
 
+    // Input that's still unread may say that the shopper has moved on.
+    if connection.buffered_size() == 0 { session.speak() }
+
     mail = session.take_mail()
     for_helper = mail.to_helper.map(wire.for_helper).join("")
     is_keeping_up = for_helper.is_empty() or invitation.send(for_helper)

@@ -1,7 +1,10 @@
 // How each message is spelled as a line of text.
-import ./messages { FromHelper, FromShopper, ToHelper, ToShopper }
+import ./guide { Directions }
+import ./messages { FromHelper, FromShopper, Guidance, ToHelper, ToShopper }
 import ./page { Focus, Kind, Page }
 import ./phrase
+import ./route { Step }
+import ./wording
 
 pub type Greeting = shopper | helper(code: Text)
 
@@ -27,6 +30,8 @@ pub fn parse_shopper(line: Str) -> FromShopper? {
     ("end", "") => :end
     ("focus", rest) => :focus(try parse_focus(rest))
     ("away", "") => :away
+    ("repeat", "") => :repeat
+    ("cancel", "") => :cancel
     ("dismiss", "") => :dismiss
     else => none
   }
@@ -40,7 +45,18 @@ fn parse_focus(text: Str) -> Focus? {
   }
 }
 
-pub fn parse_helper(_line: Str) -> FromHelper { :garbled }
+pub fn parse_helper(line: Str) -> FromHelper {
+  match split_word(line) {
+    ("point", rest) => parse_point(rest) else :garbled
+    ("unpoint", "") => :unpoint
+    else => :garbled
+  }
+}
+
+fn parse_point(text: Str) -> FromHelper? {
+  (page, item) = split_word(text)
+  :point(try parse_number(page), try parse_number(item))
+}
 
 // Returns the first word, and all that follows it.
 fn split_word(text: Str) -> (Str, Str) {
@@ -55,6 +71,7 @@ pub fn for_shopper(message: ToShopper) -> Text {
     :helper_joined => "joined\n"
     :helper_left => "left\n"
     :page_accepted(number) => "page {number}\n"
+    :guidance(guidance) => guidance_line(guidance)
     :refused(refusal) => "refused {refusal.word}\n"
   }
 }
@@ -67,8 +84,30 @@ pub fn for_helper(message: ToHelper) -> Text {
     :value(item, text) => line_with("value {item}", text)
     :focus(item) => "focus {item}\n"
     :away => "away\n"
+    :pointing(some(item)) => "pointing {item}\n"
+    :pointing(none) => "not-pointing\n"
+    :guidance(guidance) => guidance_line(guidance)
     :refused(refusal) => "refused {refusal.word}\n"
   }
+}
+
+fn guidance_line(guidance: Guidance) -> Text {
+  match guidance {
+    :given(page, directions, sentence) => {
+      Directions { number, from, target, steps } = directions
+      "directions {number} {page} {from.item} {target} {keys(steps)} {sentence}\n"
+    }
+    :updated(:advanced(rest)) => "progress {rest.number} {rest.from.item} {keys(rest.steps)}\n"
+    :updated(:arrived(number)) => "arrived {number}\n"
+    :updated(:withdrawn(number, reason)) => "withdrawn {number} {reason.word}\n"
+  }
+}
+
+fn keys(steps: [Step]) -> Text {
+  if steps.is_empty() { return "-" }
+  wording.runs(steps)
+    .map(run => if run.count == 1 { "{run.key.word}" } else { "{run.key.word}*{run.count}" })
+    .join(",")
 }
 
 fn outline(page: Page) -> Text {

@@ -1,0 +1,38 @@
+// Puts directions into words for the shopper to hear.
+import ./page { Item }
+import ./route { Key, Step }
+
+// A paragraph's opening words are enough to know it by.
+const max_label_size = 80
+
+// One key, pressed several times in a row.
+pub data Run { key: Key, count: Int }
+
+pub fn runs(steps: [Step]) -> List<Run> {
+  steps.chunks_by(step => step.key).map(same => Run { key: same[0].key, count: same.size })
+}
+
+pub fn sentence(steps: [Step], target: Item) -> Text {
+  if steps.is_empty() { return "You are on {name(target)}." }
+  presses = runs(steps).map(run => {
+    if run.count == 1 { "{run.key.spoken}" } else { "{run.key.spoken} {run.count} times" }
+  })
+
+  "Press {presses.join(", then ")}, to reach {name(target)}."
+}
+
+fn name(item: Item) -> Text {
+  if item.label.is_empty() { return "an unlabeled {item.kind.spoken}" }
+  "{opening_words(item.label)}, {item.kind.spoken}"
+}
+
+fn opening_words(label: Str) -> Str {
+  if label.size <= max_label_size {
+    label
+  } else {
+    label.first_bytes(max_label_size).cut_last(' ').0
+  }
+}
+
+expect opening_words("pears ".repeat(20)) == "pears ".repeat(13).trim()
+expect opening_words("梨".repeat(30)) == "梨".repeat(26)
