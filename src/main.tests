@@ -157,6 +157,7 @@ fn pair_at_checkout() {
   _ = pair()
   expect send("shopper", checkout) == "page 1\n"
   expect receive("helper") == checkout_for_helper
+  wait(10s)  // for the screen reader to read the first item
 }
 
 test "the helper follows the page and the focus, but nothing in a private field" with scenarios {
@@ -237,7 +238,7 @@ test "pointing becomes keystrokes, and both sides follow them to the end" with s
 test "a shopper who starts typing is told to leave the field first" with scenarios {
   with_server(() => {
     point_at_pay_now()
-    expect send("shopper", "focus 5 typing\n")
+    expect send("shopper", "focus 5 typing\nquiet\n")
       == "withdrawn 1 moved\n"
         + "directions 2 1 5 7 escape,f Press Escape, then F, to reach Pay now, button.\n"
   })
@@ -250,7 +251,7 @@ test "a new page withdraws directions as it begins, and pointing at the old one 
     expect send("shopper", "page Basket\n") == "withdrawn 1 page-changed\n"
     expect receive("helper") == "withdrawn 1 page-changed\nno-page\n"
     expect send("helper", "point 1 7\npoint 2 0\n") == "refused stale-page\n".repeat(2)
-    expect send("shopper", "item button\nend\nfocus 0\n") == "page 2\n"
+    expect send("shopper", "item button\nend\nfocus 0\nquiet\n") == "page 2\n"
     _ = receive("helper")
     expect send("helper", "point 1 0\npoint 2 1\npoint 2\n")
       == "refused stale-page\nrefused no-such-item\nrefused unknown-command\n"
@@ -267,6 +268,47 @@ test "the shopper can have directions repeated, and either side can cancel them"
     (side, line) = each(("shopper", "cancel\n"), ("helper", "unpoint\n"), ("shopper", "dismiss\n"))
     expect send(side, line).contains("withdrawn 2 canceled\n")
     wait(10s)
-    expect not send("shopper", "focus 1\n").contains("directions")
+    expect not send("shopper", "focus 1\nquiet\n").contains("directions")
+  })
+}
+
+// Waits for the next thing that the shopper is sent. Returns it, and the nearest second that it
+// took.
+fn listen() -> (Text, Int) {
+  start = checkpoint().at
+  text = write_bytes("shopper", "", 1h).bytes().utf8_lossy()
+  (text, (checkpoint().at - start + 500) / 1000)
+}
+
+test "a withdrawal comes at once, and the correction once the new item has been read"
+    with scenarios {
+  with_server(() => {
+    point_at_pay_now()
+    expect send("shopper", "rate 30\nfocus 6\n") == "withdrawn 1 moved\n"
+
+    // "We never keep it, text" is five words, at two seconds each.
+    (text, seconds) = listen()
+    expect text.starts_with("directions 2 1 6 7 ") and seconds == 10
+  })
+}
+
+test "directions wait for the reader to stop, and start from where the shopper is then"
+    with scenarios {
+  with_server(() => {
+    pair_at_checkout()
+    expect send("shopper", "speaking\n") == ""
+    expect send("helper", "point 1 8\npoint 1 7\n") == "pointing 8\npointing 7\n"
+    expect send("shopper", "focus 3\n") == ""
+    wait(10m)
+    expect send("shopper", "quiet\nfocus") == ""
+    expect send("shopper", " 5\nquiet\n")
+      == "directions 1 1 5 7 f Press F, to reach Pay now, button.\n"
+  })
+}
+
+test "a rate that's out of range is a bad line" with scenarios {
+  with_server(() => {
+    _ = pair()
+    expect send("shopper", "rate {each("0", "9", "2001", "-1", "fast")}\n") == "bye bad-line\n"
   })
 }

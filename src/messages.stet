@@ -2,6 +2,7 @@
 import ./guide { Directions, Update }
 import ./page { Focus, Kind, Page }
 import ./phrase { Phrase }
+import ./speech { WordsPerMinute }
 
 pub type FromShopper =
   | page(title: Phrase)
@@ -10,6 +11,9 @@ pub type FromShopper =
   | end
   | focus(Focus)
   | away
+  | rate(WordsPerMinute)
+  | speaking
+  | quiet
   | repeat
   | cancel
   | dismiss

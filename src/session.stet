@@ -3,6 +3,7 @@ import ./guide { Guide, Update }
 import ./messages { FromHelper, FromShopper, Guidance, Refusal, ToHelper, ToShopper }
 import ./page { Focus, Kind, Page, PageError }
 import ./phrase { Phrase }
+import ./speech { Speech }
 import ./wording
 
 pub data Mail { to_shopper: List<ToShopper> = [], to_helper: List<ToHelper> = [] }
@@ -16,6 +17,7 @@ pub type Session {
   view: View = :blank,
   pages_begun: Int = 0,
   guide: Guide = Guide.new(),
+  speech: Speech = Speech.new(),
   mail: Mail = Mail {},
 }
   // Routes are worked out on the page that the shopper last sent, and on no other.
@@ -26,11 +28,11 @@ pub fn Session.new() -> Session { Session {} }
 // Returns what there is to send since the last call.
 pub fn Session.take_mail(edit self) -> Mail { replace(edit @mail, Mail {}) }
 
-pub fn Session.hear_shopper(edit self, message: FromShopper) {
+pub fn Session.hear_shopper(edit self, message: FromShopper, now: MonotonicTime) {
   // Reporting what's in a private field changes nothing, and sends nothing to anyone.
   claim if message is :value(item, _) and (old self).is_private(item) { identical(self, old self) }
 
-  @obey_shopper(message) catch e {
+  @obey_shopper(message, now) catch e {
     @drop_page(match e {
       Refusal(refusal) => refusal
       PageError(error) => refusal_for(error)
@@ -51,14 +53,17 @@ table refusal_for(error: PageError) -> Refusal {
   :not_a_field  => :not_a_field
 }
 
-fn Session.obey_shopper(edit self, message: FromShopper) {
+fn Session.obey_shopper(edit self, message: FromShopper, now: MonotonicTime) {
   match message {
     :page(title) => @begin_page(title)
     :item(kind, label) => @add_item(kind, label)
     :value(item, text) => @set_value(item, text)
     :end => @show_page()
-    :focus(focus) => @move_to(focus)
+    :focus(focus) => @move_to(focus, now)
     :away => @set_focus(none)
+    :rate(rate) => @speech.set_rate(rate)
+    :speaking => @speech.reader_started()
+    :quiet => @speech.reader_stopped()
     :repeat => @announce(@guide.withdraw(:repeated))
     :cancel => @point_at(none)
     :dismiss => {
@@ -107,15 +112,16 @@ fn Session.change_view(edit self, take next: View) {
   if was_shown { @tell_helper(:no_page) }
 }
 
-fn Session.move_to(edit self, focus: Focus) {
+fn Session.move_to(edit self, focus: Focus, now: MonotonicTime) {
   :shown(page) = @view else fail Refusal.out_of_order
-  if focus.item >= page.items.size { fail Refusal.no_such_item }
+  item = page.items.get(focus.item) else fail Refusal.no_such_item
+  if focus.item != @guide.focus?.item { @speech.read_item(wording.reading(item), now) }
   @set_focus(focus)
 }
 
 fn Session.set_focus(edit self, focus: Focus?) {
   if focus?.item != @guide.focus?.item {
-    @tell_helper(if focus is some(now) { :focus(now.item) } else { :away })
+    @tell_helper(if focus is some(place) { :focus(place.item) } else { :away })
   }
 
   @announce(@guide.move_to(focus))
@@ -149,15 +155,27 @@ fn Session.point_at(edit self, target: Size?) {
   @tell_helper(:pointing(target))
 }
 
-// Sends what's waiting to be spoken.
-pub fn Session.speak(edit self) {
-  if @guide.is_due() { @give_directions() }
+// How long until `speak` has something to send, if nobody says anything first.
+pub fn Session.time_until_speech(self, now: MonotonicTime) -> Duration {
+  if not @guide.is_due() { return forever }
+  from = @speech.has_room_from() else return forever
+  if from <= now { 0s } else { from - now }
 }
 
-fn Session.give_directions(edit self) {
+// Sends the next thing that's waiting to be spoken, if the speech has room for it.
+pub fn Session.speak(edit self, now: MonotonicTime) {
+  claim if not (old @speech).has_room(now) { identical(self, old self) }
+
+  if @speech.has_room(now) and @guide.is_due() { @give_directions(now) }
+}
+
+fn Session.give_directions(edit self, now: MonotonicTime) {
+  proved require @speech.has_room(now)
+
   directions = @guide.give()
   :shown(page) = @view else panic("there's a focus only on a page that's shown")
   sentence = wording.sentence(directions.steps, page.items[directions.target])
+  @speech.say(sentence, now)
   @tell_both(:given(page.number, directions, sentence))
   if directions.steps.is_empty() { @announce(:arrived(directions.number)) }
 }

@@ -46,9 +46,15 @@ fn host_one_helper(edit connection: Connection, edit session: Session) -> Ending
   invitation = rooms.invite()
   connection.send("invite {invitation.code}\n")
   loop {
-    if next_shopper_line(edit connection, invitation, forever) is some(line) {
+    timeout = if is_caught_up(connection) {
+      session.time_until_speech(Clock.monotonic())
+    } else {
+      forever
+    }
+
+    if next_shopper_line(edit connection, invitation, timeout) is some(line) {
       message = wire.parse_shopper(line) else return :bad_line
-      session.hear_shopper(message)
+      session.hear_shopper(message, Clock.monotonic())
       if message is :dismiss { return :helper_gone }
     }
 
@@ -57,8 +63,7 @@ fn host_one_helper(edit connection: Connection, edit session: Session) -> Ending
       if message is :left { return :helper_gone }
     }
 
-    // Input that's still unread may say that the shopper has moved on.
-    if connection.buffered_size() == 0 { session.speak() }
+    if is_caught_up(connection) { session.speak(Clock.monotonic()) }
 
     mail = session.take_mail()
     for_helper = mail.to_helper.map(wire.for_helper).join("")
@@ -70,6 +75,9 @@ fn host_one_helper(edit connection: Connection, edit session: Session) -> Ending
     }
   }
 }
+
+// Nothing is spoken while there's unread input, which may say that the shopper has moved on.
+fn is_caught_up(connection: Connection) -> Bool { connection.buffered_size() == 0 }
 
 // Returns none if the helper sends something first, the time runs out, or only part of a line
 // comes.

@@ -4,6 +4,7 @@ import ./messages { FromHelper, FromShopper, Guidance, ToHelper, ToShopper }
 import ./page { Focus, Kind, Page }
 import ./phrase
 import ./route { Step }
+import ./speech { WordsPerMinute }
 import ./wording
 
 pub type Greeting = shopper | helper(code: Text)
@@ -30,6 +31,9 @@ pub fn parse_shopper(line: Str) -> FromShopper? {
     ("end", "") => :end
     ("focus", rest) => :focus(try parse_focus(rest))
     ("away", "") => :away
+    ("rate", rate) => :rate(try WordsPerMinute.of(try parse_number(rate)))
+    ("speaking", "") => :speaking
+    ("quiet", "") => :quiet
     ("repeat", "") => :repeat
     ("cancel", "") => :cancel
     ("dismiss", "") => :dismiss

@@ -21,6 +21,9 @@ pub fn sentence(steps: [Step], target: Item) -> Text {
   "Press {presses.join(", then ")}, to reach {name(target)}."
 }
 
+// About what a screen reader says when the focus moves to the item.
+pub fn reading(item: Item) -> Text { "{item.label} {item.kind.spoken} {item.value}" }
+
 fn name(item: Item) -> Text {
   if item.label.is_empty() { return "an unlabeled {item.kind.spoken}" }
   "{opening_words(item.label)}, {item.kind.spoken}"
