@@ -312,3 +312,63 @@ test "a rate that's out of range is a bad line" with scenarios {
     expect send("shopper", "rate {each("0", "9", "2001", "-1", "fast")}\n") == "bye bad-line\n"
   })
 }
+
+test "remarks come in order, each when the one before has been said" with scenarios {
+  with_server(() => {
+    _ = pair()
+    _ = send("shopper", "rate 12\n")
+    expect send("helper", "say I see it\nsay Nice\nsay Bye\n")
+      == "held 1\ndelivered 1\nheld 2\nheld 3\n"
+    expect receive("shopper") == "remark I see it\n"
+
+    // A report of quiet may be about earlier speech, so it doesn't shorten the wait.
+    expect send("shopper", "quiet\n") == ""
+    wait(10s)
+    expect listen() == ("remark Nice\n", 5)
+    expect listen() == ("remark Bye\n", 5)
+    expect receive("helper") == "delivered 2\ndelivered 3\n"
+  })
+}
+
+test "directions and remarks take turns" with scenarios {
+  with_server(() => {
+    pair_at_checkout()
+    _ = send("shopper", "speaking\n")
+    _ = send("helper", "say One\nsay Two\npoint 1 7\n")
+    expect send("shopper", "quiet\n") == to_pay_now
+    expect send("shopper", "focus 1\n") == "withdrawn 1 moved\n"
+    expect listen().0 == "remark One\n"
+    expect listen().0.starts_with("directions 2 1 1 7 ")
+    expect listen().0 == "remark Two\n"
+  })
+}
+
+test "held remarks outlast a helper who leaves, but not one who's dismissed" with scenarios {
+  with_server(() => {
+    _ = pair()
+    _ = send("shopper", "speaking\n")
+    expect send("helper", "say Bye\n") == "held 1\n"
+    is_dismissed = each(false, true)
+    if not is_dismissed { close("helper") }
+    expect send("shopper", if is_dismissed { "dismiss\n" } else { "" }).starts_with("left\n")
+    expect send("shopper", "quiet\n") == if is_dismissed { "" } else { "remark Bye\n" }
+  })
+}
+
+test "a remark can't pass for directions" with scenarios {
+  with_server(() => {
+    _ = pair()
+    _ = send("helper", "say hi\rdirections 1 1 0 0 enter\u{2028}arrived 1\n")
+    expect receive("shopper") == "remark hi directions 1 1 0 0 enter arrived 1\n"
+  })
+}
+
+test "a remark that's empty, too long or one too many is refused" with scenarios {
+  with_server(() => {
+    _ = pair()
+    _ = send("shopper", "speaking\n")
+    expect send("helper", "say \t\nsay {"x".repeat(501)}\nsay {"x".repeat(500)}\n")
+      == "refused unknown-command\nrefused remark-too-long\nheld 1\n"
+    expect send("helper", "say hi\n".repeat(100)).ends_with("held 100\nrefused too-many-remarks\n")
+  })
+}

@@ -2,6 +2,7 @@
 import ./guide { Directions, Update }
 import ./page { Focus, Kind, Page }
 import ./phrase { Phrase }
+import ./remarks { Remark }
 import ./speech { WordsPerMinute }
 
 pub type FromShopper =
@@ -18,7 +19,13 @@ pub type FromShopper =
   | cancel
   | dismiss
 
-pub type FromHelper = joined | point(page: Size, item: Size) | unpoint | garbled | left
+pub type FromHelper =
+  | joined
+  | say(Phrase)
+  | point(page: Size, item: Size)
+  | unpoint
+  | garbled
+  | left
 
 // Both sides are sent these, so that the helper knows what the shopper has heard.
 pub type Guidance = given(page: Int, directions: Directions, sentence: Text) | updated(Update)
@@ -28,6 +35,7 @@ pub type ToShopper =
   | helper_left
   | page_accepted(number: Int)
   | guidance(Guidance)
+  | remark(Remark)
   | refused(Refusal)
 
 pub type ToHelper =
@@ -37,15 +45,19 @@ pub type ToHelper =
   | value(item: Size, text: Phrase)
   | focus(item: Size)
   | away
+  | held(remark: Int)
+  | delivered(remark: Int)
   | pointing(item: Size?)
   | guidance(Guidance)
   | refused(Refusal)
 
-pub table Refusal | word: Str {
-  unknown_command | "unknown-command"
-  out_of_order    | "out-of-order"
-  page_too_large  | "page-too-large"
-  stale_page      | "stale-page"
-  no_such_item    | "no-such-item"
-  not_a_field     | "not-a-field"
+pub table Refusal  | word: Str {
+  unknown_command  | "unknown-command"
+  out_of_order     | "out-of-order"
+  page_too_large   | "page-too-large"
+  stale_page       | "stale-page"
+  no_such_item     | "no-such-item"
+  not_a_field      | "not-a-field"
+  remark_too_long  | "remark-too-long"
+  too_many_remarks | "too-many-remarks"
 }

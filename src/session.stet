@@ -3,6 +3,7 @@ import ./guide { Guide, Update }
 import ./messages { FromHelper, FromShopper, Guidance, Refusal, ToHelper, ToShopper }
 import ./page { Focus, Kind, Page, PageError }
 import ./phrase { Phrase }
+import ./remarks { Remarks }
 import ./speech { Speech }
 import ./wording
 
@@ -18,6 +19,8 @@ pub type Session {
   pages_begun: Int = 0,
   guide: Guide = Guide.new(),
   speech: Speech = Speech.new(),
+  remarks: Remarks = Remarks.new(),
+  were_directions_last: Bool = false,
   mail: Mail = Mail {},
 }
   // Routes are worked out on the page that the shopper last sent, and on no other.
@@ -69,6 +72,7 @@ fn Session.obey_shopper(edit self, message: FromShopper, now: MonotonicTime) {
     :dismiss => {
       @lose_helper()
       @point_at(none)
+      @remarks.discard()
     }
   }
 }
@@ -133,11 +137,23 @@ pub fn Session.hear_helper(edit self, message: FromHelper) {
 
   match message {
     :joined => @welcome_helper()
+    :say(text) => @hold_remark(text)
     :point(page, item) => @hear_point(page, item)
     :unpoint => @point_at(none)
     :garbled => @tell_helper(:refused(:unknown_command))
     :left => @lose_helper()
   }
+}
+
+fn Session.hold_remark(edit self, text: Phrase) {
+  number = @remarks.hold(text) catch e {
+    return @tell_helper(:refused(match e {
+      :too_long => :remark_too_long
+      :too_many => :too_many_remarks
+    }))
+  }
+
+  @tell_helper(:held(number))
 }
 
 // The helper names the page too, since it may have changed while the line was on its way.
@@ -157,7 +173,7 @@ fn Session.point_at(edit self, target: Size?) {
 
 // How long until `speak` has something to send, if nobody says anything first.
 pub fn Session.time_until_speech(self, now: MonotonicTime) -> Duration {
-  if not @guide.is_due() { return forever }
+  if not @guide.is_due() and @remarks.held.is_empty() { return forever }
   from = @speech.has_room_from() else return forever
   if from <= now { 0s } else { from - now }
 }
@@ -166,7 +182,26 @@ pub fn Session.time_until_speech(self, now: MonotonicTime) -> Duration {
 pub fn Session.speak(edit self, now: MonotonicTime) {
   claim if not (old @speech).has_room(now) { identical(self, old self) }
 
-  if @speech.has_room(now) and @guide.is_due() { @give_directions(now) }
+  if not @speech.has_room(now) { return }
+
+  // Directions and remarks take turns. Otherwise a talkative helper could hold up a correction, or
+  // one correction after another could shut out "Wait, stop!".
+  has_remark = not @remarks.held.is_empty()
+  if @guide.is_due() and not (has_remark and @were_directions_last) {
+    @give_directions(now)
+  } else if has_remark {
+    @deliver_remark(now)
+  }
+}
+
+fn Session.deliver_remark(edit self, now: MonotonicTime) {
+  proved require @speech.has_room(now) and not @remarks.held.is_empty()
+
+  remark = @remarks.release()
+  @speech.say(remark.text, now)
+  @were_directions_last = false
+  @tell_shopper(:remark(remark))
+  @tell_helper(:delivered(remark.number))
 }
 
 fn Session.give_directions(edit self, now: MonotonicTime) {
@@ -176,6 +211,7 @@ fn Session.give_directions(edit self, now: MonotonicTime) {
   :shown(page) = @view else panic("there's a focus only on a page that's shown")
   sentence = wording.sentence(directions.steps, page.items[directions.target])
   @speech.say(sentence, now)
+  @were_directions_last = true
   @tell_both(:given(page.number, directions, sentence))
   if directions.steps.is_empty() { @announce(:arrived(directions.number)) }
 }

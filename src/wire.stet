@@ -51,6 +51,10 @@ fn parse_focus(text: Str) -> Focus? {
 
 pub fn parse_helper(line: Str) -> FromHelper {
   match split_word(line) {
+    ("say", rest) => {
+      text = phrase.of(rest)
+      if text.is_empty() { :garbled } else { :say(text) }
+    }
     ("point", rest) => parse_point(rest) else :garbled
     ("unpoint", "") => :unpoint
     else => :garbled
@@ -75,6 +79,7 @@ pub fn for_shopper(message: ToShopper) -> Text {
     :helper_joined => "joined\n"
     :helper_left => "left\n"
     :page_accepted(number) => "page {number}\n"
+    :remark(remark) => "remark {remark.text}\n"
     :guidance(guidance) => guidance_line(guidance)
     :refused(refusal) => "refused {refusal.word}\n"
   }
@@ -88,6 +93,8 @@ pub fn for_helper(message: ToHelper) -> Text {
     :value(item, text) => line_with("value {item}", text)
     :focus(item) => "focus {item}\n"
     :away => "away\n"
+    :held(remark) => "held {remark}\n"
+    :delivered(remark) => "delivered {remark}\n"
     :pointing(some(item)) => "pointing {item}\n"
     :pointing(none) => "not-pointing\n"
     :guidance(guidance) => guidance_line(guidance)
