@@ -4,6 +4,7 @@ import ./messages { FromHelper, FromShopper, Guidance, Refusal, ToHelper, ToShop
 import ./page { Focus, Kind, Page, PageError }
 import ./phrase { Phrase }
 import ./remarks { Remarks }
+import ./route { leads }
 import ./speech { Speech }
 import ./wording
 
@@ -31,9 +32,27 @@ pub fn Session.new() -> Session { Session {} }
 // Returns what there is to send since the last call.
 pub fn Session.take_mail(edit self) -> Mail { replace(edit @mail, Mail {}) }
 
+// If directions stood before and stand no longer, the shopper's mail says so.
+spec fn reports_lapse(before: Session, after: Session) -> Bool {
+  held = before.guide.standing else return true
+  after.guide.standing?.number == held.number
+    or any message in after.mail.to_shopper { ends_directions(message, held.number) }
+}
+
+spec fn ends_directions(message: ToShopper, number: Int) -> Bool {
+  message is :guidance(:updated(:arrived(ended) | :withdrawn(ended, _))) and ended == number
+}
+
+// How many of the messages in the shopper's mail are to be spoken.
+spec fn Session.speech_count(self) -> Int {
+  @mail.to_shopper.count(message => message is :remark(_) | :guidance(:given(_, _, _)))
+}
+
 pub fn Session.hear_shopper(edit self, message: FromShopper, now: MonotonicTime) {
   // Reporting what's in a private field changes nothing, and sends nothing to anyone.
   claim if message is :value(item, _) and (old self).is_private(item) { identical(self, old self) }
+  claim reports_lapse(old self, self)
+  claim @speech_count() == (old self).speech_count()
 
   @obey_shopper(message, now) catch e {
     @drop_page(match e {
@@ -134,6 +153,8 @@ fn Session.set_focus(edit self, focus: Focus?) {
 pub fn Session.hear_helper(edit self, message: FromHelper) {
   // Nothing that a helper sends changes the page or moves the focus.
   claim identical(@view, old @view) and @guide.focus == old @guide.focus
+  claim reports_lapse(old self, self)
+  claim @speech_count() == (old self).speech_count()
 
   match message {
     :joined => @welcome_helper()
@@ -180,7 +201,26 @@ pub fn Session.time_until_speech(self, now: MonotonicTime) -> Duration {
 
 // Sends the next thing that's waiting to be spoken, if the speech has room for it.
 pub fn Session.speak(edit self, now: MonotonicTime) {
-  claim if not (old @speech).has_room(now) { identical(self, old self) }
+  spec has_turn =
+    (old @speech).has_room(now) and ((old @guide).is_due() or not (old @remarks.held).is_empty())
+  claim if has_turn {
+    @speech_count() == (old self).speech_count() + 1
+  } else {
+    identical(self, old self)
+  }
+
+  claim if has_turn {
+    match @mail.to_shopper[(old @mail.to_shopper).size] {
+      :remark(remark) => old @remarks.held == [remark] + @remarks.held
+      :guidance(:given(number, directions, _)) => @remarks.held == old @remarks.held
+        and @view is :shown(page)
+        and number == page.number
+        and @guide.focus == directions.from
+        and old @guide.target == directions.target
+        and leads(page.kinds(), directions.from, directions.steps, directions.target)
+      else => false
+    }
+  }
 
   if not @speech.has_room(now) { return }
 
