@@ -1,8 +1,65 @@
-// Tries the built relay over real sockets. It's run in an empty folder, with the program's path in
-// PROGRAM and a free port in PORT.
+// Tries the built relay over real sockets, with the largest page and with many sessions at once.
+// It's run in an empty folder, with the program's path in PROGRAM and a free port in PORT.
 import exec
 import net
 import settings
+import tasks
+
+unique type Client { socket: net.Conn, unread: List<u8> = [] }
+
+fn connect(port: net.Port, greeting: Str) -> Client {
+  client = Client { socket: net.connect("127.0.0.1", port) }
+  client.send(greeting)
+  client
+}
+
+fn Client.send(self, lines: Str) { @socket.add("{lines}\n".bytes) }
+
+// Skips to the next line that begins with `start`, and returns the rest of it.
+fn Client.read_to(edit self, start: Str) -> Text {
+  loop {
+    while @unread.find('\n') is some(end) {
+      line = @unread[..end].utf8_lossy()
+      @unread.remove_range(0, end + 1)
+      if line.contains("hunter2") { panic("a private value was sent on") }
+      if line.strip_prefix(start) is some(rest) { return rest }
+      if line.starts_with("refused") { panic("{line}, in place of {start}") }
+    }
+
+    @unread.append(@socket.next() else panic("the connection closed before {start}"))
+  }
+}
+
+fn pair(port: net.Port) -> (Client, Client) {
+  var shopper = connect(port, "shopper\nrate 2000")
+  var helper = connect(port, "helper {shopper.read_to("invite ")}")
+  _ = helper.read_to("welcome")
+  (shopper, helper)
+}
+
+// It has 10,000 items and nearly 1 MiB of labels, and every tenth item is a heading.
+fn cross_largest_page(port: net.Port) {
+  var (shopper, helper) = pair(port)
+  label = "x".repeat(104)
+  section = "item heading {label}\n{"item link {label}\n".repeat(8)}item private {label}\n"
+  shopper.send("page Everything\n{section.repeat(1000)}value 9 hunter2\nend\nfocus 0\nquiet")
+  _ = helper.read_to("item 9999 private")
+  _ = helper.read_to("focus 0")
+  helper.send("point 1 5000")
+  _ = shopper.read_to("directions 1 1 0 5000 h*500 ")
+  for item in 10..=5000 by 10 { shopper.send("focus {item}") }
+  _ = shopper.read_to("arrived 1")
+  _ = helper.read_to("arrived 1")
+}
+
+fn shop(port: net.Port, number: Int) {
+  var (shopper, helper) = pair(port)
+  shopper.send("page Shop {number}\nitem text Hi\nitem button Buy {number}\nend\nfocus 0")
+  if helper.read_to("page 1 ") != "Shop {number}" { panic("another shopper's page") }
+  helper.send("point 1 1\nsay Hello {number}\nsay Bye {number}")
+  if not shopper.read_to("directions 1 1 0 1 ").contains("Buy {number},") { panic("wrong item") }
+  if shopper.read_to("remark Bye ") != "{number}" { panic("another helper's remark") }
+}
 
 fn main() {
   program = Env.get("PROGRAM") else panic("PROGRAM isn't set")
@@ -12,8 +69,10 @@ fn main() {
     else panic("the server didn't start")
   if Exec.stream(server, :output)?.next() is none { panic("the server didn't start") }
 
-  shopper = net.connect("127.0.0.1", port)
-  shopper.add("shopper\n".bytes)
-  if not (shopper.next() else []).starts_with("invite ") { panic("no invitation") }
+  tasks.limit_waits(50s, () => {
+    cross_largest_page(port)
+    _ = tasks.map_index(50, number => shop(port, number))
+  })
+
   if exec.stop(server, :term, 10s) is not :exited(0) { panic("the server didn't stop cleanly") }
 }
