@@ -5,8 +5,11 @@ import shared_state { Queue, SharedState, Table, Visitor }
 import tasks
 import ./messages { FromHelper }
 
-// How far a helper may fall behind, in bytes.
+// How far a helper may fall behind, in bytes of memory.
 const max_backlog = 4 << 20
+
+// Each text is charged for its place in the queue too, which is most of what a short one takes.
+fn memory_for(text: Str) -> Int { text.size + 64 }
 
 const room_changed = tasks.Notify.new()
 
@@ -15,7 +18,7 @@ type Room {
   // This stays short, since a helper's connection waits for it to empty before it reads on.
   from_helper: List<FromHelper> = [],
   to_helper: Queue<Text> = Queue(),
-  backlog: Int = 0,  // the bytes in `to_helper`
+  backlog: Int = 0,  // the memory for `to_helper`
 }
 
 pub type State { rooms: Table<Text, Room> = Table() }
@@ -65,8 +68,8 @@ pub fn Invitation.receive(self) -> List<FromHelper> {
 pub fn Invitation.send(self, text: Str) -> Bool {
   shared_state.change(Rooms, (state, tx) => {
     edit room = state.rooms.at_to_edit(@code)
-    if room.backlog + text.size > max_backlog { return false }
-    room.backlog += text.size
+    if room.backlog + memory_for(text) > max_backlog { return false }
+    room.backlog += memory_for(text)
     room.to_helper.push_back(text)
     tx.wake_all(changes(@code))
     true
@@ -121,6 +124,6 @@ pub fn Seat.receive(self) -> Text? {
 fn State.take_for_helper(edit self, code: Str) -> Text? {
   edit room = try @rooms.get_to_edit(code)
   text = try room.to_helper.pop_front()
-  room.backlog -= text.size
+  room.backlog -= memory_for(text)
   text
 }
