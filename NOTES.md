@@ -15,3 +15,20 @@
 4. My helper never learns what's in a private field.
 5. Nothing from my helper talks over my speech, and the remarks that wait reach me in order, once.
 6. Only the one helper I invited sees my page, and only until I dismiss them.
+
+## Other rules
+- Any move but the next step withdraws the directions, unless it lands on the target. The pointer
+  stays, and new directions follow once the speech has room.
+- Speech takes a word's time for each word, or for each 6 bytes if that's longer. A move counts as
+  reading the new item aloud, until `quiet`. After `speaking`, only `quiet` makes room.
+- `quiet` and a new rate don't shorten the time allowed for what the relay has already sent.
+- When directions and remarks are both waiting, they take turns.
+- Held remarks outlast a page change. They and the pointer outlast a helper who leaves, but `dismiss`
+  drops both.
+- Whenever a helper goes, the shopper gets a new code. A helper who falls 4 MiB behind is dropped.
+- After a shopper's line is refused, the relay forgets the page, and ignores lines about it until the
+  next `page`. A shopper's line that can't be read at all ends the session.
+- A session may be silent for any time, but a first line or a half-sent line has 60 seconds.
+- Control characters and direction marks in any text become spaces.
+- Directions name an item by at most the first 80 bytes of its label.
+- The helper can tell that the focus is on a private field, and when held remarks are delivered.
