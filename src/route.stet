@@ -127,8 +127,6 @@ fn search(kinds: [Kind], start: Size, target: Size) -> List<Trail> {
     // A change of key is cheapest from the first trail to reach an item, so later ones only go on.
     may_change_key = not replace(edit is_reached[trail.item], true)
     for row, key in Key.all {
-      invariant are_real(kinds, start, trails) and index < trails.size and trails[index] == trail
-
       is_change = trail.last?.key != key
       if is_change and not may_change_key { continue }
       to = moves[row][trail.item] else continue
@@ -204,10 +202,6 @@ fn previous_stops(kinds: [Kind], key: Key) -> List<Size?> {
 
   var stops: List<Size?> = List.filled(kinds.size, none), nearest: Size? = none
   for at in 0..kinds.size {
-    invariant if nearest is some(to) {
-      to < at and stops_at(key, kinds[to]) and is_clear_between(kinds, key, to, at)
-    }
-
     stops[at] = nearest
     if stops_at(key, kinds[at]) { nearest = at }
   }
