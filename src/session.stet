@@ -54,11 +54,28 @@ pub fn Session.hear_shopper(edit self, message: FromShopper, now: MonotonicTime)
   claim reports_lapse(old self, self)
   claim @speech_count() == (old self).speech_count()
 
+  // The relay's page and focus are the ones reported, or else it has none.
+  claim @view is :dropped or match message {
+    :page(_) => @view is :loading(page) and page.items.is_empty() and @guide.focus is none
+    :item(kind, _) => @view is :loading(page) and page.kinds() == (old self).kinds() + [kind]
+    :end => @view is :shown(page) and page.kinds() == (old self).kinds()
+    :focus(focus) => @guide.focus == focus and @kinds() == (old self).kinds()
+    :away => @guide.focus is none and @kinds() == (old self).kinds()
+    else => @guide.focus == old @guide.focus and @kinds() == (old self).kinds()
+  }
+
   @obey_shopper(message, now) catch e {
     @drop_page(match e {
       Refusal(refusal) => refusal
       PageError(error) => refusal_for(error)
     })
+  }
+}
+
+spec fn Session.kinds(self) -> [Kind] {
+  match @view {
+    :loading(page) | :shown(page) => page.items.map(item => item.kind)
+    :blank | :dropped => []
   }
 }
 
@@ -156,6 +173,15 @@ pub fn Session.hear_helper(edit self, message: FromHelper) {
   claim reports_lapse(old self, self)
   claim @speech_count() == (old self).speech_count()
 
+  // Pointing counts just if it names an item of the page that's shown now.
+  claim if message is :point(number, item) {
+    if @view is :shown(page) and page.number == number and item < page.items.size {
+      @guide.target == item
+    } else {
+      @guide.target == old @guide.target
+    }
+  }
+
   match message {
     :joined => @welcome_helper()
     :say(text) => @hold_remark(text)
@@ -212,9 +238,11 @@ pub fn Session.speak(edit self, now: MonotonicTime) {
   claim if has_turn {
     match @mail.to_shopper[(old @mail.to_shopper).size] {
       :remark(remark) => old @remarks.held == [remark] + @remarks.held
-      :guidance(:given(number, directions, _)) => @remarks.held == old @remarks.held
+        and @speech.relay_ends == now + @speech.time_to_say(remark.text)
+      :guidance(:given(number, directions, sentence)) => @remarks.held == old @remarks.held
         and @view is :shown(page)
         and number == page.number
+        and @speech.relay_ends == now + @speech.time_to_say(sentence)
         and @guide.focus == directions.from
         and old @guide.target == directions.target
         and leads(page.kinds(), directions.from, directions.steps, directions.target)
