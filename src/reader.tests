@@ -45,3 +45,41 @@ pub fn lowest_costs(kinds: [Text], from: Int) -> List<Int> {
     if costs == before { return costs }
   }
 }
+
+// What a listener makes of spoken directions: each key to press, and what they expect to reach.
+pub data Heard { keys: List<Text>, destination: Text }
+
+pub fn listen_to(sentence: Str) -> Heard {
+  words = sentence.strip_suffix(".") else panic("unfinished: {sentence}")
+  if words.strip_prefix("You are on ") is some(destination) {
+    return Heard { keys: [], destination }
+  }
+
+  (presses, destination) =
+    (words.strip_prefix("Press ") else panic("not directions: {sentence}")).cut_text(", to reach ")
+  Heard {
+    keys: presses.split_text(", then ").flat_map(keys_for),
+    destination: destination else panic("no destination: {sentence}"),
+  }
+}
+
+// Takes "Shift H", or "Shift H 3 times".
+fn keys_for(words: Str) -> List<Text> {
+  repeated = words.strip_suffix(" times") else return [key_named(words)]
+  (name, count) = repeated.cut_last(' ')
+  List.filled(count?.to_int() else panic("no count: {words}"), key_named(name))
+}
+
+fn key_named(name: Str) -> Text {
+  match name {
+    "H" | "F" | "K" | "Escape" => name.lower_ascii()
+    "Shift H" => "shift+h"
+    "Shift F" => "shift+f"
+    "Shift K" => "shift+k"
+    "Down Arrow" => "down"
+    "Up Arrow" => "up"
+    "Control Home" => "ctrl+home"
+    "Control End" => "ctrl+end"
+    else => panic("{name} isn't a key that only moves")
+  }
+}

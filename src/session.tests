@@ -101,7 +101,11 @@ fn Play.read(edit self, line: Str) {
     ["directions", number, page, from, to, keys, ..] => {
       expect @held is none and page.to_int() == @page_number
       expect from.to_int() == @at and to.to_int() == @target
-      @held = Held { number, keys: expand(keys) }
+
+      // The shopper goes by what they hear, and their program by the list of keys.
+      heard = reader.listen_to(words[6..].join(" "))
+      expect heard.keys == expand(keys)
+      @held = Held { number, keys: heard.keys }
       @hear(words.size - 6)
     }
     ["progress", number, at, keys] => {

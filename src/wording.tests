@@ -1,0 +1,43 @@
+import ./page { Focus, Kind, Page }
+import ./phrase
+import ./reader
+
+fn item(kind: Kind, label: Str) -> Item {
+  var shop = Page.new(1, "Shop")
+  shop.add(kind, phrase.of(label))
+  shop.items[0]
+}
+
+// The wording doesn't depend on where the keys land.
+fn steps_for(keys: [Key]) -> List<Step> { keys.map(key => Step { key, to: Focus { item: 0 } }) }
+
+test "every key is spoken as itself, whether it's pressed once or many times" {
+  key = each(Key.all)
+  keys = List.filled(each(1, 2, 10, 9999), key)
+  heard = reader.listen_to(sentence(steps_for(keys), item(:link, "Help")))
+  expect heard.keys == keys.map(pressed => "{pressed.word}")
+}
+
+test "a listener presses just the keys of the route, in order" (keys: List<Key>) {
+  heard = reader.listen_to(sentence(steps_for(keys), item(:link, "Help")))
+  expect heard.keys == keys.map(key => "{key.word}")
+  expect heard.destination == "Help, link"
+}
+
+test "a key that comes back is named again" {
+  expect sentence(steps_for([:escape, :up, :up, :previous_link, :up]), item(:text, "Total"))
+    == "Press Escape, then Up Arrow 2 times, then Shift K, then Up Arrow, to reach Total, text."
+}
+
+test "the destination is named by its own kind" {
+  expect Kind.all.map(kind => sentence([], item(kind, "Pay"))) == [
+    "You are on Pay, text.",
+    "You are on Pay, heading.",
+    "You are on Pay, link.",
+    "You are on Pay, button.",
+    "You are on Pay, field.",
+    "You are on Pay, private field.",
+    "You are on Pay, heading link.",
+    "You are on Pay, heading button.",
+  ]
+}
