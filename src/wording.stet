@@ -8,8 +8,33 @@ const max_label_size = 80
 // One key, pressed several times in a row.
 pub data Run { key: Key, count: Int }
 
+spec fn repeated(count: Int, key: Key) -> List<Key> { range_list(0, max(count, 0)).map(_ => key) }
+
 pub fn runs(steps: [Step]) -> List<Run> {
-  steps.chunks_by(step => step.key).map(same => Run { key: same[0].key, count: same.size })
+  // Pressing each run's key as often as it says is pressing the steps' keys.
+  claim result.flat_map(run => repeated(run.count, run.key)) == steps.map(step => step.key)
+
+  found = steps.chunks_by(step => step.key).map(same => Run { key: same[0].key, count: same.size })
+  proof chunks_spell_keys(steps)
+  proof flat_map_same(
+    found,
+    run => repeated(run.count, run.key),
+    steps.chunks_by(step => step.key),
+    same => repeated(same.size, same[0].key),
+  )
+  found
+}
+
+proof fn chunks_spell_keys(steps: [Step]) {
+  claim steps.chunks_by(step => step.key).flat_map(same => repeated(same.size, same[0].key))
+    == steps.map(step => step.key)
+  decreases steps.size
+
+  if steps.size > 0 {
+    first = steps.chunks_by(step => step.key)[0]
+    prove repeated(first.size, first[0].key) == first.map(step => step.key)
+    chunks_spell_keys(steps[first.size..])
+  }
 }
 
 pub fn sentence(steps: [Step], target: Item) -> Text {
