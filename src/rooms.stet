@@ -40,6 +40,9 @@ pub fn changes(code: Str) -> tasks.Notify { room_changed.derive_from_text(code) 
 pub unique type Invitation { pub readonly code: Text } cleanup close(code)
 
 pub fn invite() -> Invitation {
+  // The code spells out 16 fresh random bytes, so nobody can guess it.
+  claim last Random.bytes returned secret and secret.size == 16 and result.code == codec.hex(secret)
+
   code = codec.hex(Random.bytes(16))
   shared_state.change(Rooms, (state, _) => state.rooms.put(code, Room {}))
   Invitation { code }

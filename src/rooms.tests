@@ -6,3 +6,20 @@ test "short lines fill a helper's backlog by the memory that they take" with Roo
   expect sent_count == (4 << 20) / 72
   expect seat.receive() == "focus 1\n" and invitation.send("focus 2\n")
 }
+
+test "a code is all of 16 random bytes" with Rooms = new() {
+  Random.bytes.answer_next(List.filled_by(16, at => u8(at * 17)))
+  expect invite().code == "00112233445566778899aabbccddeeff"
+}
+
+// This goes by the codes alone, as a stranger who has collected some would.
+test "no digit of a code is fixed, or follows from one other digit" with Rooms = new() {
+  codes = List.filled_by(500, _ => copy invite().code)
+  expect Set.of(codes).size == 500
+  for first in 0..32 {
+    for second in 0..first {
+      // 500 random pairs of digits take about 220 of the 256 values.
+      expect Set.of(codes.map(code => (code[first], code[second]))).size > 180
+    }
+  }
+}
