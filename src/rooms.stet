@@ -22,6 +22,31 @@ type Room {
 }
 
 pub type State { rooms: Table<Text, Room> = Table() }
+  // A code that has been used never admits anyone again, for as long as its room lasts.
+  claim every method except [visit_tables] {
+    every code: Text {
+      if (old self).is_taken(code) { not @is_vacant(code) }
+    }
+  }
+  // Only a new invitation makes a room, so one that has closed stays closed.
+  claim every method except [open, visit_tables] {
+    every code: Text {
+      if @rooms.has(code) { (old @rooms).has(code) }
+    }
+  }
+
+spec fn State.is_vacant(self, code: Str) -> Bool {
+  @rooms.get(code) is some(room) and not room.is_taken
+}
+
+spec fn State.is_taken(self, code: Str) -> Bool { @rooms.get(code) is some(room) and room.is_taken }
+
+// Nothing that's done with one code reaches another shopper's room.
+spec fn changes_only(code: Str, before: State, after: State) -> Bool {
+  every other: Text {
+    other == code or identical(after.rooms.get(other), before.rooms.get(other))
+  }
+}
 
 pub shared port Rooms = SharedState<State>
 
@@ -42,17 +67,33 @@ pub unique type Invitation { pub readonly code: Text } cleanup close(code)
 pub fn invite() -> Invitation {
   // The code spells out 16 fresh random bytes, so nobody can guess it.
   claim last Random.bytes returned secret and secret.size == 16 and result.code == codec.hex(secret)
+  claim State.open(code: result.code) returned _
 
   code = codec.hex(Random.bytes(16))
-  shared_state.change(Rooms, (state, _) => state.rooms.put(code, Room {}))
+  shared_state.change(Rooms, (state, _) => state.open(code))
   Invitation { code }
 }
 
+fn State.open(edit self, code: Str) {
+  require not @rooms.has(code)
+  claim @is_vacant(code) and changes_only(code, old self, self)
+
+  @rooms.put(code, Room {})
+}
+
 fn close(code: Str) {
+  claim State.close(code: code) returned _
+
   shared_state.change(Rooms, (state, tx) => {
-    state.rooms.remove(code)
+    state.close(code)
     tx.wake_all(changes(code))
   })
+}
+
+fn State.close(edit self, code: Str) {
+  claim not @rooms.has(code) and changes_only(code, old self, self)
+
+  @rooms.remove(code)
 }
 
 pub fn Invitation.has_mail(self) -> Bool {
@@ -63,20 +104,36 @@ pub fn Invitation.receive(self) -> List<FromHelper> {
   if not @has_mail() { return [] }
   shared_state.change(Rooms, (state, tx) => {
     tx.wake_all(changes(@code))
-    replace(edit state.rooms.at_to_edit(@code).from_helper, [])
+    state.take_for_shopper(@code)
   })
+}
+
+fn State.take_for_shopper(edit self, code: Str) -> List<FromHelper> {
+  claim result == (old @rooms).at(code).from_helper and @rooms.at(code).from_helper.is_empty()
+  claim changes_only(code, old self, self)
+
+  replace(edit @rooms.at_to_edit(code).from_helper, [])
 }
 
 // Returns false if the helper has fallen too far behind to be sent this.
 pub fn Invitation.send(self, text: Str) -> Bool {
+  claim before State.post_to_helper(_, code, _) { code == @code }
+
   shared_state.change(Rooms, (state, tx) => {
-    edit room = state.rooms.at_to_edit(@code)
-    if room.backlog + memory_for(text) > max_backlog { return false }
-    room.backlog += memory_for(text)
-    room.to_helper.push_back(text)
-    tx.wake_all(changes(@code))
-    true
+    has_room = state.post_to_helper(@code, text)
+    if has_room { tx.wake_all(changes(@code)) }
+    has_room
   })
+}
+
+fn State.post_to_helper(edit self, code: Str, text: Str) -> Bool {
+  claim changes_only(code, old self, self)
+
+  edit room = @rooms.at_to_edit(code)
+  if room.backlog + memory_for(text) > max_backlog { return false }
+  room.backlog += memory_for(text)
+  room.to_helper.push_back(text)
+  true
 }
 
 // The helper's end of a room. However the connection ends, dropping it tells the shopper.
@@ -84,6 +141,9 @@ pub unique type Seat { pub readonly code: Text } cleanup post(code, :left)
 
 // Returns none if there's no such room, or a helper has already used it.
 pub fn join(code: Str) -> Seat? {
+  claim (result is not none) == (last State.admit(code: code) returned true)
+  claim State.admit(code: code) called and (result is none or result?.code == code)
+
   if not shared_state.change(Rooms, (state, _) => state.admit(code)) { return none }
   seat = Seat { code }
   seat.send(:joined)
@@ -91,16 +151,28 @@ pub fn join(code: Str) -> Seat? {
 }
 
 fn State.admit(edit self, code: Str) -> Bool {
+  claim result == (old self).is_vacant(code) and not @is_vacant(code)
+  claim changes_only(code, old self, self)
+
   edit room = @rooms.get_to_edit(code) else return false
   not replace(edit room.is_taken, true)
 }
 
 fn post(code: Str, message: FromHelper) {
   shared_state.change(Rooms, (state, tx) => {
-    edit room = state.rooms.get_to_edit(code) else return
-    room.from_helper.push(message)
+    state.post_to_shopper(code, message)
     tx.wake_all(changes(code))
   })
+}
+
+fn State.post_to_shopper(edit self, code: Str, message: FromHelper) {
+  claim @rooms.has(code) == (old @rooms).has(code) and changes_only(code, old self, self)
+  claim if (old @rooms).get(code) is some(room) {
+    @rooms.at(code).from_helper == room.from_helper + [message]
+  }
+
+  edit room = @rooms.get_to_edit(code) else return
+  room.from_helper.push(message)
 }
 
 pub fn Seat.send(self, message: FromHelper) { post(@code, message) }
@@ -121,10 +193,16 @@ pub fn Seat.has_news(self) -> Bool {
 }
 
 pub fn Seat.receive(self) -> Text? {
+  claim last State.take_for_helper(code: @code) returned text and result == text
+
   shared_state.change(Rooms, (state, _) => state.take_for_helper(@code))
 }
 
 fn State.take_for_helper(edit self, code: Str) -> Text? {
+  // A helper gets only what was sent to their own room, and nothing once that has closed.
+  claim result == (old @rooms).get(code)?.to_helper.first()
+  claim changes_only(code, old self, self)
+
   edit room = try @rooms.get_to_edit(code)
   text = try room.to_helper.pop_front()
   room.backlog -= memory_for(text)
