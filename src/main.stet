@@ -15,6 +15,10 @@ data Options is cli.Cli {
   listen: net.Address,  // where shoppers and helpers connect
 }
 
+// Nothing enters or leaves a room except through the two functions whose claims say when it may.
+claim never uses rooms.Invitation.send except [talk.host_one_helper]
+claim never uses rooms.Seat.receive except [talk.serve_helper]
+
 // The exit code is 2 for a bad option, and 1 for any other failure.
 fn main() {
   system.private_file_modes()

@@ -26,6 +26,8 @@ pub type Session {
 }
   // Routes are worked out on the page that the shopper last sent, and on no other.
   claim if @view is :shown(page) { @guide.kinds == page.kinds() } else { @guide.kinds.is_empty() }
+  // Nothing is addressed to a helper who has gone, or kept for one who has yet to come.
+  claim @has_helper or @mail.to_helper.is_empty()
 
 pub fn Session.new() -> Session { Session {} }
 
@@ -53,6 +55,13 @@ pub fn Session.hear_shopper(edit self, message: FromShopper, now: MonotonicTime)
   claim if message is :value(item, _) and (old self).is_private(item) { identical(self, old self) }
   claim reports_lapse(old self, self)
   claim @speech_count() == (old self).speech_count()
+
+  // Dismissing gets rid of the helper, and of all that they left waiting.
+  claim if message is :dismiss {
+    not @has_helper and @remarks.held.is_empty() and @guide.target is none
+  } else {
+    @has_helper == old @has_helper and @remarks.held == old @remarks.held
+  }
 
   // The relay's page and focus are the ones reported, or else it has none.
   claim @view is :dropped or match message {
@@ -172,6 +181,7 @@ pub fn Session.hear_helper(edit self, message: FromHelper) {
   claim identical(@view, old @view) and @guide.focus == old @guide.focus
   claim reports_lapse(old self, self)
   claim @speech_count() == (old self).speech_count()
+  claim @has_helper == (message is :joined or (old @has_helper and message is not :left))
 
   // Pointing counts just if it names an item of the page that's shown now.
   claim if message is :point(number, item) {

@@ -2,7 +2,7 @@
 import net
 import tasks
 import server/listener { Connection, EndReason }
-import ./rooms { Invitation }
+import ./rooms { Invitation, Seat }
 import ./session { Session }
 import ./wire
 
@@ -41,8 +41,23 @@ fn serve_shopper(edit connection: Connection) {
   connection.send("bye bad-line\n")
 }
 
+spec fn was_dismissed() -> Bool { wire.parse_shopper returned some(:dismiss) }
+
 // Invites a helper, and runs the session for as long as that invitation lasts.
 fn host_one_helper(edit connection: Connection, edit session: Session) -> Ending {
+  // The page goes only to the room that was just opened, and only until the shopper says `dismiss`.
+  claim rooms.invite.calls.size == 1
+  claim before Invitation.send(to, _) {
+    any rooms.invite returned own { own.code == to.code }
+  }
+
+  claim before Invitation.send(_, _) { not was_dismissed() }
+
+  // The room closes however this ends, and a dismissal doesn't wait for the connection.
+  claim after rooms.invite returned own { rooms.close(own.code) returned _ }
+  claim before next_shopper_line(_, _, _) { not was_dismissed() }
+  claim before Connection.send(_, _) { not was_dismissed() }
+
   invitation = rooms.invite()
   connection.send("invite {invitation.code}\n")
   loop {
@@ -103,6 +118,14 @@ fn next_shopper_line(
 }
 
 fn serve_helper(edit connection: Connection, code: Str) {
+  // Apart from a goodbye, a helper is sent only what comes from the room that their code opened.
+  claim before Seat.receive(seat) { rooms.join(code) returned some(_) and seat.code == code }
+  claim before Connection.send(_, bytes) {
+    bytes == "bye bad-code\n"
+      or bytes == "bye ended\n"
+      or (last Seat.receive returned some(text) and bytes == text)
+  }
+
   seat = rooms.join(code) else return connection.send("bye bad-code\n")
   changes = rooms.changes(code)
   loop {
