@@ -1,7 +1,7 @@
 // The rules of one shopper's session. The shopper's connection owns it, and nothing here waits.
 import ./guide { Guide, Update }
 import ./messages { FromHelper, FromShopper, Guidance, Refusal, ToHelper, ToShopper }
-import ./page { Focus, Kind, Page, PageError }
+import ./page { Focus, Item, Kind, Page, PageError }
 import ./phrase { Phrase }
 import ./remarks { Remarks }
 import ./route { leads }
@@ -32,7 +32,11 @@ pub type Session {
 pub fn Session.new() -> Session { Session {} }
 
 // Returns what there is to send since the last call.
-pub fn Session.take_mail(edit self) -> Mail { replace(edit @mail, Mail {}) }
+pub fn Session.take_mail(edit self) -> Mail {
+  claim identical(result, old @mail) and identical(self, Session { ..old self, mail: Mail {} })
+
+  replace(edit @mail, Mail {})
+}
 
 // If directions stood before and stand no longer, the shopper's mail says so.
 spec fn reports_lapse(before: Session, after: Session) -> Bool {
@@ -63,6 +67,18 @@ pub fn Session.hear_shopper(edit self, message: FromShopper, now: MonotonicTime)
     @has_helper == old @has_helper and @remarks.held == old @remarks.held
   }
 
+  // The estimate of the speech follows the shopper's reports, and only those.
+  claim @speech.relay_ends == old @speech.relay_ends
+  claim @speech.rate == if message is :rate(rate) { rate } else { old @speech.rate }
+  claim match message {
+    :speaking => @speech.reader_ends is none
+    :quiet => @speech.reader_ends is some(ends) and ends <= now
+    :focus(focus)
+      if (old self).new_item(focus) is some(item) and old @speech.reader_ends is not none =>
+        @speech.reader_ends == now + @speech.time_to_say(wording.reading(item))
+    else => @speech.reader_ends == old @speech.reader_ends
+  }
+
   // The relay's page and focus are the ones reported, or else it has none.
   claim @view is :dropped or match message {
     :page(_) => @view is :loading(page) and page.items.is_empty() and @guide.focus is none
@@ -86,6 +102,12 @@ spec fn Session.kinds(self) -> [Kind] {
     :loading(page) | :shown(page) => page.items.map(item => item.kind)
     :blank | :dropped => []
   }
+}
+
+// The item that this report moves the focus to, if it's on the page and the focus was elsewhere.
+spec fn Session.new_item(self, focus: Focus) -> Item? {
+  :shown(page) = @view else return none
+  if focus.item == @guide.focus?.item { none } else { page.items.get(focus.item) }
 }
 
 spec fn Session.is_private(self, item: Int) -> Bool {
@@ -177,8 +199,8 @@ fn Session.set_focus(edit self, focus: Focus?) {
 }
 
 pub fn Session.hear_helper(edit self, message: FromHelper) {
-  // Nothing that a helper sends changes the page or moves the focus.
-  claim identical(@view, old @view) and @guide.focus == old @guide.focus
+  // Nothing that a helper sends changes the page, moves the focus or makes room in the speech.
+  claim identical(@view, old @view) and @guide.focus == old @guide.focus and @speech == old @speech
   claim reports_lapse(old self, self)
   claim @speech_count() == (old self).speech_count()
   claim @has_helper == (message is :joined or (old @has_helper and message is not :left))
@@ -228,8 +250,18 @@ fn Session.point_at(edit self, target: Size?) {
   @tell_helper(:pointing(target))
 }
 
+spec fn Session.has_waiting(self) -> Bool {
+  not @remarks.held.is_empty()
+    or (@guide.focus is not none and @guide.target is not none and @guide.standing is none)
+}
+
 // How long until `speak` has something to send, if nobody says anything first.
 pub fn Session.time_until_speech(self, now: MonotonicTime) -> Duration {
+  // Nothing waits longer than the speech makes it.
+  claim if @has_waiting() and @speech.reader_ends is some(ends) {
+    now + result == max(now, max(ends, @speech.relay_ends))
+  }
+
   if not @guide.is_due() and @remarks.held.is_empty() { return forever }
   from = @speech.has_room_from() else return forever
   if from <= now { 0s } else { from - now }
@@ -237,8 +269,9 @@ pub fn Session.time_until_speech(self, now: MonotonicTime) -> Duration {
 
 // Sends the next thing that's waiting to be spoken, if the speech has room for it.
 pub fn Session.speak(edit self, now: MonotonicTime) {
-  spec has_turn =
-    (old @speech).has_room(now) and ((old @guide).is_due() or not (old @remarks.held).is_empty())
+  claim @speech.rate == old @speech.rate and @speech.reader_ends == old @speech.reader_ends
+
+  spec has_turn = (old @speech).has_room(now) and (old self).has_waiting()
   claim if has_turn {
     @speech_count() == (old self).speech_count() + 1
   } else {

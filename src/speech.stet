@@ -6,7 +6,7 @@ pub type WordsPerMinute = Int where 10 <= it <= 2000
 const bytes_per_word = 6
 
 pub type Speech {
-  rate: WordsPerMinute = 180,
+  pub readonly rate: WordsPerMinute = 180,
   // When the last thing that the relay sent will have been said.
   pub readonly relay_ends: MonotonicTime = MonotonicTime.distant_past(),
   // When the screen reader will have finished reading the page. It's none while the shopper's
@@ -19,7 +19,14 @@ pub fn Speech.new() -> Speech { Speech {} }
 pub fn Speech.set_rate(edit self, rate: WordsPerMinute) { @rate = rate }
 
 pub fn Speech.time_to_say(self, text: Str) -> Duration {
+  // There's time for every word, and for every 6 bytes, and less than a millisecond more.
+  // The limit on the size is far past any text that a line or a route can give.
+  spec needed = max(text.words().count(), (text.size + 5) / 6) * 60_000
+  claim if text.size <= 1 << 30 { needed <= result.ms() * @rate < needed + @rate }
+
   words = max(text.words().count(), text.size.ceil_div(bytes_per_word))
+  prove words * 60_000 == needed
+  prove text.words().count() <= text.size
   Duration.from_ms((words * 60_000).ceil_div(@rate))
 }
 

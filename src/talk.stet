@@ -58,6 +58,14 @@ fn host_one_helper(edit connection: Connection, edit session: Session) -> Ending
   claim before next_shopper_line(_, _, _) { not was_dismissed() }
   claim before Connection.send(_, _) { not was_dismissed() }
 
+  // The session hears each line that the shopper sends, and is told the time by the clock.
+  claim after wire.parse_shopper returned some(line) { Session.hear_shopper(message: line) called }
+  claim before Session.hear_shopper(_, message, now) {
+    last wire.parse_shopper returned some(message) and last Clock.monotonic returned now
+  }
+
+  claim before Session.speak(_, now) { last Clock.monotonic returned now }
+
   invitation = rooms.invite()
   connection.send("invite {invitation.code}\n")
   loop {

@@ -47,7 +47,12 @@ pub fn sentence(steps: [Step], target: Item) -> Text {
 }
 
 // About what a screen reader says when the focus moves to the item.
-pub fn reading(item: Item) -> Text { "{item.label} {item.kind.spoken} {item.value}" }
+pub fn reading(item: Item) -> Text {
+  claim result.starts_with(item.label) and result.ends_with(item.value)
+  claim result.size > item.label.size + item.value.size
+
+  "{item.label} {item.kind.spoken} {item.value}"
+}
 
 fn name(item: Item) -> Text {
   if item.label.is_empty() { return "an unlabeled {item.kind.spoken}" }
