@@ -28,6 +28,12 @@ pub type Session {
   claim if @view is :shown(page) { @guide.kinds == page.kinds() } else { @guide.kinds.is_empty() }
   // Nothing is addressed to a helper who has gone, or kept for one who has yet to come.
   claim @has_helper or @mail.to_helper.is_empty()
+  // What's queued for the shopper stays queued, in order, until it's taken to be sent.
+  claim every method except [take_mail] { is_start(old @mail.to_shopper, @mail.to_shopper) }
+
+spec fn is_start(start: [ToShopper], whole: [ToShopper]) -> Bool {
+  start.size <= whole.size and identical(whole[..start.size], start)
+}
 
 pub fn Session.new() -> Session { Session {} }
 
@@ -205,6 +211,15 @@ pub fn Session.hear_helper(edit self, message: FromHelper) {
   claim @speech_count() == (old self).speech_count()
   claim @has_helper == (message is :joined or (old @has_helper and message is not :left))
 
+  // What the helper says joins the end of the held remarks, and nothing else changes them.
+  claim if message is :say(text) and text.size <= 500 and (old @remarks.held).size < 100 {
+    @remarks.held.last() is some(remark)
+      and remark.text == text
+      and @remarks.held == old @remarks.held + [remark]
+  } else {
+    @remarks.held == old @remarks.held
+  }
+
   // Pointing counts just if it names an item of the page that's shown now.
   claim if message is :point(number, item) {
     if @view is :shown(page) and page.number == number and item < page.items.size {
@@ -291,6 +306,15 @@ pub fn Session.speak(edit self, now: MonotonicTime) {
         and leads(page.kinds(), directions.from, directions.steps, directions.target)
       else => false
     }
+  }
+
+  // Directions can't keep a remark waiting for more than one turn, nor remarks keep directions.
+  claim if has_turn {
+    is_remark = @mail.to_shopper[(old @mail.to_shopper).size] is :remark(_)
+    @were_directions_last == not is_remark
+      and is_remark
+        == (not (old @remarks.held).is_empty()
+          and (old @were_directions_last or not (old @guide).is_due()))
   }
 
   if not @speech.has_room(now) { return }

@@ -66,6 +66,11 @@ fn host_one_helper(edit connection: Connection, edit session: Session) -> Ending
 
   claim before Session.speak(_, now) { last Clock.monotonic returned now }
 
+  // It hears a helper only through the room, unless that's to say that the helper was dropped.
+  claim before Session.hear_helper(_, message) {
+    message is :left or (last Invitation.receive returned messages and messages.has(message))
+  }
+
   invitation = rooms.invite()
   connection.send("invite {invitation.code}\n")
   loop {
