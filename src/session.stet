@@ -44,15 +44,13 @@ pub fn Session.take_mail(edit self) -> Mail {
   replace(edit @mail, Mail {})
 }
 
-// If directions stood before and stand no longer, the shopper's mail says so.
-spec fn reports_lapse(before: Session, after: Session) -> Bool {
-  held = before.guide.standing else return true
-  after.guide.standing?.number == held.number
-    or any message in after.mail.to_shopper { ends_directions(message, held.number) }
-}
-
-spec fn ends_directions(message: ToShopper, number: Int) -> Bool {
-  message is :guidance(:updated(:arrived(ended) | :withdrawn(ended, _))) and ended == number
+// If the directions that stood before have advanced or ended, the shopper's new mail says just how.
+spec fn reports_change(before: Session, after: Session) -> Bool {
+  after.guide.standing == before.guide.standing or any at, message in after.mail.to_shopper {
+    at >= before.mail.to_shopper.size
+      and message is :guidance(:updated(update))
+      and guide.is_told(before.guide.standing, update, after.guide.standing)
+  }
 }
 
 // How many of the messages in the shopper's mail are to be spoken.
@@ -63,8 +61,19 @@ spec fn Session.speech_count(self) -> Int {
 pub fn Session.hear_shopper(edit self, message: FromShopper, now: MonotonicTime) {
   // Reporting what's in a private field changes nothing, and sends nothing to anyone.
   claim if message is :value(item, _) and (old self).is_private(item) { identical(self, old self) }
-  claim reports_lapse(old self, self)
+  claim reports_change(old self, self)
   claim @speech_count() == (old self).speech_count()
+
+  // The shopper can end the pointing, but can't turn it to another item.
+  claim @guide.target is none or @guide.target == old @guide.target
+
+  // Each page has a number of its own, so pointing that was meant for an earlier one can't count.
+  claim if message is :page(_) {
+    @pages_begun == old @pages_begun + 1 and @page()?.number == @pages_begun
+  } else {
+    @pages_begun == old @pages_begun
+      and (@page() is none or @page()?.number == (old self).page()?.number)
+  }
 
   // Dismissing gets rid of the helper, and of all that they left waiting.
   claim if message is :dismiss {
@@ -103,11 +112,15 @@ pub fn Session.hear_shopper(edit self, message: FromShopper, now: MonotonicTime)
   }
 }
 
-spec fn Session.kinds(self) -> [Kind] {
+spec fn Session.page(self) -> Page? {
   match @view {
-    :loading(page) | :shown(page) => page.items.map(item => item.kind)
-    :blank | :dropped => []
+    :loading(page) | :shown(page) => page
+    :blank | :dropped => none
   }
+}
+
+spec fn Session.kinds(self) -> [Kind] {
+  if @page() is some(page) { page.items.map(item => item.kind) } else { [] }
 }
 
 // The item that this report moves the focus to, if it's on the page and the focus was elsewhere.
@@ -117,10 +130,7 @@ spec fn Session.new_item(self, focus: Focus) -> Item? {
 }
 
 spec fn Session.is_private(self, item: Int) -> Bool {
-  match @view {
-    :loading(page) | :shown(page) => page.is_private(item)
-    :blank | :dropped => false
-  }
+  @page() is some(page) and page.is_private(item)
 }
 
 table refusal_for(error: PageError) -> Refusal {
@@ -207,7 +217,7 @@ fn Session.set_focus(edit self, focus: Focus?) {
 pub fn Session.hear_helper(edit self, message: FromHelper) {
   // Nothing that a helper sends changes the page, moves the focus or makes room in the speech.
   claim identical(@view, old @view) and @guide.focus == old @guide.focus and @speech == old @speech
-  claim reports_lapse(old self, self)
+  claim reports_change(old self, self)
   claim @speech_count() == (old self).speech_count()
   claim @has_helper == (message is :joined or (old @has_helper and message is not :left))
 
@@ -221,13 +231,15 @@ pub fn Session.hear_helper(edit self, message: FromHelper) {
   }
 
   // Pointing counts just if it names an item of the page that's shown now.
-  claim if message is :point(number, item) {
-    if @view is :shown(page) and page.number == number and item < page.items.size {
-      @guide.target == item
-    } else {
-      @guide.target == old @guide.target
-    }
+  claim match message {
+    :point(number, item)
+      if @view is :shown(page) and page.number == number and item < page.items.size =>
+        @guide.target == item
+    :unpoint => @guide.target is none
+    else => @guide.target == old @guide.target
   }
+
+  claim @pages_begun == old @pages_begun
 
   match message {
     :joined => @welcome_helper()
@@ -285,6 +297,8 @@ pub fn Session.time_until_speech(self, now: MonotonicTime) -> Duration {
 // Sends the next thing that's waiting to be spoken, if the speech has room for it.
 pub fn Session.speak(edit self, now: MonotonicTime) {
   claim @speech.rate == old @speech.rate and @speech.reader_ends == old @speech.reader_ends
+  claim identical(@view, old @view) and @guide.focus == old @guide.focus
+  claim @pages_begun == old @pages_begun and @has_helper == old @has_helper
 
   spec has_turn = (old @speech).has_room(now) and (old self).has_waiting()
   claim if has_turn {
@@ -296,6 +310,7 @@ pub fn Session.speak(edit self, now: MonotonicTime) {
   claim if has_turn {
     match @mail.to_shopper[(old @mail.to_shopper).size] {
       :remark(remark) => old @remarks.held == [remark] + @remarks.held
+        and identical(@guide, old @guide)
         and @speech.relay_ends == now + @speech.time_to_say(remark.text)
       :guidance(:given(number, directions, sentence)) => @remarks.held == old @remarks.held
         and @view is :shown(page)
@@ -304,6 +319,8 @@ pub fn Session.speak(edit self, now: MonotonicTime) {
         and @guide.focus == directions.from
         and old @guide.target == directions.target
         and leads(page.kinds(), directions.from, directions.steps, directions.target)
+        and sentence == wording.sentence(directions.steps, page.items[directions.target])
+        and (directions.steps.is_empty() or @guide.standing == directions)
       else => false
     }
   }
