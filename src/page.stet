@@ -27,8 +27,9 @@ pub type Page {
   pub readonly number: Int,
   pub readonly title: Phrase,
   pub readonly items: List<Item> = [],
-  text_size: Int = 0,  // the bytes in all labels and values
+  pub readonly text_size: Int = 0,
 }
+  claim @text_size == @items.sum(item => item.label.size + item.value.size)
 
 pub type PageError = too_large | no_such_item | not_a_field
 

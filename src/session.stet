@@ -94,7 +94,13 @@ pub fn Session.hear_shopper(edit self, message: FromShopper, now: MonotonicTime)
     else => @speech.reader_ends == old @speech.reader_ends
   }
 
-  // The relay's page and focus are the ones reported, or else it has none.
+  // The relay drops the page just when a line doesn't fit it, and then until the next one begins.
+  claim (@view is :dropped)
+    == (not (old self).fits(message) or (old @view is :dropped and message is not :page(_)))
+
+  // Otherwise its page and focus are the ones reported, and it shows only a complete page.
+  claim if @view is :shown(_) { message is :end or old @view is :shown(_) }
+  claim if @view is :loading(_) { message is :page(_) or old @view is :loading(_) }
   claim @view is :dropped or match message {
     :page(_) => @view is :loading(page) and page.items.is_empty() and @guide.focus is none
     :item(kind, _) => @view is :loading(page) and page.kinds() == (old self).kinds() + [kind]
@@ -121,6 +127,22 @@ spec fn Session.page(self) -> Page? {
 
 spec fn Session.kinds(self) -> [Kind] {
   if @page() is some(page) { page.items.map(item => item.kind) } else { [] }
+}
+
+// Whether the line makes sense of the page so far, and keeps it within README.md's limits.
+spec fn Session.fits(self, message: FromShopper) -> Bool {
+  match message {
+    :item(_, label) => @view is :loading(page)
+      and page.items.size < 10_000
+      and page.text_size + label.size <= 1 << 20
+    :value(item, text) => @page() is some(page)
+      and page.items.get(item) is some(field)
+      and (field.kind is :private_field
+        or (field.kind is :field and page.text_size - field.value.size + text.size <= 1 << 20))
+    :end => @view is :loading(_)
+    :focus(focus) => @view is :shown(page) and focus.item < page.items.size
+    else => true
+  }
 }
 
 // The item that this report moves the focus to, if it's on the page and the focus was elsewhere.
