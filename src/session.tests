@@ -3,17 +3,26 @@ import ./reader
 import ./wire
 
 type Small = Int where 0 <= it <= 11
+type Outline = List<Kind> where it.size <= 40
+
+// This counts around the page, so it names an item of any page that has one.
+type Place = Int where 0 <= it < 40
+
+type Misfit = focus_past_end | value_past_end | value_for_other_kind | stray_item | stray_end
 
 type Action =
-  | new_page(kinds: [Kind; 12])
-  | wander(item: Small, is_typing: Bool)
+  | new_page(Outline)
+  | begin_page(Outline)
+  | misfit(Misfit)
+  | wander(Place, is_typing: Bool)
   | follow
   | go_away
-  | type_secret(item: Small)
+  | type_secret(Place)
   | ask_again
   | start_speaking
   | stop_speaking
-  | point(item: Small)
+  | point(Place)
+  | point_wrongly(is_stale: Bool)
   | unpoint
   | say
   | pause(seconds: Small)
@@ -21,10 +30,13 @@ type Action =
 // Directions as the shopper's program holds them.
 data Held { number: Text, keys: List<Text> }
 
+type Stage = blank | loading | shown | dropped
+
 type Play {
   session: Session = Session.new(),
   now: MonotonicTime,
   page_number: Int = 0,
+  stage: Stage = :blank,
   kinds: List<Text> = [],
   at: Int? = none,
   is_typing: Bool = false,
@@ -34,6 +46,8 @@ type Play {
   held: Held? = none,
   said_count: Int = 0,
   heard_count: Int = 0,
+  // The lines that the shopper is about to be sent, apart from guidance and remarks.
+  owed: List<Text> = [],
 }
 
 fn Play.shopper(edit self, line: Str) {
@@ -42,39 +56,97 @@ fn Play.shopper(edit self, line: Str) {
 
 fn Play.helper(edit self, line: Str) { @session.hear_helper(wire.parse_helper(line)) }
 
+fn Play.item_at(self, place: Place) -> Int { place % max(@kinds.size, 1) }
+
+fn Play.has_item(self, item: Int) -> Bool { @stage is :shown and item < @kinds.size }
+
+fn Play.lose_page(edit self, stage: Stage) {
+  @stage = stage
+  @kinds = []
+  @at = none
+  @target = none
+}
+
+fn Play.begin_page(edit self, kinds: [Kind]) {
+  @lose_page(:loading)
+  @page_number += 1
+  @kinds = kinds.map(kind => "{kind.word}")
+  @shopper("page Shop")
+  for item, kind in kinds { @shopper("item {kind.word} Label {item}") }
+}
+
+fn Play.end_page(edit self) {
+  if @stage is not :loading { return @refuse("end", "out-of-order") }
+  @stage = :shown
+  @owed.push("page {@page_number}")
+  @shopper("end")
+}
+
+// Sends a line that the relay has to refuse.
+fn Play.refuse(edit self, line: Str, reason: Str) {
+  if @stage is not :dropped { @owed.push("refused {reason}") }
+  @lose_page(:dropped)
+  @shopper(line)
+}
+
 fn Play.move(edit self, item: Int, is_typing: Bool) {
+  line = "focus {item}{if is_typing { " typing" } else { "" }}"
+  if not @has_item(item) {
+    return @refuse(line, if @stage is :shown { "no-such-item" } else { "out-of-order" })
+  }
+
   @at = item
   @is_typing = is_typing
-  @shopper("focus {item}{if is_typing { " typing" } else { "" }}")
+  @shopper(line)
+}
+
+fn Play.send_misfit(edit self, misfit: Misfit) {
+  match misfit {
+    :focus_past_end => @move(@kinds.size, false)
+    :value_past_end => @refuse(
+      "value {@kinds.size} x",
+      if @stage is :blank { "out-of-order" } else { "no-such-item" },
+    )
+    :value_for_other_kind => if @kinds.find_where(kind => kind != "field" and kind != "private")
+        is some(item) {
+      @refuse("value {item} x", "not-a-field")
+    }
+    :stray_item => if @stage is not :loading { @refuse("item link Late", "out-of-order") }
+    :stray_end => @end_page()
+  }
+}
+
+fn Play.point(edit self, page_number: Int, item: Int) {
+  if page_number == @page_number and @has_item(item) { @target = item }
+  @helper("point {page_number} {item}")
 }
 
 fn Play.act(edit self, action: Action) {
   match action {
     :new_page(kinds) => {
-      @page_number += 1
-      @kinds = kinds.map(kind => "{kind.word}")
-      @target = none
-      @shopper("page Shop")
-      for kind in kinds { @shopper("item {kind.word} Label") }
-      @shopper("end")
-      @move(0, false)
+      @begin_page(kinds)
+      @end_page()
+      if not kinds.is_empty() { @move(0, false) }
     }
-    :wander(item, is_typing) => @move(item, is_typing)
+    :begin_page(kinds) => @begin_page(kinds)
+    :misfit(misfit) => @send_misfit(misfit)
+    :wander(place, is_typing) => @move(@item_at(place), is_typing)
     :follow => if @held is some(held) { @move(@landing(held.keys[..1]), false) }
     :go_away => {
       @at = none
       @shopper("away")
     }
-    :type_secret(item) => if @kinds[item] == "private" { @shopper("value {item} hunter2") }
+    :type_secret(place) => if @kinds.get(@item_at(place)) == "private" {
+      @shopper("value {@item_at(place)} hunter2")
+    }
     :ask_again => @shopper("repeat")
     :start_speaking | :stop_speaking => {
       @is_speaking = action is :start_speaking
       @shopper(if @is_speaking { "speaking" } else { "quiet" })
     }
-    :point(item) => {
-      @target = item
-      @helper("point {@page_number} {item}")
-    }
+    :point(place) => @point(@page_number, @item_at(place))
+    :point_wrongly(true) => @point(max(@page_number - 1, 0), 0)
+    :point_wrongly(false) => @point(@page_number, @kinds.size)
     :unpoint => {
       @target = none
       @helper("unpoint")
@@ -90,6 +162,7 @@ fn Play.act(edit self, action: Action) {
   mail = @session.take_mail()
   for message in mail.to_helper { expect not wire.for_helper(message).contains("hunter2") }
   for message in mail.to_shopper { @read(wire.for_shopper(message)) }
+  expect @owed.is_empty()
 
   // Whatever directions the shopper holds at this moment are good.
   if @held is some(held) { expect @landing(held.keys) == @target }
@@ -104,7 +177,7 @@ fn Play.read(edit self, line: Str) {
 
       // The shopper goes by what they hear, and their program by the list of keys.
       heard = reader.listen_to(words[6..].join(" "))
-      expect heard.keys == expand(keys)
+      expect heard.keys == expand(keys) and heard.destination.starts_with("Label {to}, ")
       @held = Held { number, keys: heard.keys }
       @hear(words.size - 6)
     }
@@ -122,7 +195,7 @@ fn Play.read(edit self, line: Str) {
       expect line == "remark remark number {@heard_count}\n"
       @hear(3)
     }
-    else => expect line == "joined\n" or line == "page {@page_number}\n"
+    else => expect not @owed.is_empty() and line == "{@owed.remove(0)}\n"
   }
 }
 
@@ -153,16 +226,23 @@ fn Play.landing(self, keys: [Text]) -> Int {
 }
 
 test "any session keeps the rules, and leaves nothing undone" (
-  kinds: [Kind; 12],
+  kinds: Outline,
   actions: List<Action>,
+  reloads_at_once: Bool,
 ) {
   var play = Play { now: Clock.monotonic(), busy_until: Clock.monotonic() }
   play.session.hear_helper(:joined)
+  play.owed.push("joined")
   play.act(:new_page(kinds))
-  for action in actions { play.act(action) }
+  for action in actions {
+    play.act(action)
+
+    // Without this, most long sessions would spend much of their time with no page to point at.
+    if reloads_at_once and play.stage is not :shown { play.act(:new_page(kinds)) }
+  }
 
   // A shopper who now listens, and does as they're told, hears every remark and gets there.
-  if play.at is none { play.act(:wander(0, false)) }
+  if play.at is none and play.has_item(0) { play.act(:wander(0, false)) }
   play.act(:stop_speaking)
   for _ in 0..120 {
     play.act(:pause(11))
