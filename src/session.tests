@@ -8,6 +8,8 @@ type Outline = List<Kind> where it.size <= 40
 // This counts around the page, so it names an item of any page that has one.
 type Place = Int where 0 <= it < 40
 
+type Rate = Int where 10 <= it <= 2000
+
 type Misfit = focus_past_end | value_past_end | value_for_other_kind | stray_item | stray_end
 
 type Action =
@@ -21,11 +23,14 @@ type Action =
   | ask_again
   | start_speaking
   | stop_speaking
+  | set_rate(Rate)
   | point(Place)
   | point_wrongly(is_stale: Bool)
   | unpoint
-  | say
+  | say(long_words: Small)
+  | say_too_much
   | pause(seconds: Small)
+  | wait_for_relay
 
 // Directions as the shopper's program holds them.
 data Held { number: Text, keys: List<Text> }
@@ -41,11 +46,13 @@ type Play {
   at: Int? = none,
   is_typing: Bool = false,
   is_speaking: Bool = false,
-  busy_until: MonotonicTime,
+  rate: Rate = 180,
+  listening_until: MonotonicTime,  // to what the relay sent
+  reading_until: MonotonicTime,    // the item that the focus moved to
   target: Int? = none,
   held: Held? = none,
   said_count: Int = 0,
-  heard_count: Int = 0,
+  unheard: List<Text> = [],
   // The lines that the shopper is about to be sent, apart from guidance and remarks.
   owed: List<Text> = [],
 }
@@ -95,6 +102,10 @@ fn Play.move(edit self, item: Int, is_typing: Bool) {
     return @refuse(line, if @stage is :shown { "no-such-item" } else { "out-of-order" })
   }
 
+  if @at != item {
+    @reading_until = @now + @time_for("Label {item} {@kinds[item]}")
+  }
+
   @at = item
   @is_typing = is_typing
   @shopper(line)
@@ -142,7 +153,12 @@ fn Play.act(edit self, action: Action) {
     :ask_again => @shopper("repeat")
     :start_speaking | :stop_speaking => {
       @is_speaking = action is :start_speaking
+      @reading_until = @now
       @shopper(if @is_speaking { "speaking" } else { "quiet" })
+    }
+    :set_rate(rate) => {
+      @rate = rate
+      @shopper("rate {rate}")
     }
     :point(place) => @point(@page_number, @item_at(place))
     :point_wrongly(true) => @point(max(@page_number - 1, 0), 0)
@@ -151,11 +167,18 @@ fn Play.act(edit self, action: Action) {
       @target = none
       @helper("unpoint")
     }
-    :say => if @said_count - @heard_count < 100 {
+    :say(long_words) => {
       @said_count += 1
-      @helper("say remark number {@said_count}")
+      text = "I am at {@said_count}{" incomprehensibilities".repeat(long_words)}"
+      if @unheard.size < 100 { @unheard.push(text) }
+      @helper("say {text}")
     }
+    :say_too_much => @helper("say {"x".repeat(501)}")
     :pause(seconds) => @now += Duration.from_seconds(seconds)
+    :wait_for_relay => {
+      delay = @session.time_until_speech(@now)
+      if delay != forever { @now += delay }
+    }
   }
 
   @session.speak(@now)
@@ -176,10 +199,11 @@ fn Play.read(edit self, line: Str) {
       expect from.to_int() == @at and to.to_int() == @target
 
       // The shopper goes by what they hear, and their program by the list of keys.
-      heard = reader.listen_to(words[6..].join(" "))
+      sentence = words[6..].join(" ")
+      heard = reader.listen_to(sentence)
       expect heard.keys == expand(keys) and heard.destination.starts_with("Label {to}, ")
       @held = Held { number, keys: heard.keys }
-      @hear(words.size - 6)
+      @hear(sentence)
     }
     ["progress", number, at, keys] => {
       expect @held?.number == number and at.to_int() == @at
@@ -191,18 +215,21 @@ fn Play.read(edit self, line: Str) {
     }
     ["withdrawn", number, _] => expect @held.take()?.number == number
     ["remark", ..] => {
-      @heard_count += 1
-      expect line == "remark remark number {@heard_count}\n"
-      @hear(3)
+      expect line == "remark {@unheard.first() else "(nothing)"}\n"
+      @hear(@unheard.remove(0))
     }
     else => expect not @owed.is_empty() and line == "{@owed.remove(0)}\n"
   }
 }
 
-// At the usual rate there are three words to a second.
-fn Play.hear(edit self, word_count: Int) {
-  expect not @is_speaking and @now >= @busy_until
-  @busy_until = @now + Duration.from_ms(word_count * 1000 / 3)
+fn Play.hear(edit self, text: Str) {
+  expect not @is_speaking and @now >= @listening_until and @now >= @reading_until
+  @listening_until = @now + @time_for(text)
+}
+
+// The least that it takes to say this, by the rule in NOTES.md.
+fn Play.time_for(self, text: Str) -> Duration {
+  Duration.from_ms(max(text.split(' ').count() * 60_000, text.size * 10_000) / @rate)
 }
 
 fn expand(keys: Str) -> List<Text> {
@@ -230,7 +257,8 @@ test "any session keeps the rules, and leaves nothing undone" (
   actions: List<Action>,
   reloads_at_once: Bool,
 ) {
-  var play = Play { now: Clock.monotonic(), busy_until: Clock.monotonic() }
+  now = Clock.monotonic()
+  var play = Play { now, listening_until: now, reading_until: now }
   play.session.hear_helper(:joined)
   play.owed.push("joined")
   play.act(:new_page(kinds))
@@ -244,10 +272,12 @@ test "any session keeps the rules, and leaves nothing undone" (
   // A shopper who now listens, and does as they're told, hears every remark and gets there.
   if play.at is none and play.has_item(0) { play.act(:wander(0, false)) }
   play.act(:stop_speaking)
-  for _ in 0..120 {
-    play.act(:pause(11))
+
+  // There's a turn for each remark, for one set of directions, and for each of its keys.
+  for _ in 0..play.unheard.size + 1 + play.kinds.size {
+    play.act(:wait_for_relay)
     play.act(:follow)
   }
 
-  expect play.target is none and play.heard_count == play.said_count
+  expect play.target is none and play.unheard.is_empty()
 }
