@@ -19,11 +19,13 @@ type Action =
   | wander(Place, is_typing: Bool)
   | follow
   | go_away
-  | type_secret(Place)
+  | fill_in(Place, length: Small)
   | ask_again
   | start_speaking
   | stop_speaking
   | set_rate(Rate)
+  | dismiss
+  | leave
   | point(Place)
   | point_wrongly(is_stale: Bool)
   | unpoint
@@ -35,14 +37,27 @@ type Action =
 // Directions as the shopper's program holds them.
 data Held { number: Text, keys: List<Text> }
 
+// The page as the helper's program holds it.
+data Screen {
+  items: List<Text> = [],
+  values: Map<Int, Text> = Map(),
+  at: Int? = none,
+  target: Int? = none,
+}
+
 type Stage = blank | loading | shown | dropped
 
 type Play {
   session: Session = Session.new(),
+  // This one hears all the same lines, except that nothing is ever typed in a private field.
+  twin: Session = Session.new(),
+  // What the helper has been shown. It's none while there's no helper.
+  screen: Screen? = none,
   now: MonotonicTime,
   page_number: Int = 0,
   stage: Stage = :blank,
   kinds: List<Text> = [],
+  values: Map<Int, Text> = Map(),  // of the fields that aren't private
   at: Int? = none,
   is_typing: Bool = false,
   is_speaking: Bool = false,
@@ -58,10 +73,38 @@ type Play {
 }
 
 fn Play.shopper(edit self, line: Str) {
-  @session.hear_shopper(wire.parse_shopper(line) else panic("bad line: {line}"), @now)
+  message = wire.parse_shopper(line) else panic("bad line: {line}")
+  @session.hear_shopper(message, @now)
+  if not line.contains("hunter2") { @twin.hear_shopper(message, @now) }
 }
 
-fn Play.helper(edit self, line: Str) { @session.hear_helper(wire.parse_helper(line)) }
+fn Play.pass_on(edit self, message: FromHelper) {
+  @session.hear_helper(message)
+  @twin.hear_helper(message)
+}
+
+// If there's no helper, a new one joins first.
+fn Play.helper(edit self, line: Str) {
+  if @screen is none {
+    @screen = Screen {}
+    @owed.push("joined")
+    @pass_on(:joined)
+  }
+
+  @pass_on(wire.parse_helper(line))
+}
+
+fn Play.lose_helper(edit self) {
+  if @screen.take() is not none { @owed.push("left") }
+}
+
+fn Play.fill_in(edit self, item: Int, length: Int) {
+  if @kinds.get(item) == "private" { @shopper("value {item} hunter2{" x".repeat(length)}") }
+  if @kinds.get(item) == "field" {
+    @values[item] = "pears{" x".repeat(length)}"
+    @shopper("value {item} {@values[item]}")
+  }
+}
 
 fn Play.item_at(self, place: Place) -> Int { place % max(@kinds.size, 1) }
 
@@ -70,6 +113,7 @@ fn Play.has_item(self, item: Int) -> Bool { @stage is :shown and item < @kinds.s
 fn Play.lose_page(edit self, stage: Stage) {
   @stage = stage
   @kinds = []
+  @values.clear()
   @at = none
   @target = none
 }
@@ -103,7 +147,8 @@ fn Play.move(edit self, item: Int, is_typing: Bool) {
   }
 
   if @at != item {
-    @reading_until = @now + @time_for("Label {item} {@kinds[item]}")
+    @reading_until =
+      @now + @time_for("Label {item} {@kinds[item]} {@values.get(item) else ""}".trim())
   }
 
   @at = item
@@ -147,9 +192,7 @@ fn Play.act(edit self, action: Action) {
       @at = none
       @shopper("away")
     }
-    :type_secret(place) => if @kinds.get(@item_at(place)) == "private" {
-      @shopper("value {@item_at(place)} hunter2")
-    }
+    :fill_in(place, length) => @fill_in(@item_at(place), length)
     :ask_again => @shopper("repeat")
     :start_speaking | :stop_speaking => {
       @is_speaking = action is :start_speaking
@@ -159,6 +202,16 @@ fn Play.act(edit self, action: Action) {
     :set_rate(rate) => {
       @rate = rate
       @shopper("rate {rate}")
+    }
+    :dismiss => {
+      @lose_helper()
+      @target = none
+      @unheard.clear()
+      @shopper("dismiss")
+    }
+    :leave => if @screen is not none {
+      @lose_helper()
+      @pass_on(:left)
     }
     :point(place) => @point(@page_number, @item_at(place))
     :point_wrongly(true) => @point(max(@page_number - 1, 0), 0)
@@ -182,13 +235,41 @@ fn Play.act(edit self, action: Action) {
   }
 
   @session.speak(@now)
+  @twin.speak(@now)
   mail = @session.take_mail()
-  for message in mail.to_helper { expect not wire.for_helper(message).contains("hunter2") }
+  expect mail == @twin.take_mail()
+  for line in mail.to_helper.map(wire.for_helper).join("").lines() { @show(line) }
   for message in mail.to_shopper { @read(wire.for_shopper(message)) }
   expect @owed.is_empty()
 
   // Whatever directions the shopper holds at this moment are good.
   if @held is some(held) { expect @landing(held.keys) == @target }
+
+  // A helper sees the page just as it is, whenever they joined.
+  if @screen is some(screen) { expect screen == @true_screen() }
+}
+
+fn Play.true_screen(self) -> Screen {
+  if @stage is not :shown { return Screen {} }
+  items = List.filled_by(@kinds.size, item => "item {item} {@kinds[item]} Label {item}")
+  Screen { items, values: @values, at: @at, target: @target }
+}
+
+fn Play.show(edit self, line: Str) {
+  edit screen = @screen else panic("there's no helper to be sent: {line}")
+  expect not line.contains("hunter2")
+  match line.words().list() {
+    ["page", number, "Shop"] => expect number.to_int() == @page_number and screen == Screen {}
+    ["no-page"] => screen = Screen {}
+    ["item", ..] => screen.items.push(line)
+    ["value", item, ..] =>
+      screen.values[item.to_int() else panic("bad item")] = line.trim_prefix("value {item} ")
+    ["focus", item] => screen.at = item.to_int()
+    ["away"] => screen.at = none
+    ["pointing", item] => screen.target = item.to_int()
+    ["not-pointing"] | ["arrived", _] => screen.target = none
+    else => {}
+  }
 }
 
 fn Play.read(edit self, line: Str) {
@@ -259,8 +340,7 @@ test "any session keeps the rules, and leaves nothing undone" (
 ) {
   now = Clock.monotonic()
   var play = Play { now, listening_until: now, reading_until: now }
-  play.session.hear_helper(:joined)
-  play.owed.push("joined")
+  play.act(:unpoint)  // which brings in the first helper
   play.act(:new_page(kinds))
   for action in actions {
     play.act(action)
