@@ -1,6 +1,6 @@
 // These tests run the real main on a simulated network and clock.
 import tasks
-import server/scenarios { checkpoint, close, send_sigterm, wait, write_bytes }
+import server/scenarios { checkpoint, close, send_sigterm, wait, write_bytes, write_bytes_until }
 
 fn with_server(scenario: fn()) {
   scenarios.run(main, settings: ["--listen", "127.0.0.1:8090"], scenario)
@@ -370,5 +370,105 @@ test "a remark that's empty, too long or one too many is refused" with scenarios
     expect send("helper", "say \t\nsay {"x".repeat(501)}\nsay {"x".repeat(500)}\n")
       == "refused unknown-command\nrefused remark-too-long\nheld 1\n"
     expect send("helper", "say hi\n".repeat(100)).ends_with("held 100\nrefused too-many-remarks\n")
+  })
+}
+
+type Who = ann | bo
+type Turn = join(Who) | leave(Who) | dismiss(Who) | hang_up(Who) | new_page(Who) | try_spent(u8)
+type Turns = List<Turn> where it.size <= 16
+
+// What the relay should hold for one shopper. `outline` is the page, as a helper is sent it.
+data Visit { name: Text, code: Text, helper: Text? = none, page_count: Int = 0, outline: Text = "" }
+
+fn begin_visit(name: Str) -> Visit { Visit { name, code: code_in(send(name, "shopper\n")) } }
+
+fn expect_goodbye(connection: Str, text: Str, goodbye: Str) {
+  reply = write_bytes(connection, text, 1s)
+  expect reply.bytes() == goodbye and reply.is_closed()
+}
+
+// `stranger` names a connection that hasn't been used yet.
+fn Visit.take_turn(edit self, turn: Turn, stranger: Str, edit spent: List<Text>) {
+  match turn {
+    :join(_) if @helper is none => {
+      expect send(stranger, "helper {@code}\n") == "welcome\n{@outline}"
+      expect receive(@name) == "joined\n"
+      @helper = stranger
+      spent.push(@code)
+    }
+    :join(_) => expect_goodbye(stranger, "helper {@code}\n", "bye bad-code\n")
+    :leave(_) => if @helper.take() is some(helper) {
+      close(helper)
+      @expect_new_code(receive(@name), "left\n")
+    }
+    :dismiss(_) => {
+      spent.push(@code)
+      @expect_new_code(send(@name, "dismiss\n"), if @helper is none { "" } else { "left\n" })
+      if @helper.take() is some(helper) { expect_goodbye(helper, "", "bye ended\n") }
+    }
+    :hang_up(_) => {
+      spent.push(@code)
+      close(@name)
+      if @helper is some(helper) { expect_goodbye(helper, "", "bye ended\n") }
+      self = begin_visit(@name)
+    }
+    :new_page(_) => {
+      lapse = if @outline == "" { "" } else { "no-page\n" }
+      @page_count += 1
+      @outline = "page {@page_count} For {@name}\nend\n"
+      expect send(@name, "page For {@name}\nend\n") == "page {@page_count}\n"
+      if @helper is some(helper) { expect receive(helper) == lapse + @outline }
+    }
+    :try_spent(index) => if not spent.is_empty() {
+      expect_goodbye(stranger, "helper {spent[Int(index) % spent.size]}\n", "bye bad-code\n")
+    }
+  }
+}
+
+fn Visit.expect_new_code(edit self, reply: Str, start: Str) {
+  expect code_in(reply) != @code
+  @code = code_in(reply)
+  expect reply == "{start}invite {@code}\n"
+}
+
+test "however helpers come and go, a page reaches just the one who's invited" (turns: Turns)
+    with scenarios {
+  with_server(() => {
+    var visits = Who.all.map(who => begin_visit(who.name)), spent = List<Text>()
+    for number, turn in turns {
+      who = match turn {
+        :join(who) | :leave(who) | :dismiss(who) | :hang_up(who) | :new_page(who) => who
+        :try_spent(_) => Who.ann
+      }
+
+      visits[Int(who)].take_turn(turn, "stranger-{number}", edit spent)
+      for visit in visits {
+        expect receive(visit.name) == ""
+        if visit.helper is some(helper) { expect receive(helper) == "" }
+      }
+    }
+  })
+}
+
+// Sends text, and returns all that arrives in five seconds, pauses and all.
+fn send_and_wait(connection: Str, text: Str) -> Text {
+  write_bytes_until(connection, text, 5s, _ => false).bytes().utf8_lossy()
+}
+
+test "a helper who joins just as the code is canceled never sees the next page" with scenarios {
+  with_server(() => {
+    code = code_in(send("shopper", "shopper\nspeaking\n"))
+    (to_helper, to_shopper) = simulate(
+      only: [],
+      () => tasks.all(
+        () => send_and_wait("helper", "helper {code}\nsay Wait\n"),
+        () => send_and_wait("shopper", "dismiss\npage My bank\nend\n"),
+      ),
+    )
+
+    expect to_helper is "bye bad-code\n" | "bye ended\n" | "welcome\nbye ended\n"
+      | "welcome\nheld 1\nbye ended\n"
+    expect to_shopper.trim_prefix("joined\nleft\n").starts_with("invite ")
+    expect send("shopper", "quiet\n") == ""
   })
 }
