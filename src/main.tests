@@ -206,6 +206,15 @@ test "a line that doesn't fit the page drops the page, until the next one" with 
   })
 }
 
+test "a page that's too large is refused, and no part of it is shown" with scenarios {
+  with_server(() => {
+    _ = pair()
+    items = "item text {"x".repeat(8000)}\n".repeat(132)
+    expect send("shopper", "page Terms\n{items}end\n") == "refused page-too-large\n"
+    expect receive("helper") == ""
+  })
+}
+
 test "a helper who stops reading is dropped, and doesn't hold the shopper up" with scenarios {
   with_server(() => {
     _ = pair()
@@ -257,6 +266,29 @@ test "a new page withdraws directions as it begins, and pointing at the old one 
       == "refused stale-page\nrefused no-such-item\nrefused unknown-command\n"
     _ = send("helper", "point 2 0\n")
     expect receive("shopper") == "directions 2 2 0 0 - You are on an unlabeled button.\narrived 2\n"
+  })
+}
+
+test "a withdrawal waits neither for the speech nor for the rest of a line" with scenarios {
+  with_server(() => {
+    point_at_pay_now()
+    expect send("shopper", "speaking\n") == ""
+    (lines, reply) = each(
+      ("focus 1\nfoc", "withdrawn 1 moved\n"),
+      ("away\nfoc", "withdrawn 1 moved\n"),
+      ("page Basket\nitem li", "withdrawn 1 page-changed\n"),
+      ("focus 9\nfoc", "refused no-such-item\nwithdrawn 1 page-changed\n"),
+    )
+    expect send("shopper", lines) == reply
+  })
+}
+
+test "pointing elsewhere withdraws the directions, even during speech" with scenarios {
+  with_server(() => {
+    point_at_pay_now()
+    expect send("shopper", "speaking\n") == ""
+    expect send("helper", "point 1 8\n") == "withdrawn 1 repointed\npointing 8\n"
+    expect receive("shopper") == "withdrawn 1 repointed\n"
   })
 }
 

@@ -1,0 +1,27 @@
+import ./remarks
+
+test parse_shopper {
+  "focus 3 typing"            => :focus(Focus { item: 3, is_typing: true })
+  "rate 10"                   => :rate(10)
+  "rate 2000"                 => :rate(2000)
+  "item private"              => :item(:private_field, "")
+
+  // Guessing at these could type a key into a field, or show the helper a secret.
+  "focus 3 Typing"            => none
+  "focus 3 typing now"        => none
+  "item Private Card number"  => none
+  "item password Card number" => none
+}
+
+// Otherwise the end of the session could tell the helper something about a private value.
+test "a value is read, whatever is in it" (text: Text, count: u8) {
+  expect parse_shopper("value 5 {text.repeat(count)}") is some(:value(5, _))
+}
+
+test "a remark is what the helper wrote, apart from unsafe characters" (text: Text) {
+  written = "Non, c'est «à droite» 右 {text}."
+  :say(said) = parse_helper("say {written}") else panic("the remark wasn't read")
+  expect said.char_list()
+    == written.char_list().map(c => if c.is_unsafe_to_print() { ' ' } else { c })
+  expect for_shopper(:remark(remarks.Remark { number: 1, text: said })) == "remark {said}\n"
+}
