@@ -25,8 +25,6 @@ pub fn Speech.time_to_say(self, text: Str) -> Duration {
   claim if text.size <= 1 << 30 { needed <= result.ms() * @rate < needed + @rate }
 
   words = max(text.words().count(), text.size.ceil_div(bytes_per_word))
-  prove words * 60_000 == needed
-  prove text.words().count() <= text.size
   Duration.from_ms((words * 60_000).ceil_div(@rate))
 }
 

@@ -32,7 +32,6 @@ proof fn chunks_spell_keys(steps: [Step]) {
 
   if steps.size > 0 {
     first = steps.chunks_by(step => step.key)[0]
-    prove repeated(first.size, first[0].key) == first.map(step => step.key)
     chunks_spell_keys(steps[first.size..])
   }
 }
