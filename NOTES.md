@@ -7,6 +7,9 @@
   "Card number" to point at it. The shopper's program decides which fields are private.
 - **Should a pointer outlive a page change?** It doesn't, even a small change, since the relay can't
   tell whether an item is still the one that the helper meant. The helper points again.
+- **Does a slower rate apply to what's already being spoken?** It's taken not to, since the key that
+  changes the rate normally cuts the speech off. If a screen reader slows down in mid-sentence, its
+  program has to send `speaking` and `quiet`, or the next remark could come early.
 
 ## Rules that must always hold
 1. If I press the keys I'm given, from where I said I was, I land on the item pointed at.
@@ -21,7 +24,8 @@
   stays, and new directions follow once the speech has room.
 - Speech takes a word's time for each word, or for each 6 bytes if that's longer. A move counts as
   reading the new item aloud, until `quiet`. After `speaking`, only `quiet` makes room.
-- `quiet` and a new rate don't shorten the time allowed for what the relay has already sent.
+- A new page doesn't count as speech, and nor does a move while the relay has no complete page.
+- `quiet` and a new rate don't change the time allowed for what the relay has already sent.
 - When directions and remarks are both waiting, they take turns.
 - Held remarks outlast a page change. They and the pointer outlast a helper who leaves, but `dismiss`
   drops both.
