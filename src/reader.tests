@@ -67,7 +67,9 @@ pub fn listen_to(sentence: Str) -> Heard {
 fn keys_for(words: Str) -> List<Text> {
   repeated = words.strip_suffix(" times") else return [key_named(words)]
   (name, count) = repeated.cut_last(' ')
-  List.filled(count?.to_int() else panic("no count: {words}"), key_named(name))
+  times = count?.to_int() else panic("no count: {words}")
+  if times > 10_000 { panic("more presses than any page has items: {words}") }
+  List.filled(times, key_named(name))
 }
 
 fn key_named(name: Str) -> Text {
