@@ -41,3 +41,15 @@ test "the destination is named by its own kind" {
     "You are on Pay, heading button.",
   ]
 }
+
+// What the shopper hears a link with this label called.
+fn heard_name(label: Str) -> Text {
+  reader.listen_to(sentence([], item(:link, label))).destination.trim_suffix(", link")
+}
+
+test heard_name {
+  "3 {"梨".repeat(40)}"         => "3 {"梨".repeat(26)}"
+  "Add{"\t".repeat(90)}to cart" => "Add to cart"
+  "\u{a0}"                      => "an unlabeled link"
+  "\u{200b}"                    => "an unlabeled link"
+}
