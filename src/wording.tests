@@ -53,3 +53,43 @@ test heard_name {
   "\u{a0}"                      => "an unlabeled link"
   "\u{200b}"                    => "an unlabeled link"
 }
+
+type Script = latin | cyrillic | chinese | emoji
+type Gap = space | no_break | wide | padding
+data Word { script: Script, length: Length, gap_before: Gap }
+type Length = Int where 1 <= it <= 50
+
+table letter(script: Script) -> Str {
+  :latin    => "a"
+  :cyrillic => "я"
+  :chinese  => "梨"
+  :emoji    => "🍐"
+}
+
+fn spell(gap: Gap) -> Text {
+  match gap {
+    :space => " "
+    :no_break => "\u{a0}"
+    :wide => "\u{3000}"
+    :padding => "\t ".repeat(50)
+  }
+}
+
+test "a name is its label's words, or enough of their start to know it by" (
+  first: Word,
+  rest: List<Word>,
+) {
+  words = [first] + rest
+  texts = words.map(word => letter(word.script).repeat(word.length))
+  whole = texts.join(" ")
+  heard =
+    heard_name(List.filled_by(words.size, at => spell(words[at].gap_before) + texts[at]).join(""))
+  if whole.size <= 80 {
+    expect heard == whole
+  } else {
+    expect whole.starts_with(heard) and 60 <= heard.size <= 80
+
+    // Only a long word is ever broken.
+    expect whole[heard.size] == ' ' or texts[heard.count(" ")].size > 20
+  }
+}
