@@ -34,5 +34,6 @@
   next `page`. A shopper's line that can't be read at all ends the session.
 - A session may be silent for any time, but a first line or a half-sent line has 60 seconds.
 - Control characters and direction marks in any text become spaces.
-- Directions name an item by at most the first 80 bytes of its label.
+- Directions name an item by its label, with one space between words. A label of over 80 bytes is cut
+  to between 60 and 80, and a blank one is "unlabeled".
 - The helper can tell that the focus is on a private field, and when held remarks are delivered.

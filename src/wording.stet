@@ -1,9 +1,11 @@
 // Puts directions into words for the shopper to hear.
+import unicode
 import ./page { Item }
 import ./route { Key, Step }
 
 // A paragraph's opening words are enough to know it by.
-const max_label_size = 80
+const min_name_size = 60
+const max_name_size = 80
 
 // One key, pressed several times in a row.
 pub data Run { key: Key, count: Int }
@@ -54,15 +56,18 @@ pub fn reading(item: Item) -> Text {
 }
 
 fn name(item: Item) -> Text {
-  if item.label.is_empty() { return "an unlabeled {item.kind.spoken}" }
-  "{opening_words(item.label)}, {item.kind.spoken}"
+  if item.label.is_blank() { return "an unlabeled {item.kind.spoken}" }
+  "{opening_words(unicode.words(item.label).join(" "))}, {item.kind.spoken}"
 }
 
+// It stops between words unless that would leave too little, as in a script that has few spaces.
 fn opening_words(label: Str) -> Str {
-  if label.size <= max_label_size {
-    label
+  if label.size <= max_name_size { return label }
+  (whole_words, _) = label.first_bytes(max_name_size + 1).cut_last(' ')
+  if min_name_size <= whole_words.size <= max_name_size {
+    whole_words
   } else {
-    label.first_bytes(max_label_size).cut_last(' ').0
+    label.first_bytes(max_name_size)
   }
 }
 
