@@ -362,6 +362,17 @@ test "remarks come in order, each when the one before has been said" with scenar
   })
 }
 
+test "a remark's words take as long to say, whatever kind of space parts them" with scenarios {
+  with_server(() => {
+    _ = pair()
+    _ = send("shopper", "rate 12\n")
+    space = each(" ", "\u{a0}", "\u{202f}", "\u{3000}")
+    _ = send("helper", "say {["1", "2", "3", "4", "5", "6"].join(space)}\nsay Bye\n")
+    expect receive("shopper").starts_with("remark 1")
+    expect listen() == ("remark Bye\n", 30)
+  })
+}
+
 test "directions and remarks take turns" with scenarios {
   with_server(() => {
     pair_at_checkout()
