@@ -1,4 +1,5 @@
 // Works out when the shopper's speech output has room for something more.
+import unicode
 
 pub type WordsPerMinute = Int where 10 <= it <= 2000
 
@@ -21,10 +22,10 @@ pub fn Speech.set_rate(edit self, rate: WordsPerMinute) { @rate = rate }
 pub fn Speech.time_to_say(self, text: Str) -> Duration {
   // There's time for every word, and for every 6 bytes, and less than a millisecond more.
   // The limit on the size is far past any text that a line or a route can give.
-  spec needed = max(text.words().count(), (text.size + 5) / 6) * 60_000
+  spec needed = max(unicode.words(text).size, (text.size + 5) / 6) * 60_000
   claim if text.size <= 1 << 30 { needed <= result.ms() * @rate < needed + @rate }
 
-  words = max(text.words().count(), text.size.ceil_div(bytes_per_word))
+  words = max(unicode.words(text).size, text.size.ceil_div(bytes_per_word))
   Duration.from_ms((words * 60_000).ceil_div(@rate))
 }
 
