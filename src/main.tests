@@ -107,6 +107,32 @@ test "a silent session lasts, but a line that's left unfinished ends it" with sc
   })
 }
 
+test "a line has a minute in all, even if it keeps trickling in" with scenarios {
+  with_server(() => {
+    _ = pair()
+    side = each("stranger", "shopper", "helper")
+    expect send(side, "s") == ""
+    wait(50s)
+    expect send(side, "a") == ""
+    wait(11s)
+    expect receive(side) == "bye idle\n"
+  })
+}
+
+test "an outline may take any time, so long as each of its lines comes within a minute"
+    with scenarios {
+  with_server(() => {
+    _ = pair()
+    expect send("shopper", "page Slow\nitem li") == ""
+    for _ in 0..5 {
+      wait(50s)
+      expect send("shopper", "nk Pears\nitem li") == ""
+    }
+
+    expect send("shopper", "nk Plums\nend\n") == "page 1\n"
+  })
+}
+
 test "a shutdown doesn't wait for an idle session" with scenarios {
   with_server(() => {
     _ = pair()
