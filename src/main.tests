@@ -119,6 +119,20 @@ test "a line has a minute in all, even if it keeps trickling in" with scenarios 
   })
 }
 
+test "a half-sent line gets no more time for what the relay sends meanwhile" with scenarios {
+  with_server(() => {
+    point_at_pay_now()
+    (side, other, line) =
+      each(("shopper", "helper", "unpoint\n"), ("helper", "shopper", "cancel\n"))
+    expect send(side, "s") == ""
+    wait(50s)
+    _ = send(other, line)
+    expect send(side, "a").starts_with("withdrawn 1 canceled\n")
+    wait(11s)
+    expect receive(side) == "bye idle\n"
+  })
+}
+
 test "an outline may take any time, so long as each of its lines comes within a minute"
     with scenarios {
   with_server(() => {

@@ -10,6 +10,7 @@ const max_line_size = 8192
 
 pub const options: listener.Options = listener.Options {
   read_timeout: 60s,
+  request_read_timeout: 60s,
   shutdown_timeout: 4s,
   files_per_connection: 0,
   memory_per_connection: 4 << 20,
