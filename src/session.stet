@@ -58,9 +58,18 @@ spec fn Session.speech_count(self) -> Int {
   @mail.to_shopper.count(message => message is :remark(_) | :guidance(:given(_, _, _)))
 }
 
+spec fn Session.value_count(self) -> Int {
+  @mail.to_helper.count(message => message is :value(_, _))
+}
+
 pub fn Session.hear_shopper(edit self, message: FromShopper, now: MonotonicTime) {
   // Reporting what's in a private field changes nothing, and sends nothing to anyone.
   claim if message is :value(item, _) and (old self).is_private(item) { identical(self, old self) }
+
+  // A value is passed on only from a field that's known not to be private, so not after a refusal.
+  claim @value_count() <= (old self).value_count()
+    or (message is :value(item, _) and (old self).kinds().get(item) == :field)
+
   claim reports_change(old self, self)
   claim @speech_count() == (old self).speech_count()
 
