@@ -1,6 +1,18 @@
 # Notes
 
 ## Open questions
+- **Should everything wait while the shopper is in a private field?** It doesn't, so that "Stop!" and
+  the way out can still be heard. But if the program reports key echo with `speaking` and `quiet`, a
+  helper can time `delivered` with silent remarks, and learn how many keys were typed there and about
+  how long each took to say. Waiting would close that gap in rule 4.
+- **Should `speaking` and `quiet` be required?** They aren't. Without them rule 5 has gaps: a remark
+  can talk over a new page, key echo, a private field's value, or a move on a page that was refused.
+  Timing a private value by its length would tell the helper that length.
+- **Should a line that's too long be cut short?** It ends the session, even if it's one long paragraph
+  or a private value. Cutting it would keep the session, but show the helper only part of the text.
+- **May anyone hold a session for ever?** They may, with no sign-in, so strangers can fill every place.
+  An Internet address gets at most half, but a proxy on the same machine or network has no limit, and
+  has to set its own. The alternative is to end sessions that have long had no helper.
 - **Which screen reader?** The spec names none. The keys are those of NVDA's browse mode, where one
   arrow press moves by one item of the outline, and F stops at buttons as well as fields.
 - **Is a private field's label private too?** It's taken not to be, since the helper has to see
@@ -9,7 +21,8 @@
   tell whether an item is still the one that the helper meant. The helper points again.
 - **Does a slower rate apply to what's already being spoken?** It's taken not to, since the key that
   changes the rate normally cuts the speech off. If a screen reader slows down in mid-sentence, its
-  program has to send `speaking` and `quiet`, or the next remark could come early.
+  program has to send `speaking` and `quiet`, or the next remark could come early: 100 words begun at
+  2000 a minute get 3 seconds, though at 100 a minute they take 60.
 
 ## Rules that must always hold
 1. If I press the keys I'm given, from where I said I was, I land on the item pointed at.
@@ -29,11 +42,14 @@
 - When directions and remarks are both waiting, they take turns.
 - Held remarks outlast a page change. They and the pointer outlast a helper who leaves, but `dismiss`
   drops both.
+- A helper who joins late is told the pointer, but not the directions that stand. So they may be sent
+  `progress` or `delivered` for something that they never saw.
 - Whenever a helper goes, the shopper gets a new code. A helper who falls 4 MiB behind is dropped.
 - After a shopper's line is refused, the relay forgets the page, and ignores lines about it until the
   next `page`. A shopper's line that can't be read at all ends the session.
-- A session may be silent for any time, but a first line or a half-sent line has 60 seconds.
+- A session may be silent for any time, but a first line or a half-sent line has 60 seconds in all.
+  Directions and remarks wait for the rest of a shopper's line.
 - Control characters and direction marks in any text become spaces.
 - Directions name an item by its label, with one space between words. A label of over 80 bytes is cut
   to between 60 and 80, and a blank one is "unlabeled".
-- The helper can tell that the focus is on a private field, and when held remarks are delivered.
+- The helper can tell that the focus is on a private field, and when directions and remarks are sent.
