@@ -555,3 +555,37 @@ test "a helper who joins just as the code is canceled never sees the next page" 
     expect send("shopper", "quiet\n") == ""
   })
 }
+
+const payment = """
+  page Checkout
+  item heading Your basket
+  item text Total
+  item private Card number
+  item private Security code
+  item button Pay now
+  end
+
+  """
+
+// Leaves a shopper who listens fast on the payment page, with a helper and no focus yet.
+fn pair_at_payment(shopper: Str = "shopper", helper: Str = "helper") {
+  _ = pair(shopper, helper)
+  expect send(shopper, "rate 2000\n{payment}") == "page 1\n"
+  expect receive(helper).ends_with("item 4 button Pay now\nend\n")
+}
+
+test "a helper can't count the keys that are typed in a private field" with scenarios {
+  with_server(() => {
+    pair_at_payment()
+    is_pointing = each(false, true)
+    _ = send("shopper", "focus 2 typing\n")
+    _ = receive("helper")
+    for key in 0..each(4, 7, 16) {
+      _ = send("shopper", "speaking\n")
+      _ = send("helper", if is_pointing { "point 1 {key % 2}\n" } else { "say .\n" })
+      wait(1s)
+      _ = send("shopper", "quiet\n")
+      expect receive("helper") == ""
+    }
+  })
+}
