@@ -589,3 +589,90 @@ test "a helper can't count the keys that are typed in a private field" with scen
     }
   })
 }
+
+type PaymentItem = Int where 0 <= it <= 4
+type Report = speaking | quiet | slow_rate | fast_rate | half_line
+
+// All that can happen without the shopper reporting that they've left the private fields.
+type PrivateEvent =
+  | move(is_to_code: Bool, is_typing: Bool)
+  | reload
+  | misfit
+  | repeat
+  | cancel
+  | change_helper(is_dismissed: Bool)
+  | say
+  | point(PaymentItem)
+  | unpoint
+  | let_time_pass
+
+type PrivateEvents = List<(Report, PrivateEvent)> where 4 <= it.size <= 16
+
+// A shopper in a private field, and their helper.
+data Payer { name: Text, helper: Text, page: Int = 1, rest_of_line: Text = "" }
+
+fn begin_paying(name: Str, has_directions: Bool) -> Payer {
+  payer = Payer { name, helper: "{name}'s helper" }
+  pair_at_payment(name, payer.helper)
+  _ = send(name, "focus 0\n")
+  if has_directions { _ = send(payer.helper, "point 1 3\n") }
+  _ = send(name, "focus 2\n")
+  _ = receive(payer.helper)
+  payer
+}
+
+fn Payer.send(edit self, text: Str) -> Text { send(@name, replace(edit @rest_of_line, "") + text) }
+
+fn Payer.report(edit self, report: Report) {
+  _ = @send(match report {
+    :speaking => "speaking\n"
+    :quiet => "quiet\n"
+    :slow_rate => "rate 10\n"
+    :fast_rate => "rate 2000\n"
+    :half_line => "qui"
+  })
+
+  if report is :half_line { @rest_of_line = "et\n" }
+}
+
+// Returns what the helper is sent meanwhile.
+fn Payer.undergo(edit self, event: PrivateEvent) -> Text {
+  match event {
+    :move(is_to_code, is_typing) =>
+      _ = @send("focus {if is_to_code { 3 } else { 2 }}{if is_typing { " typing" } else { "" }}\n")
+    :reload => {
+      @page += 1
+      _ = @send(payment)
+    }
+    :misfit => _ = @send("focus 99\n")
+    :repeat => _ = @send("repeat\n")
+    :cancel => _ = @send("cancel\n")
+    :change_helper(is_dismissed) => {
+      if not is_dismissed { close(@helper) }
+      code = code_in(@send(if is_dismissed { "dismiss\n" } else { "" }))
+      @helper += "'s successor"
+      return send(@helper, "helper {code}\n")
+    }
+    :say => return send(@helper, "say .\n")
+    :point(item) => return send(@helper, "point {@page} {item}\n")
+    :unpoint => return send(@helper, "unpoint\n")
+    :let_time_pass => wait(1s)
+  }
+
+  receive(@helper)
+}
+
+test "in a private field, a helper is sent the same lines at the same points whatever the speech" (
+  has_directions: Bool,
+  events: PrivateEvents,
+) with scenarios {
+  with_server(() => {
+    var aloud = begin_paying("ann", has_directions)
+    var silent = begin_paying("bo", has_directions)
+    for (report, event) in events {
+      aloud.report(report)
+      expect receive(aloud.helper) == ""
+      expect aloud.undergo(event) == silent.undergo(event)
+    }
+  })
+}

@@ -428,3 +428,39 @@ fn Session.tell_shopper(edit self, take message: ToShopper) { @mail.to_shopper.p
 fn Session.tell_helper(edit self, take message: ToHelper) {
   if @has_helper { @mail.to_helper.push(message) }
 }
+
+// Rule 4, against timing. Two sessions that differ only in their speech and their clocks hear the
+// same lines. If the shopper is then on a private field, they send the same, and still differ only
+// in their speech. Nothing calls this, since it's here to be proved.
+pub fn is_speech_hidden(
+  take session: Session,
+  now: MonotonicTime,
+  other_now: MonotonicTime,
+  other_speech: Speech,
+  from_shopper: FromShopper?,
+  from_helper: FromHelper?,
+) -> ProofOnly<Bool> {
+  claim result
+
+  var other = Session { ..session, speech: other_speech }
+  if from_shopper is some(message) {
+    session.hear_shopper(message, now)
+    other.hear_shopper(message, other_now)
+  }
+
+  if from_helper is some(message) {
+    session.hear_helper(message)
+    other.hear_helper(message)
+  }
+
+  spec is_hidden = session.guide.focus is some(focus) and session.is_private(focus.item)
+  session.speak(now)
+  other.speak(other_now)
+  (mail, other_mail) = (session.take_mail(), other.take_mail())
+  proof_only(
+    if is_hidden {
+      identical(mail, other_mail)
+        and identical(session, Session { ..other, speech: session.speech })
+    }
+  )
+}
