@@ -1,10 +1,6 @@
 # Notes
 
 ## Open questions
-- **Should everything wait while the shopper is in a private field?** It doesn't, so that "Stop!" and
-  the way out can still be heard. But if the program reports key echo with `speaking` and `quiet`, a
-  helper can time `delivered` with silent remarks, and learn how many keys were typed there and about
-  how long each took to say. Waiting would close that gap in rule 4.
 - **Should `speaking` and `quiet` be required?** They aren't. Without them rule 5 has gaps: a remark
   can talk over a new page, key echo, a private field's value, or a move on a page that was refused.
   Timing a private value by its length would tell the helper that length.
@@ -26,9 +22,12 @@
 
 ## Rules that must always hold
 1. If I press the keys I'm given, from where I said I was, I land on the item pointed at.
-2. When my moving or a new page makes my directions wrong, I'm told at once that they're withdrawn.
+2. When my moving or a new page makes my directions wrong, I'm told at once that they're withdrawn,
+   on a private field too.
 3. My helper can never press anything, or type into a field, not even through the keys I'm given.
-4. My helper never learns what's in a private field.
+4. My helper never learns what's in a private field. While the relay knows that I'm on one, neither
+   what my helper is sent nor when it's sent depends on my speech, except for the one thing that each
+   `ready` lets out.
 5. Nothing from my helper talks over my speech, and the remarks that wait reach me in order, once.
 6. Only the one helper I invited sees my page, and only until I dismiss them.
 
@@ -40,6 +39,13 @@
 - A new page doesn't count as speech, and nor does a move while the relay has no complete page.
 - `quiet` and a new rate don't change the time allowed for what the relay has already sent.
 - When directions and remarks are both waiting, they take turns.
+- A pause begins when a `focus` on a private field is accepted, with or without `typing`. It ends only
+  with an accepted `focus` on another kind of item, or `away`. So it outlasts a move to another private
+  field, a new page, a refusal and a change of helper.
+- In a pause, directions and remarks wait, even after `quiet`, and every other line is sent at once.
+- In a pause, `ready` lets out one set of directions or one remark, by the usual turns, when the speech
+  has room. If nothing is waiting, it's kept for the next to come. Several unused ones count as one,
+  and `dismiss` or the end of the pause forgets it. Outside a pause it does nothing.
 - Held remarks outlast a page change. They and the pointer outlast a helper who leaves, but `dismiss`
   drops both.
 - A helper who joins late is told the pointer, but not the directions that stand. So they may be sent

@@ -287,9 +287,9 @@ test "pointing becomes keystrokes, and both sides follow them to the end" with s
 test "a shopper who starts typing is told to leave the field first" with scenarios {
   with_server(() => {
     point_at_pay_now()
-    expect send("shopper", "focus 5 typing\nquiet\n")
-      == "withdrawn 1 moved\n"
-        + "directions 2 1 5 7 escape,f Press Escape, then F, to reach Pay now, button.\n"
+    expect send("shopper", "focus 5 typing\nquiet\n") == "withdrawn 1 moved\n"
+    expect send("shopper", "ready\n")
+      == "directions 2 1 5 7 escape,f Press Escape, then F, to reach Pay now, button.\n"
   })
 }
 
@@ -373,7 +373,7 @@ test "directions wait for the reader to stop, and start from where the shopper i
     expect send("shopper", "focus 3\n") == ""
     wait(10m)
     expect send("shopper", "quiet\nfocus") == ""
-    expect send("shopper", " 5\nquiet\n")
+    expect send("shopper", " 5\nready\nquiet\n")
       == "directions 1 1 5 7 f Press F, to reach Pay now, button.\n"
   })
 }
@@ -587,6 +587,120 @@ test "a helper can't count the keys that are typed in a private field" with scen
       _ = send("shopper", "quiet\n")
       expect receive("helper") == ""
     }
+  })
+}
+
+// Returns all that arrives in the next minute.
+fn receive_all(connection: Str) -> Text {
+  write_bytes_until(connection, "", 1m, _ => false).bytes().utf8_lossy()
+}
+
+test "remarks wait in a private field, whatever the speech, and come out afterwards"
+    with scenarios {
+  with_server(() => {
+    pair_at_payment()
+    expect send("shopper", "focus 2 typing\n") == ""
+    expect send("helper", "say One\nsay Two\n") == "focus 2\nheld 1\nheld 2\n"
+    expect receive("shopper") == ""
+    for _ in 0..7 {
+      expect send("shopper", "speaking\n") + send("shopper", "quiet\n") == ""
+    }
+
+    expect receive_all("shopper") == "" and receive("helper") == ""
+    expect send("shopper", "focus 4\n") + receive_all("shopper") == "remark One\nremark Two\n"
+  })
+}
+
+test "ready lets out one thing when the speech has room, however often it's said" with scenarios {
+  with_server(() => {
+    pair_at_payment()
+    expect send("shopper", "focus 2\n") == ""
+    expect send("helper", "say One\nsay Two\n") == "focus 2\nheld 1\nheld 2\n"
+    expect receive("shopper") == ""
+    for line in ["speaking", "ready", "ready"] { expect send("shopper", "{line}\n") == "" }
+    expect send("shopper", "quiet\n") == "remark One\n"
+    expect receive_all("shopper") == "" and receive("helper") == "delivered 1\n"
+    expect send("shopper", "ready\n") == "remark Two\n"
+  })
+}
+
+test "ready is kept for the next thing to come" with scenarios {
+  with_server(() => {
+    pair_at_payment()
+    expect send("shopper", "focus 2 typing\nready\n") == ""
+    directions = "directions 1 1 2 4 escape,ctrl+end "
+      + "Press Escape, then Control End, to reach Pay now, button.\n"
+    expect send("helper", "point 1 4\n") == "focus 2\npointing 4\n{directions}"
+    expect receive("shopper") == directions
+    expect send("helper", "say Go on\n") == "held 1\n"
+    expect receive_all("shopper") == ""
+  })
+}
+
+// Leaves the shopper at the top of the payment page, having just been sent directions to the item.
+fn point_from_top(item: Int) -> Text {
+  pair_at_payment()
+  expect send("shopper", "focus 0\n") == ""
+  _ = send("helper", "point 1 {item}\n")
+  receive("shopper")
+}
+
+test "a wrong turn into a private field is told at once, and its correction waits" with scenarios {
+  with_server(() => {
+    keys = "ctrl+end Press Control End, to reach Pay now, button.\n"
+    expect point_from_top(4) == "directions 1 1 0 4 {keys}"
+    expect send("shopper", "focus 2\n") == "withdrawn 1 moved\n"
+    expect receive_all("shopper") == ""
+    expect send("shopper", "ready\n") == "directions 2 1 2 4 {keys}"
+    expect send("shopper", "page Next\n") == "withdrawn 2 page-changed\n"
+  })
+}
+
+test "directions are followed through private fields as anywhere else" with scenarios {
+  with_server(() => {
+    expect point_from_top(3)
+      == "directions 1 1 0 3 f*2 Press F 2 times, to reach Security code, private field.\n"
+    expect send("shopper", "focus 2\n") == "progress 1 2 f\n"
+    expect send("shopper", "focus 3\n") == "arrived 1\n"
+    expect receive_all("shopper") == ""
+  })
+}
+
+test "a pause outlasts another private field, a new page and a refusal" with scenarios {
+  with_server(() => {
+    pair_at_payment()
+    expect send("shopper", "focus 2\n") == ""
+    _ = send("helper", "say Stop\n")
+    expect receive_all("shopper") == ""
+    expect send("shopper", "focus 3\n") + receive_all("shopper") == ""
+    expect send("shopper", payment) + receive_all("shopper") == "page 2\n"
+    expect send("shopper", "focus 99\n") + receive_all("shopper") == "refused no-such-item\n"
+    expect send("shopper", "focus 4\n") + receive_all("shopper") == ""  // which is ignored
+    expect send("shopper", "away\n") == "remark Stop\n"
+  })
+}
+
+test "ready does nothing outside a pause, and lapses when one ends" with scenarios {
+  with_server(() => {
+    pair_at_payment()
+    lines = each("focus 0\nready\nfocus 2\n", "focus 2\nready\nfocus 4\nfocus 2\n")
+    expect send("shopper", lines) == ""
+    _ = send("helper", "say Hello\n")
+    expect receive_all("shopper") == ""
+  })
+}
+
+test "a pause outlasts a dismissal, but an unused ready doesn't" with scenarios {
+  with_server(() => {
+    pair_at_payment()
+    expect send("shopper", "focus 2\n") == ""
+    _ = send("helper", "say Old\n")
+    expect receive("shopper") == ""
+    reply = send("shopper", "{each("", "speaking\nready\n")}dismiss\nquiet\n")
+    expect reply == "left\ninvite {code_in(reply)}\n"
+    _ = send("second", "helper {code_in(reply)}\nsay New\n")
+    expect receive_all("shopper") == "joined\n"
+    expect send("shopper", "ready\n") == "remark New\n"
   })
 }
 

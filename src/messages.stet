@@ -15,6 +15,7 @@ pub type FromShopper =
   | rate(WordsPerMinute)
   | speaking
   | quiet
+  | ready
   | repeat
   | cancel
   | dismiss

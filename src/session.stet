@@ -14,6 +14,14 @@ pub data Mail { to_shopper: List<ToShopper> = [], to_helper: List<ToHelper> = []
 // from the real one, and keys worked out from it could land anywhere.
 type View = blank | loading(Page) | shown(Page) | dropped
 
+// Directions and remarks wait while the shopper is in a private field, since a helper who could
+// time them would learn when each key was echoed. Losing the page doesn't end a pause, since the
+// shopper may still be typing.
+type Pause =
+  | off
+  | holding
+  | ready  // The shopper has asked to hear one thing, and it has yet to be let out.
+
 pub type Session {
   has_helper: Bool = false,
   view: View = :blank,
@@ -22,10 +30,15 @@ pub type Session {
   speech: Speech = Speech.new(),
   remarks: Remarks = Remarks.new(),
   were_directions_last: Bool = false,
+  pause: Pause = :off,
   mail: Mail = Mail {},
 }
   // Routes are worked out on the page that the shopper last sent, and on no other.
   claim if @view is :shown(page) { @guide.kinds == page.kinds() } else { @guide.kinds.is_empty() }
+  // While the focus is known, there's a pause just if it's on a private field.
+  claim if @guide.focus is some(focus) {
+    (@pause is not :off) == (@guide.kinds.get(focus.item) == :private_field)
+  }
   // Nothing is addressed to a helper who has gone, or kept for one who has yet to come.
   claim @has_helper or @mail.to_helper.is_empty()
   // What's queued for the shopper stays queued, in order, until it's taken to be sent.
@@ -101,6 +114,16 @@ pub fn Session.hear_shopper(edit self, message: FromShopper, now: MonotonicTime)
       if (old self).new_item(focus) is some(item) and old @speech.reader_ends is not none =>
         @speech.reader_ends == now + @speech.time_to_say(wording.reading(item))
     else => @speech.reader_ends == old @speech.reader_ends
+  }
+
+  // Only an accepted focus or `away` begins or ends a pause, and only `ready` makes a gap in one.
+  claim @pause == match message {
+    :focus(focus) if (old self).fits(message) and not (old self).is_private(focus.item) => :off
+    :focus(_) if (old self).fits(message) and old @pause is :off => :holding
+    :away => :off
+    :ready if old @pause is not :off => :ready
+    :dismiss if old @pause is not :off => :holding
+    else => old @pause
   }
 
   // The relay drops the page just when a line doesn't fit it, and then until the next one begins.
@@ -181,12 +204,14 @@ fn Session.obey_shopper(edit self, message: FromShopper, now: MonotonicTime) {
     :rate(rate) => @speech.set_rate(rate)
     :speaking => @speech.reader_started()
     :quiet => @speech.reader_stopped()
+    :ready => if @pause is not :off { @pause = :ready }
     :repeat => @announce(@guide.withdraw(:repeated))
     :cancel => @point_at(none)
     :dismiss => {
       @lose_helper()
       @point_at(none)
       @remarks.discard()
+      @renew_pause()
     }
   }
 }
@@ -242,8 +267,18 @@ fn Session.set_focus(edit self, focus: Focus?) {
     @tell_helper(if focus is some(place) { :focus(place.item) } else { :away })
   }
 
-  @announce(@guide.move_to(focus))
+  update = @guide.move_to(focus)
+  is_private = focus is some(place) and @guide.kinds[place.item] is :private_field
+  if not is_private { @pause = :off } else if @pause is :off { @pause = :holding }
+  @announce(update)
 }
+
+// Puts any pause back as it began.
+fn Session.renew_pause(edit self) {
+  if @pause is not :off { @pause = :holding }
+}
+
+fn Session.is_holding(self) -> Bool { @pause is :holding }
 
 pub fn Session.hear_helper(edit self, message: FromHelper) {
   // Nothing that a helper sends changes the page, moves the focus or makes room in the speech.
@@ -270,7 +305,7 @@ pub fn Session.hear_helper(edit self, message: FromHelper) {
     else => @guide.target == old @guide.target
   }
 
-  claim @pages_begun == old @pages_begun
+  claim @pages_begun == old @pages_begun and @pause == old @pause
 
   match message {
     :joined => @welcome_helper()
@@ -313,27 +348,32 @@ spec fn Session.has_waiting(self) -> Bool {
     or (@guide.focus is not none and @guide.target is not none and @guide.standing is none)
 }
 
+fn Session.has_something_to_say(self) -> Bool { @guide.is_due() or not @remarks.held.is_empty() }
+
 // How long until `speak` has something to send, if nobody says anything first.
 pub fn Session.time_until_speech(self, now: MonotonicTime) -> Duration {
-  // Nothing waits longer than the speech makes it.
-  claim if @has_waiting() and @speech.reader_ends is some(ends) {
+  // Nothing waits longer than the speech or a pause makes it.
+  claim if @has_waiting() and @pause is :off | :ready and @speech.reader_ends is some(ends) {
     now + result == max(now, max(ends, @speech.relay_ends))
   }
 
-  if not @guide.is_due() and @remarks.held.is_empty() { return forever }
+  if @is_holding() or not @has_something_to_say() { return forever }
   from = @speech.has_room_from() else return forever
   if from <= now { 0s } else { from - now }
 }
 
-// Sends the next thing that's waiting to be spoken, if the speech has room for it.
+// Sends the next thing that's waiting to be spoken, if the speech has room and no pause holds it.
 pub fn Session.speak(edit self, now: MonotonicTime) {
   claim @speech.rate == old @speech.rate and @speech.reader_ends == old @speech.reader_ends
   claim identical(@view, old @view) and @guide.focus == old @guide.focus
   claim @pages_begun == old @pages_begun and @has_helper == old @has_helper
 
-  spec has_turn = (old @speech).has_room(now) and (old self).has_waiting()
+  // In a pause, each thing that's let out uses up a `ready`.
+  spec has_turn =
+    (old @speech).has_room(now) and (old self).has_waiting() and old @pause is :off | :ready
   claim if has_turn {
     @speech_count() == (old self).speech_count() + 1
+      and @pause == if old @pause is :off { :off } else { :holding }
   } else {
     identical(self, old self)
   }
@@ -365,14 +405,15 @@ pub fn Session.speak(edit self, now: MonotonicTime) {
           and (old @were_directions_last or not (old @guide).is_due()))
   }
 
-  if not @speech.has_room(now) { return }
+  if @is_holding() or not @has_something_to_say() or not @speech.has_room(now) { return }
+  @renew_pause()
 
   // Directions and remarks take turns. Otherwise a talkative helper could hold up a correction, or
   // one correction after another could shut out "Wait, stop!".
   has_remark = not @remarks.held.is_empty()
   if @guide.is_due() and not (has_remark and @were_directions_last) {
     @give_directions(now)
-  } else if has_remark {
+  } else {
     @deliver_remark(now)
   }
 }
@@ -430,8 +471,8 @@ fn Session.tell_helper(edit self, take message: ToHelper) {
 }
 
 // Rule 4, against timing. Two sessions that differ only in their speech and their clocks hear the
-// same lines. If the shopper is then on a private field, they send the same, and still differ only
-// in their speech. Nothing calls this, since it's here to be proved.
+// same lines. If the shopper is then in a private field with no unused `ready`, they send the
+// same, and still differ only in their speech. Nothing calls this, since it's here to be proved.
 pub fn is_speech_hidden(
   take session: Session,
   now: MonotonicTime,
@@ -453,7 +494,8 @@ pub fn is_speech_hidden(
     other.hear_helper(message)
   }
 
-  spec is_hidden = session.guide.focus is some(focus) and session.is_private(focus.item)
+  spec is_on_private = session.guide.focus is some(focus) and session.is_private(focus.item)
+  spec is_hidden = (is_on_private or session.pause is not :off) and session.pause is not :ready
   session.speak(now)
   other.speak(other_now)
   (mail, other_mail) = (session.take_mail(), other.take_mail())

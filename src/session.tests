@@ -23,6 +23,7 @@ type Action =
   | ask_again
   | start_speaking
   | stop_speaking
+  | get_ready
   | set_rate(Rate)
   | dismiss
   | leave
@@ -60,6 +61,8 @@ type Play {
   values: Map<Int, Text> = Map(),  // of the fields that aren't private
   at: Int? = none,
   is_typing: Bool = false,
+  is_paused: Bool = false,
+  is_ready: Bool = false,
   is_speaking: Bool = false,
   rate: Rate = 180,
   listening_until: MonotonicTime,  // to what the relay sent
@@ -153,7 +156,13 @@ fn Play.move(edit self, item: Int, is_typing: Bool) {
 
   @at = item
   @is_typing = is_typing
+  if @kinds[item] == "private" { @is_paused = true } else { @end_pause() }
   @shopper(line)
+}
+
+fn Play.end_pause(edit self) {
+  @is_paused = false
+  @is_ready = false
 }
 
 fn Play.send_misfit(edit self, misfit: Misfit) {
@@ -190,6 +199,7 @@ fn Play.act(edit self, action: Action) {
     :follow => if @held is some(held) { @move(@landing(held.keys[..1]), false) }
     :go_away => {
       @at = none
+      @end_pause()
       @shopper("away")
     }
     :fill_in(place, length) => @fill_in(@item_at(place), length)
@@ -199,6 +209,10 @@ fn Play.act(edit self, action: Action) {
       @reading_until = @now
       @shopper(if @is_speaking { "speaking" } else { "quiet" })
     }
+    :get_ready => {
+      if @is_paused { @is_ready = true }
+      @shopper("ready")
+    }
     :set_rate(rate) => {
       @rate = rate
       @shopper("rate {rate}")
@@ -207,6 +221,7 @@ fn Play.act(edit self, action: Action) {
       @lose_helper()
       @target = none
       @unheard.clear()
+      @is_ready = false
       @shopper("dismiss")
     }
     :leave => if @screen is not none {
@@ -305,6 +320,8 @@ fn Play.read(edit self, line: Str) {
 
 fn Play.hear(edit self, text: Str) {
   expect not @is_speaking and @now >= @listening_until and @now >= @reading_until
+  expect @is_ready or not @is_paused
+  @is_ready = false
   @listening_until = @now + @time_for(text)
 }
 
@@ -355,6 +372,7 @@ test "any session keeps the rules, and leaves nothing undone" (
 
   // There's a turn for each remark, for one set of directions, and for each of its keys.
   for _ in 0..play.unheard.size + 1 + play.kinds.size {
+    if play.is_paused { play.act(:get_ready) }
     play.act(:wait_for_relay)
     play.act(:follow)
   }

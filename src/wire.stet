@@ -34,6 +34,7 @@ pub fn parse_shopper(line: Str) -> FromShopper? {
     ("rate", rate) => :rate(try WordsPerMinute.of(try parse_number(rate)))
     ("speaking", "") => :speaking
     ("quiet", "") => :quiet
+    ("ready", "") => :ready
     ("repeat", "") => :repeat
     ("cancel", "") => :cancel
     ("dismiss", "") => :dismiss
