@@ -46,6 +46,10 @@
 - In a pause, `ready` lets out one set of directions or one remark, by the usual turns, when the speech
   has room. If nothing is waiting, it's kept for the next to come. Several unused ones count as one,
   and `dismiss` or the end of the pause forgets it. Outside a pause it does nothing.
+- `waiting` is sent to the shopper as soon as directions or a remark are waiting in a pause with no
+  unused `ready`, even during speech, and after the other lines from the same event. It isn't sent again
+  in that pause until something has been let out, or the shopper says `dismiss`.
+- Directions count as waiting only once there's a focus on the present page for them to start from.
 - Held remarks outlast a page change. They and the pointer outlast a helper who leaves, but `dismiss`
   drops both.
 - A helper who joins late is told the pointer, but not the directions that stand. So they may be sent

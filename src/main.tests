@@ -287,7 +287,7 @@ test "pointing becomes keystrokes, and both sides follow them to the end" with s
 test "a shopper who starts typing is told to leave the field first" with scenarios {
   with_server(() => {
     point_at_pay_now()
-    expect send("shopper", "focus 5 typing\nquiet\n") == "withdrawn 1 moved\n"
+    expect send("shopper", "focus 5 typing\nquiet\n") == "withdrawn 1 moved\nwaiting\n"
     expect send("shopper", "ready\n")
       == "directions 2 1 5 7 escape,f Press Escape, then F, to reach Pay now, button.\n"
   })
@@ -373,7 +373,8 @@ test "directions wait for the reader to stop, and start from where the shopper i
     expect send("shopper", "focus 3\n") == ""
     wait(10m)
     expect send("shopper", "quiet\nfocus") == ""
-    expect send("shopper", " 5\nready\nquiet\n")
+    expect send("shopper", " 5\n") == "waiting\n"
+    expect send("shopper", "ready\nquiet\n")
       == "directions 1 1 5 7 f Press F, to reach Pay now, button.\n"
   })
 }
@@ -601,7 +602,7 @@ test "remarks wait in a private field, whatever the speech, and come out afterwa
     pair_at_payment()
     expect send("shopper", "focus 2 typing\n") == ""
     expect send("helper", "say One\nsay Two\n") == "focus 2\nheld 1\nheld 2\n"
-    expect receive("shopper") == ""
+    expect receive("shopper") == "waiting\n"
     for _ in 0..7 {
       expect send("shopper", "speaking\n") + send("shopper", "quiet\n") == ""
     }
@@ -616,9 +617,9 @@ test "ready lets out one thing when the speech has room, however often it's said
     pair_at_payment()
     expect send("shopper", "focus 2\n") == ""
     expect send("helper", "say One\nsay Two\n") == "focus 2\nheld 1\nheld 2\n"
-    expect receive("shopper") == ""
+    expect receive("shopper") == "waiting\n"
     for line in ["speaking", "ready", "ready"] { expect send("shopper", "{line}\n") == "" }
-    expect send("shopper", "quiet\n") == "remark One\n"
+    expect send("shopper", "quiet\n") == "remark One\nwaiting\n"
     expect receive_all("shopper") == "" and receive("helper") == "delivered 1\n"
     expect send("shopper", "ready\n") == "remark Two\n"
   })
@@ -633,7 +634,7 @@ test "ready is kept for the next thing to come" with scenarios {
     expect send("helper", "point 1 4\n") == "focus 2\npointing 4\n{directions}"
     expect receive("shopper") == directions
     expect send("helper", "say Go on\n") == "held 1\n"
-    expect receive_all("shopper") == ""
+    expect receive_all("shopper") == "waiting\n"
   })
 }
 
@@ -649,7 +650,7 @@ test "a wrong turn into a private field is told at once, and its correction wait
   with_server(() => {
     keys = "ctrl+end Press Control End, to reach Pay now, button.\n"
     expect point_from_top(4) == "directions 1 1 0 4 {keys}"
-    expect send("shopper", "focus 2\n") == "withdrawn 1 moved\n"
+    expect send("shopper", "focus 2\n") == "withdrawn 1 moved\nwaiting\n"
     expect receive_all("shopper") == ""
     expect send("shopper", "ready\n") == "directions 2 1 2 4 {keys}"
     expect send("shopper", "page Next\n") == "withdrawn 2 page-changed\n"
@@ -671,7 +672,7 @@ test "a pause outlasts another private field, a new page and a refusal" with sce
     pair_at_payment()
     expect send("shopper", "focus 2\n") == ""
     _ = send("helper", "say Stop\n")
-    expect receive_all("shopper") == ""
+    expect receive_all("shopper") == "waiting\n"
     expect send("shopper", "focus 3\n") + receive_all("shopper") == ""
     expect send("shopper", payment) + receive_all("shopper") == "page 2\n"
     expect send("shopper", "focus 99\n") + receive_all("shopper") == "refused no-such-item\n"
@@ -686,21 +687,55 @@ test "ready does nothing outside a pause, and lapses when one ends" with scenari
     lines = each("focus 0\nready\nfocus 2\n", "focus 2\nready\nfocus 4\nfocus 2\n")
     expect send("shopper", lines) == ""
     _ = send("helper", "say Hello\n")
-    expect receive_all("shopper") == ""
+    expect receive_all("shopper") == "waiting\n"
   })
 }
 
-test "a pause outlasts a dismissal, but an unused ready doesn't" with scenarios {
+test "a pause outlasts a dismissal, which forgets an unused ready and the signal" with scenarios {
   with_server(() => {
     pair_at_payment()
     expect send("shopper", "focus 2\n") == ""
     _ = send("helper", "say Old\n")
-    expect receive("shopper") == ""
+    expect receive("shopper") == "waiting\n"
     reply = send("shopper", "{each("", "speaking\nready\n")}dismiss\nquiet\n")
     expect reply == "left\ninvite {code_in(reply)}\n"
     _ = send("second", "helper {code_in(reply)}\nsay New\n")
-    expect receive_all("shopper") == "joined\n"
+    expect receive_all("shopper") == "joined\nwaiting\n"
     expect send("shopper", "ready\n") == "remark New\n"
+  })
+}
+
+test "waiting is sent at once, even during speech or a half-sent line" with scenarios {
+  with_server(() => {
+    pair_at_payment()
+    expect send("shopper", "focus 2\nspeaking\n{each("", "qui")}") == ""
+    _ = send("helper", each("say Stop\n", "point 1 4\n"))
+    expect receive("shopper") == "waiting\n"
+  })
+}
+
+test "waiting is sent as a pause begins with something held, and again in the next pause"
+    with scenarios {
+  with_server(() => {
+    pair_at_payment()
+    expect send("shopper", "speaking\n") == ""
+    _ = send("helper", "say Stop\n")
+    expect send("shopper", "focus 2\n") == "waiting\n"
+    expect send("shopper", "focus 4\nfocus 3\nfoc") == "waiting\n"
+  })
+}
+
+test "a helper can't sound the signal again, even by leaving and coming back" with scenarios {
+  with_server(() => {
+    pair_at_payment()
+    expect send("shopper", "focus 2\n") == ""
+    _ = send("helper", "point 1 4\nunpoint\npoint 1 0\nsay Hello\n")
+    expect receive_all("shopper") == "waiting\n"
+    close("helper")
+    reply = receive("shopper")
+    expect reply == "left\ninvite {code_in(reply)}\n"
+    _ = send("second", "helper {code_in(reply)}\nsay Again\n")
+    expect receive_all("shopper") == "joined\n"
   })
 }
 

@@ -37,6 +37,7 @@ pub type ToShopper =
   | page_accepted(number: Int)
   | guidance(Guidance)
   | remark(Remark)
+  | waiting
   | refused(Refusal)
 
 pub type ToHelper =

@@ -20,7 +20,8 @@ type View = blank | loading(Page) | shown(Page) | dropped
 type Pause =
   | off
   | holding
-  | ready  // The shopper has asked to hear one thing, and it has yet to be let out.
+  | signaled  // It's holding, and the shopper has been sent `waiting`.
+  | ready     // The shopper has asked to hear one thing, and it has yet to be let out.
 
 pub type Session {
   has_helper: Bool = false,
@@ -52,7 +53,21 @@ pub fn Session.new() -> Session { Session {} }
 
 // Returns what there is to send since the last call.
 pub fn Session.take_mail(edit self) -> Mail {
-  claim identical(result, old @mail) and identical(self, Session { ..old self, mail: Mail {} })
+  // A pause never holds something back without the shopper having been told, once.
+  spec must_signal = old @pause is :holding and (old self).has_waiting()
+  claim identical(result.to_helper, old @mail.to_helper)
+  claim if must_signal {
+    identical(result.to_shopper, old @mail.to_shopper + [:waiting])
+      and identical(self, Session { ..old self, mail: Mail {}, pause: :signaled })
+  } else {
+    identical(result, old @mail) and identical(self, Session { ..old self, mail: Mail {} })
+  }
+
+  // The signal is added here so that it follows an event's other lines, whatever the event was.
+  if @pause is :holding and @has_something_to_say() {
+    @pause = :signaled
+    @tell_shopper(:waiting)
+  }
 
   replace(edit @mail, Mail {})
 }
@@ -278,7 +293,7 @@ fn Session.renew_pause(edit self) {
   if @pause is not :off { @pause = :holding }
 }
 
-fn Session.is_holding(self) -> Bool { @pause is :holding }
+fn Session.is_holding(self) -> Bool { @pause is :holding | :signaled }
 
 pub fn Session.hear_helper(edit self, message: FromHelper) {
   // Nothing that a helper sends changes the page, moves the focus or makes room in the speech.

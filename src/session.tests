@@ -63,6 +63,7 @@ type Play {
   is_typing: Bool = false,
   is_paused: Bool = false,
   is_ready: Bool = false,
+  was_signaled: Bool = false,
   is_speaking: Bool = false,
   rate: Rate = 180,
   listening_until: MonotonicTime,  // to what the relay sent
@@ -71,7 +72,7 @@ type Play {
   held: Held? = none,
   said_count: Int = 0,
   unheard: List<Text> = [],
-  // The lines that the shopper is about to be sent, apart from guidance and remarks.
+  // The lines that the shopper is about to be sent, apart from guidance, remarks and `waiting`.
   owed: List<Text> = [],
 }
 
@@ -162,7 +163,18 @@ fn Play.move(edit self, item: Int, is_typing: Bool) {
 
 fn Play.end_pause(edit self) {
   @is_paused = false
+  @renew_pause()
+}
+
+fn Play.renew_pause(edit self) {
   @is_ready = false
+  @was_signaled = false
+}
+
+// Whether the shopper has yet to learn that a pause is keeping something from them.
+fn Play.needs_signal(self) -> Bool {
+  needs_directions = @at is not none and @target is not none and @held is none
+  @is_paused and not @is_ready and not @was_signaled and (needs_directions or @unheard.size > 0)
 }
 
 fn Play.send_misfit(edit self, misfit: Misfit) {
@@ -221,7 +233,7 @@ fn Play.act(edit self, action: Action) {
       @lose_helper()
       @target = none
       @unheard.clear()
-      @is_ready = false
+      @renew_pause()
       @shopper("dismiss")
     }
     :leave => if @screen is not none {
@@ -255,7 +267,8 @@ fn Play.act(edit self, action: Action) {
   expect mail == @twin.take_mail()
   for line in mail.to_helper.map(wire.for_helper).join("").lines() { @show(line) }
   for message in mail.to_shopper { @read(wire.for_shopper(message)) }
-  expect @owed.is_empty()
+  expect @owed.is_empty() and not @needs_signal()
+  expect mail.to_shopper.find(:waiting) is not some(at) or at == mail.to_shopper.size - 1
 
   // Whatever directions the shopper holds at this moment are good.
   if @held is some(held) { expect @landing(held.keys) == @target }
@@ -314,6 +327,10 @@ fn Play.read(edit self, line: Str) {
       expect line == "remark {@unheard.first() else "(nothing)"}\n"
       @hear(@unheard.remove(0))
     }
+    ["waiting"] => {
+      expect @needs_signal()
+      @was_signaled = true
+    }
     else => expect not @owed.is_empty() and line == "{@owed.remove(0)}\n"
   }
 }
@@ -321,7 +338,7 @@ fn Play.read(edit self, line: Str) {
 fn Play.hear(edit self, text: Str) {
   expect not @is_speaking and @now >= @listening_until and @now >= @reading_until
   expect @is_ready or not @is_paused
-  @is_ready = false
+  @renew_pause()
   @listening_until = @now + @time_for(text)
 }
 

@@ -81,6 +81,7 @@ pub fn for_shopper(message: ToShopper) -> Text {
     :helper_left => "left\n"
     :page_accepted(number) => "page {number}\n"
     :remark(remark) => "remark {remark.text}\n"
+    :waiting => "waiting\n"
     :guidance(guidance) => guidance_line(guidance)
     :refused(refusal) => "refused {refusal.word}\n"
   }
