@@ -739,6 +739,26 @@ test "a helper can't sound the signal again, even by leaving and coming back" wi
   })
 }
 
+test "README.md's example runs as shown" with scenarios {
+  with_server(() => {
+    _ = pair()
+    items = ["heading Your basket", "private Card number", "button Pay now"]
+    outline = items.map(item => "item {item}\n").join("")
+    expect send("shopper", "page Checkout\n{outline}value 1 4111 1111\nend\n") == "page 1\n"
+    expect receive("helper")
+      == "page 1 Checkout\nitem 0 {items[0]}\nitem 1 {items[1]}\nitem 2 {items[2]}\nend\n"
+
+    directions = "directions 1 1 0 1 f Press F, to reach Card number, private field.\n"
+    expect send_and_wait("shopper", "focus 0\n") == ""
+    expect send("helper", "point 1 1\n") == "focus 0\npointing 1\n{directions}"
+    expect send_and_wait("shopper", "focus 1\n") == "{directions}arrived 1\n"
+    expect send("helper", "say Well done\n") == "focus 1\narrived 1\nheld 1\n"
+    expect receive_all("shopper") == "waiting\n"
+    expect send("shopper", "ready\n") == "remark Well done\n"
+    expect receive("helper") == "delivered 1\n"
+  })
+}
+
 type PaymentItem = Int where 0 <= it <= 4
 type Report = speaking | quiet | slow_rate | fast_rate | half_line
 
