@@ -1,24 +1,7 @@
 # Notes
 
 ## Open questions
-- **Should `speaking` and `quiet` be required?** They aren't. Without them rule 5 has gaps: a remark
-  can talk over a new page, key echo, a private field's value, or a move on a page that was refused.
-  Timing a private value by its length would tell the helper that length.
-- **Should a line that's too long be cut short?** It ends the session, even if it's one long paragraph
-  or a private value. Cutting it would keep the session, but show the helper only part of the text.
-- **May anyone hold a session for ever?** They may, with no sign-in, so strangers can fill every place.
-  An Internet address gets at most half, but a proxy on the same machine or network has no limit, and
-  has to set its own. The alternative is to end sessions that have long had no helper.
-- **Which screen reader?** The spec names none. The keys are those of NVDA's browse mode, where one
-  arrow press moves by one item of the outline, and F stops at buttons as well as fields.
-- **Is a private field's label private too?** It's taken not to be, since the helper has to see
-  "Card number" to point at it. The shopper's program decides which fields are private.
-- **Should a pointer outlive a page change?** It doesn't, even a small change, since the relay can't
-  tell whether an item is still the one that the helper meant. The helper points again.
-- **Does a slower rate apply to what's already being spoken?** It's taken not to, since the key that
-  changes the rate normally cuts the speech off. If a screen reader slows down in mid-sentence, its
-  program has to send `speaking` and `quiet`, or the next remark could come early: 100 words begun at
-  2000 a minute get 3 seconds, though at 100 a minute they take 60.
+There are none.
 
 ## Rules that must always hold
 1. If I press the keys I'm given, from where I said I was, I land on the item pointed at.
@@ -32,6 +15,12 @@
 6. Only the one helper I invited sees my page, and only until I dismiss them.
 
 ## Other rules
+- The keys are those of NVDA's browse mode, where one arrow press moves by one item of the outline, and
+  F stops at buttons as well as fields.
+- A private field's label isn't private, since the helper has to see "Card number" to point at it. The
+  shopper's program decides which fields are private.
+- `page` drops the pointer, however small the change, since the relay can't tell whether an item is
+  still the one that the helper meant. The helper points again.
 - Any move but the next step withdraws the directions, unless it lands on the target. The pointer
   stays, and new directions follow once the speech has room.
 - Speech takes a word's time for each word, or for each 6 bytes if that's longer. A move counts as
@@ -63,3 +52,4 @@
 - Directions name an item by its label, with one space between words. A label of over 80 bytes is cut
   to between 60 and 80, and a blank one is "unlabeled".
 - The helper can tell that the focus is on a private field, and when directions and remarks are sent.
+  They're sent no line about a pause, `ready` or `waiting`.
