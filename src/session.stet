@@ -94,6 +94,9 @@ pub fn Session.hear_shopper(edit self, message: FromShopper, now: MonotonicTime)
   // Reporting what's in a private field changes nothing, and sends nothing to anyone.
   claim if message is :value(item, _) and (old self).is_private(item) { identical(self, old self) }
 
+  // A report about the speech changes only the estimate of it, and sends nothing to anyone.
+  claim if message is :speaking | :quiet | :rate(_) { differ_only_in_speech(self, old self) }
+
   // A value is passed on only from a field that's known not to be private, so not after a refusal.
   claim @value_count() <= (old self).value_count()
     or (message is :value(item, _) and (old self).kinds().get(item) == :field)
@@ -485,39 +488,56 @@ fn Session.tell_helper(edit self, take message: ToHelper) {
   if @has_helper { @mail.to_helper.push(message) }
 }
 
-// Rule 4, against timing. Two sessions that differ only in their speech and their clocks hear the
-// same lines. If the shopper is then in a private field with no unused `ready`, they send the
-// same, and still differ only in their speech. Nothing calls this, since it's here to be proved.
-pub fn is_speech_hidden(
-  take session: Session,
-  now: MonotonicTime,
-  other_now: MonotonicTime,
-  other_speech: Speech,
-  from_shopper: FromShopper?,
-  from_helper: FromHelper?,
+// The rest is rule 4, against timing. Each function takes two sessions that differ only in their
+// speech through one step, by different clocks. Nothing calls them, since they're here to be
+// proved.
+spec fn differ_only_in_speech(a: Session, b: Session) -> Bool {
+  identical(a, Session { ..b, speech: a.speech })
+}
+
+// What comes of a shopper's line never depends on the speech.
+pub fn shopper_line_hides_speech(
+  take a: Session,
+  speech: Speech,
+  message: FromShopper,
+  times: (MonotonicTime, MonotonicTime),
 ) -> ProofOnly<Bool> {
   claim result
 
-  var other = Session { ..session, speech: other_speech }
-  if from_shopper is some(message) {
-    session.hear_shopper(message, now)
-    other.hear_shopper(message, other_now)
-  }
+  var b = Session { ..a, speech }
+  a.hear_shopper(message, times.0)
+  b.hear_shopper(message, times.1)
+  prove identical(a.mail, b.mail) by { cases message }
+  proof_only(differ_only_in_speech(a, b))
+}
 
-  if from_helper is some(message) {
-    session.hear_helper(message)
-    other.hear_helper(message)
-  }
+// Nor does what comes of a helper's.
+pub fn helper_line_hides_speech(
+  take a: Session,
+  speech: Speech,
+  message: FromHelper,
+) -> ProofOnly<Bool> {
+  claim result
 
-  spec is_on_private = session.guide.focus is some(focus) and session.is_private(focus.item)
-  spec is_hidden = (is_on_private or session.pause is not :off) and session.pause is not :ready
-  session.speak(now)
-  other.speak(other_now)
-  (mail, other_mail) = (session.take_mail(), other.take_mail())
-  proof_only(
-    if is_hidden {
-      identical(mail, other_mail)
-        and identical(session, Session { ..other, speech: session.speech })
-    }
-  )
+  var b = Session { ..a, speech }
+  a.hear_helper(message)
+  b.hear_helper(message)
+  proof_only(differ_only_in_speech(a, b))
+}
+
+// Nor does what's then sent, in a private field with no unused `ready`.
+pub fn sending_hides_speech(
+  take a: Session,
+  speech: Speech,
+  times: (MonotonicTime, MonotonicTime),
+) -> ProofOnly<Bool> {
+  claim result
+
+  spec is_on_private = a.guide.focus is some(focus) and a.is_private(focus.item)
+  spec is_hidden = (is_on_private or a.pause is not :off) and a.pause is not :ready
+  var b = Session { ..a, speech }
+  a.speak(times.0)
+  b.speak(times.1)
+  (mail_a, mail_b) = (a.take_mail(), b.take_mail())
+  proof_only(if is_hidden { identical(mail_a, mail_b) and differ_only_in_speech(a, b) })
 }
