@@ -507,7 +507,8 @@ pub fn shopper_line_hides_speech(
   var b = Session { ..a, speech }
   a.hear_shopper(message, times.0)
   b.hear_shopper(message, times.1)
-  prove identical(a.mail, b.mail) by { cases message }
+  prove identical(a.mail.to_shopper, b.mail.to_shopper) by { cases message }
+  prove identical(a.mail.to_helper, b.mail.to_helper) by { cases message }
   proof_only(differ_only_in_speech(a, b))
 }
 
