@@ -50,6 +50,22 @@ fn cross_largest_page(port: net.Port) {
   for item in 10..=5000 by 10 { shopper.send("focus {item}") }
   _ = shopper.read_to("arrived 1")
   _ = helper.read_to("arrived 1")
+  fill_pause(edit shopper, edit helper)
+}
+
+// The most that can wait in a private field, behind a flood of key echo.
+fn fill_pause(edit shopper: Client, edit helper: Client) {
+  shopper.send("focus 9999 typing")
+  _ = helper.read_to("focus 9999")
+  helper.send("{"say {"x".repeat(500)}\n".repeat(100)}point 1 0")
+  _ = shopper.read_to("waiting")
+  _ = helper.read_to("pointing 0")
+  shopper.send("{"speaking\nquiet\n".repeat(10_000)}cancel")
+  if helper.read_to("") != "not-pointing" { panic("key echo let something out") }
+  shopper.send("ready")
+  _ = shopper.read_to("remark ")
+  _ = shopper.read_to("waiting")
+  _ = helper.read_to("delivered 1")
 }
 
 fn shop(port: net.Port, number: Int) {
