@@ -13,6 +13,10 @@ There are none.
    `ready` lets out.
 5. Nothing from my helper talks over my speech, and the remarks that wait reach me in order, once.
 6. Only the one helper I invited sees my page, and only until I dismiss them.
+7. However the page is edited, the pointer is on the very item that my helper pointed at, or it's gone.
+8. The keys that I hold lead to that item on the page as edited, or I'm told at once that they're
+   withdrawn.
+9. A helper who follows the edits sees the same page as one who has just joined.
 
 ## Other rules
 - The keys are those of NVDA's browse mode, where one arrow press moves by one item of the outline, and
@@ -23,21 +27,38 @@ There are none.
   still the one that the helper meant. The helper points again.
 - Any move but the next step withdraws the directions, unless it lands on the target. The pointer
   stays, and new directions follow once the speech has room.
+- After an edit, directions stand just if the keys that are left would still land on the pointed item,
+  even by other stops or a longer way than needed. A jump or an arrow with nothing ahead of it lands
+  nowhere. Otherwise they're withdrawn as `page-changed`, and the pointer stays.
+- An edit can leave the shopper already where Control Home or Control End would take them. Their
+  program may report the same focus for that key, which counts as the step, or report only the key
+  after it, which counts as both.
+- Relabeling never withdraws directions. Later sentences use the new label.
+- Removing the pointed item withdraws them as `gone`, and the helper then gets `not-pointing`, even if
+  none stood.
+- Removing the focused item withdraws them as `page-changed`, and the helper gets `away` straight after
+  `remove`. New directions wait for the next `focus`.
+- The helper is sent an edit ahead of its other lines. The shopper's `edited` comes after any
+  `withdrawn` that the edit causes, and before any new directions.
+- An edit is refused as `out-of-order` with no complete page, else `no-such-item`, else
+  `page-too-large`. A removed item is `no-such-item` in every line, from either side.
 - Speech takes a word's time for each word, or for each 6 bytes if that's longer. A move counts as
   reading the new item aloud, until `quiet`. After `speaking`, only `quiet` makes room.
-- A new page doesn't count as speech, and nor does a move while the relay has no complete page.
+- A new page or an edit doesn't count as speech, and nor does a move while the relay has no complete
+  page.
 - `quiet` and a new rate don't change the time allowed for what the relay has already sent.
 - When directions and remarks are both waiting, they take turns.
 - A pause begins when a `focus` on a private field is accepted, with or without `typing`. It ends only
   with an accepted `focus` on another kind of item, or `away`. So it outlasts a move to another private
-  field, a new page, a refusal and a change of helper.
+  field, a new page, a refusal, a change of helper and any edit, even one that removes the field.
 - In a pause, directions and remarks wait, even after `quiet`, and every other line is sent at once.
 - In a pause, `ready` lets out one set of directions or one remark, by the usual turns, when the speech
   has room. If nothing is waiting, it's kept for the next to come. Several unused ones count as one,
   and `dismiss` or the end of the pause forgets it. Outside a pause it does nothing.
 - `waiting` is sent to the shopper as soon as directions or a remark are waiting in a pause with no
   unused `ready`, even during speech, and after the other lines from the same event. It isn't sent again
-  in that pause until something has been let out, or the shopper says `dismiss`.
+  in that pause until something has been let out, the shopper says `dismiss`, or a remark is held when
+  no other is.
 - Directions count as waiting only once there's a focus on the present page for them to start from.
 - Held remarks outlast a page change. They and the pointer outlast a helper who leaves, but `dismiss`
   drops both.
