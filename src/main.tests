@@ -725,17 +725,34 @@ test "waiting is sent as a pause begins with something held, and again in the ne
   })
 }
 
-test "a helper can't sound the signal again, even by leaving and coming back" with scenarios {
+test "only the first remark sounds the signal again, even if the helper leaves and comes back"
+    with scenarios {
   with_server(() => {
     pair_at_payment()
     expect send("shopper", "focus 2\n") == ""
-    _ = send("helper", "point 1 4\nunpoint\npoint 1 0\nsay Hello\n")
+    _ = send("helper", "point 1 4\nunpoint\npoint 1 0\n")
+    expect receive_all("shopper") == "waiting\n"
+    _ = send("helper", "say {"x".repeat(501)}\n")
+    expect receive_all("shopper") == ""
+    _ = send("helper", "say Stop\nsay Hello\n")
     expect receive_all("shopper") == "waiting\n"
     close("helper")
     reply = receive("shopper")
     expect reply == "left\ninvite {code_in(reply)}\n"
     _ = send("second", "helper {code_in(reply)}\nsay Again\n")
     expect receive_all("shopper") == "joined\n"
+  })
+}
+
+test "the first remark brings no signal while there's an unused ready" with scenarios {
+  with_server(() => {
+    pair_at_payment()
+    expect send("shopper", "focus 2\n") == ""
+    _ = send("helper", "point 1 4\nunpoint\n")
+    expect send("shopper", "speaking\nready\n") == "waiting\n"
+    _ = send("helper", "say Stop\n")
+    expect receive_all("shopper") == ""
+    expect send("shopper", "quiet\n") == "remark Stop\n"
   })
 }
 

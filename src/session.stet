@@ -323,7 +323,13 @@ pub fn Session.hear_helper(edit self, message: FromHelper) {
     else => @guide.target == old @guide.target
   }
 
-  claim @pages_begun == old @pages_begun and @pause == old @pause
+  claim @pages_begun == old @pages_begun
+
+  // A remark that's held when no other is has a signal of its own. Nothing else touches the pause.
+  claim @pause == match old @pause {
+    :signaled if (old @remarks.held).is_empty() and not @remarks.held.is_empty() => :holding
+    else => old @pause
+  }
 
   match message {
     :joined => @welcome_helper()
@@ -343,6 +349,8 @@ fn Session.hold_remark(edit self, text: Phrase) {
     }))
   }
 
+  // The last signal was for directions, and this may be "Stop!".
+  if @remarks.held.size == 1 and @pause is :signaled { @pause = :holding }
   @tell_helper(:held(number))
 }
 

@@ -250,6 +250,7 @@ fn Play.act(edit self, action: Action) {
     :say(long_words) => {
       @said_count += 1
       text = "I am at {@said_count}{" incomprehensibilities".repeat(long_words)}"
+      if @unheard.is_empty() { @was_signaled = false }
       if @unheard.size < 100 { @unheard.push(text) }
       @helper("say {text}")
     }
