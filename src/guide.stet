@@ -1,9 +1,9 @@
 // Keeps the shopper's directions true as the focus, the pointer and the page change.
 import ./page { Focus, Kind }
-import ./route { Step, leads }
+import ./route { Key, leads }
 
-// `from` and `steps` advance as the shopper follows them.
-pub data Directions { number: Int, from: Focus, target: Size, steps: List<Step> }
+// `from` and `keys` advance as the shopper follows them.
+pub data Directions { number: Int, from: Focus, target: Size, keys: List<Key> }
 
 pub table Reason | word: Str {
   moved          | "moved"
@@ -33,7 +33,7 @@ pub type Guide {
     @focus == directions.from
       and @target == directions.target
       and directions.from.item != directions.target
-      and leads(@kinds, directions.from, directions.steps, directions.target)
+      and leads(@kinds, directions.from, directions.keys, directions.target)
   }
 
 // Someone who held `before`, and is told `update`, holds `after`. So directions never change or
@@ -82,9 +82,11 @@ pub fn Guide.move_to(edit self, focus: Focus?) -> Update? {
     return :arrived(directions.number)
   }
 
-  next = directions.steps[0].to
-  if focus != next { return :withdrawn(directions.number, :moved) }
-  rest = Directions { ..directions, from: next, steps: copy directions.steps[1..] }
+  if route.press(@kinds, directions.from, directions.keys[0]) is not some(next) or focus != next {
+    return :withdrawn(directions.number, :moved)
+  }
+
+  rest = Directions { ..directions, from: next, keys: copy directions.keys[1..] }
   @standing = rest
   :advanced(rest)
 }
@@ -113,12 +115,12 @@ pub fn Guide.is_due(self) -> Bool {
 }
 
 // Directions are worked out only as they're spoken, so they can't go stale while they wait. They
-// have no steps if the shopper is there already, and then they don't stand.
+// have no keys if the shopper is there already, and then they don't stand.
 pub fn Guide.give(edit self) -> Directions {
   require @is_due()
   claim result.from == @focus and result.target == old @target
-  claim leads(@kinds, result.from, result.steps, result.target)
-  claim if result.steps.is_empty() { @standing is none } else { @standing == result }
+  claim leads(@kinds, result.from, result.keys, result.target)
+  claim if result.keys.is_empty() { @standing is none } else { @standing == result }
 
   from = @focus else panic("directions are due only with a focus")
   target = @target else panic("directions are due only with a target")
@@ -127,7 +129,7 @@ pub fn Guide.give(edit self) -> Directions {
     number: @given_count,
     from,
     target,
-    steps: route.find(@kinds, from, target),
+    keys: route.find(@kinds, from, target),
   }
 
   if from.item == target { @target = none } else { @standing = directions }

@@ -4,14 +4,14 @@ fn guide_with_directions() -> Guide {
   _ = guide.change_page([:text, :text, :heading, :field, :heading, :text, :text, :text])
   _ = guide.move_to(Focus { item: 0 })
   _ = guide.point_at(4)
-  expect guide.give().steps.map(step => step.key) == [:next_heading, :next_heading]
+  expect guide.give().keys == [:next_heading, :next_heading]
   guide
 }
 
 test "directions advance as they're followed, and end on arrival" {
   var guide = guide_with_directions()
   expect guide.move_to(Focus { item: 0 }) is none
-  expect guide.move_to(Focus { item: 2 }) is some(:advanced(rest)) and rest.steps.size == 1
+  expect guide.move_to(Focus { item: 2 }) is some(:advanced(rest)) and rest.keys.size == 1
   expect guide.move_to(Focus { item: 4 }) == :arrived(1)
   expect guide.move_to(Focus { item: 5 }) is none and not guide.is_due()
 }
@@ -40,5 +40,5 @@ test "only pointing somewhere else withdraws the directions" {
   var guide = guide_with_directions()
   expect guide.point_at(4) is none
   expect guide.point_at(0) == :withdrawn(1, :repointed)
-  expect guide.give().steps.is_empty() and not guide.is_due()
+  expect guide.give().keys.is_empty() and not guide.is_due()
 }

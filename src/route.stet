@@ -20,9 +20,6 @@ pub table Key      | word: Str   | spoken: Str {
   escape           | "escape"    | "Escape"
 }
 
-// A key, and where the focus is once it has been pressed.
-pub data Step { key: Key, to: Focus }
-
 // What the screen reader does. A jump with nothing ahead of it lands nowhere, so no route depends
 // on whether jumps wrap around.
 pub spec fn lands(kinds: [Kind], from: Focus, key: Key, to: Focus) -> Bool {
@@ -53,37 +50,56 @@ spec fn is_sought(key: Key, kind: Kind) -> Bool {
   }
 }
 
-// Pressing the steps' keys in turn, starting at `from`, ends on `target`.
-pub spec fn leads(kinds: [Kind], from: Focus, steps: [Step], target: Int) -> Bool {
-  if steps.is_empty() { return from.item == target }
-  lands(kinds, from, steps[0].key, steps[0].to)
-    and steps[steps.size - 1].to.item == target
-    and every i in 1..steps.size { lands(kinds, steps[i - 1].to, steps[i].key, steps[i].to) }
+// Pressing the keys in turn, starting at `from`, ends on `target`.
+pub spec fn leads(kinds: [Kind], from: Focus, keys: [Key], target: Int) -> Bool {
+  if keys.is_empty() { return from.item == target }
+  any to: Focus {
+    lands(kinds, from, keys[0], to) and leads(kinds, to, keys[1..], target)
+  }
 }
 
-pub fn find(kinds: [Kind], from: Focus, target: Size) -> List<Step> {
+// Returns none if the key lands nowhere.
+pub fn press(kinds: [Kind], from: Focus, key: Key) -> Focus? {
+  require from.item < kinds.size
+  claim every to: Focus { (result == to) == lands(kinds, from, key, to) }
+
+  at = from.item
+  if from.is_typing {
+    return if key is :escape { Focus { item: at } } else { none }
+  }
+
+  item = match key {
+    :next_heading | :next_field | :next_link | :down =>
+      at + 1 + try kinds[at + 1..].find_where(kind => stops_at(key, kind))
+    :previous_heading | :previous_field | :previous_link | :up =>
+      try kinds[..at].find_last_where(kind => stops_at(key, kind))
+    :top => 0
+    :bottom => kinds.size - 1
+    :escape => return none
+  }
+
+  Focus { item }
+}
+
+pub fn find(kinds: [Kind], from: Focus, target: Size) -> List<Key> {
   require from.item < kinds.size, target < kinds.size
   claim leads(kinds, from, result, target)
 
-  // No key is typed into a field: Escape comes first, and nothing goes back to typing.
-  claim if from.is_typing and not result.is_empty() { result[0].key is :escape }
-  claim every step in result { not step.to.is_typing }
+  // No key is typed into a field: Escape comes first, and by `lands` nothing goes back to typing.
+  claim if from.is_typing and not result.is_empty() { result[0] is :escape }
 
   if from.item == target { return [] }
   trails = search(kinds, from.item, target)
-  var steps = List<Step>(), at = trails.size - 1
+  var keys = List<Key>(), at = trails.size - 1
   while trails[at].last is some(last) {
-    invariant 0 <= at < trails.size and leads(kinds, Focus { item: trails[at].item }, steps, target)
+    invariant 0 <= at < trails.size and leads(kinds, Focus { item: trails[at].item }, keys, target)
 
-    steps.insert(0, Step { key: last.key, to: Focus { item: trails[at].item } })
+    keys.insert(0, last.key)
     at = last.before
   }
 
-  if from.is_typing {
-    steps.insert(0, Step { key: :escape, to: Focus { item: from.item } })
-  }
-
-  steps
+  if from.is_typing { keys.insert(0, :escape) }
+  keys
 }
 
 // A way to reach `item`: the trail at index `before`, and then one more key. The trail that has no

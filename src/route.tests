@@ -1,7 +1,7 @@
 import ./reader
 
 fn keys_to(kinds: [Kind], from: Focus, target: Size) -> Text {
-  find(kinds, from, target).map(step => step.key.word).join(" ")
+  find(kinds, from, target).map(key => key.word).join(" ")
 }
 
 const shop: List<Kind> = [
@@ -38,18 +38,27 @@ test "every route lands on its target, and no route is cheaper" (generated: List
   for from in 0..kinds.size {
     lowest_costs = reader.lowest_costs(words, from)
     for target in 0..kinds.size {
-      steps = find(kinds, Focus { item: from }, target)
+      keys = find(kinds, Focus { item: from }, target)
       var at: Int = from
-      for step in steps {
-        at = reader.press(words, at, step.key.word) else panic("nowhere to go")
+      for key in keys {
+        at = reader.press(words, at, key.word) else panic("nowhere to go")
       }
 
       expect at == target
-      expect steps.size + 4 * steps.chunks_by(step => step.key).size == lowest_costs[target]
+      expect keys.size + 4 * keys.chunks_by(key => key).size == lowest_costs[target]
     }
   }
 }
 
 test "the largest page is crossed even if it has nothing to jump to" {
   expect find(List.filled(10_000, Kind.text), Focus { item: 0 }, 5000).size == 5000
+}
+
+test "a key lands where the model screen reader takes it" (kinds: List<Kind>) {
+  words = kinds.map(kind => "{kind.word}")
+  for item in 0..kinds.size {
+    for key in Key.all.filter(key => key is not :escape) {
+      expect press(kinds, Focus { item }, key)?.item == reader.press(words, item, key.word)
+    }
+  }
 }

@@ -415,9 +415,9 @@ pub fn Session.speak(edit self, now: MonotonicTime) {
         and @speech.relay_ends == now + @speech.time_to_say(sentence)
         and @guide.focus == directions.from
         and old @guide.target == directions.target
-        and leads(page.kinds(), directions.from, directions.steps, directions.target)
-        and sentence == wording.sentence(directions.steps, page.items[directions.target])
-        and (directions.steps.is_empty() or @guide.standing == directions)
+        and leads(page.kinds(), directions.from, directions.keys, directions.target)
+        and sentence == wording.sentence(directions.keys, page.items[directions.target])
+        and (directions.keys.is_empty() or @guide.standing == directions)
       else => false
     }
   }
@@ -459,11 +459,11 @@ fn Session.give_directions(edit self, now: MonotonicTime) {
 
   directions = @guide.give()
   :shown(page) = @view else panic("there's a focus only on a page that's shown")
-  sentence = wording.sentence(directions.steps, page.items[directions.target])
+  sentence = wording.sentence(directions.keys, page.items[directions.target])
   @speech.say(sentence, now)
   @were_directions_last = true
   @tell_both(:given(page.number, directions, sentence))
-  if directions.steps.is_empty() { @announce(:arrived(directions.number)) }
+  if directions.keys.is_empty() { @announce(:arrived(directions.number)) }
 }
 
 fn Session.announce(edit self, update: Update?) {

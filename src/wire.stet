@@ -3,7 +3,7 @@ import ./guide { Directions }
 import ./messages { FromHelper, FromShopper, Guidance, ToHelper, ToShopper }
 import ./page { Focus, Kind, Page }
 import ./phrase
-import ./route { Step }
+import ./route { Key }
 import ./speech { WordsPerMinute }
 import ./wording
 
@@ -107,18 +107,18 @@ pub fn for_helper(message: ToHelper) -> Text {
 fn guidance_line(guidance: Guidance) -> Text {
   match guidance {
     :given(page, directions, sentence) => {
-      Directions { number, from, target, steps } = directions
-      "directions {number} {page} {from.item} {target} {keys(steps)} {sentence}\n"
+      Directions { number, from, target, keys } = directions
+      "directions {number} {page} {from.item} {target} {key_list(keys)} {sentence}\n"
     }
-    :updated(:advanced(rest)) => "progress {rest.number} {rest.from.item} {keys(rest.steps)}\n"
+    :updated(:advanced(rest)) => "progress {rest.number} {rest.from.item} {key_list(rest.keys)}\n"
     :updated(:arrived(number)) => "arrived {number}\n"
     :updated(:withdrawn(number, reason)) => "withdrawn {number} {reason.word}\n"
   }
 }
 
-fn keys(steps: [Step]) -> Text {
-  if steps.is_empty() { return "-" }
-  wording.runs(steps)
+fn key_list(keys: [Key]) -> Text {
+  if keys.is_empty() { return "-" }
+  wording.runs(keys)
     .map(run => if run.count == 1 { "{run.key.word}" } else { "{run.key.word}*{run.count}" })
     .join(",")
 }

@@ -1,7 +1,7 @@
 // Puts directions into words for the shopper to hear.
 import unicode
 import ./page { Item }
-import ./route { Key, Step }
+import ./route { Key }
 
 // A paragraph's opening words are enough to know it by.
 const min_name_size = 60
@@ -12,35 +12,34 @@ pub data Run { key: Key, count: Int }
 
 spec fn repeated(count: Int, key: Key) -> List<Key> { range_list(0, max(count, 0)).map(_ => key) }
 
-pub fn runs(steps: [Step]) -> List<Run> {
-  // Pressing each run's key as often as it says is pressing the steps' keys.
-  claim result.flat_map(run => repeated(run.count, run.key)) == steps.map(step => step.key)
+pub fn runs(keys: [Key]) -> List<Run> {
+  // Pressing each run's key as often as it says is pressing the keys.
+  claim result.flat_map(run => repeated(run.count, run.key)) == keys
 
-  found = steps.chunks_by(step => step.key).map(same => Run { key: same[0].key, count: same.size })
-  proof chunks_spell_keys(steps)
+  found = keys.chunks_by(key => key).map(same => Run { key: same[0], count: same.size })
+  proof chunks_spell_keys(keys)
   proof flat_map_same(
     found,
     run => repeated(run.count, run.key),
-    steps.chunks_by(step => step.key),
-    same => repeated(same.size, same[0].key),
+    keys.chunks_by(key => key),
+    same => repeated(same.size, same[0]),
   )
   found
 }
 
-proof fn chunks_spell_keys(steps: [Step]) {
-  claim steps.chunks_by(step => step.key).flat_map(same => repeated(same.size, same[0].key))
-    == steps.map(step => step.key)
-  decreases steps.size
+proof fn chunks_spell_keys(keys: [Key]) {
+  claim keys.chunks_by(key => key).flat_map(same => repeated(same.size, same[0])) == keys
+  decreases keys.size
 
-  if steps.size > 0 {
-    first = steps.chunks_by(step => step.key)[0]
-    chunks_spell_keys(steps[first.size..])
+  if keys.size > 0 {
+    first = keys.chunks_by(key => key)[0]
+    chunks_spell_keys(keys[first.size..])
   }
 }
 
-pub fn sentence(steps: [Step], target: Item) -> Text {
-  if steps.is_empty() { return "You are on {name(target)}." }
-  presses = runs(steps).map(run => {
+pub fn sentence(keys: [Key], target: Item) -> Text {
+  if keys.is_empty() { return "You are on {name(target)}." }
+  presses = runs(keys).map(run => {
     if run.count == 1 { "{run.key.spoken}" } else { "{run.key.spoken} {run.count} times" }
   })
 

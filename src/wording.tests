@@ -1,4 +1,4 @@
-import ./page { Focus, Kind, Page }
+import ./page { Kind, Page }
 import ./phrase
 import ./reader
 
@@ -8,24 +8,21 @@ fn item(kind: Kind, label: Str) -> Item {
   shop.items[0]
 }
 
-// The wording doesn't depend on where the keys land.
-fn steps_for(keys: [Key]) -> List<Step> { keys.map(key => Step { key, to: Focus { item: 0 } }) }
-
 test "every key is spoken as itself, whether it's pressed once or many times" {
   key = each(Key.all)
   keys = List.filled(each(1, 2, 10, 9999), key)
-  heard = reader.listen_to(sentence(steps_for(keys), item(:link, "Help")))
+  heard = reader.listen_to(sentence(keys, item(:link, "Help")))
   expect heard.keys == keys.map(pressed => "{pressed.word}")
 }
 
 test "a listener presses just the keys of the route, in order" (keys: List<Key>) {
-  heard = reader.listen_to(sentence(steps_for(keys), item(:link, "Help")))
+  heard = reader.listen_to(sentence(keys, item(:link, "Help")))
   expect heard.keys == keys.map(key => "{key.word}")
   expect heard.destination == "Help, link"
 }
 
 test "a key that comes back is named again" {
-  expect sentence(steps_for([:escape, :up, :up, :previous_link, :up]), item(:text, "Total"))
+  expect sentence([:escape, :up, :up, :previous_link, :up], item(:text, "Total"))
     == "Press Escape, then Up Arrow 2 times, then Shift K, then Up Arrow, to reach Total, text."
 }
 
