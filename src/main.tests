@@ -862,3 +862,49 @@ test "in a private field, a helper is sent the same lines at the same points wha
     }
   })
 }
+
+const shop = """
+  page Shop
+  item heading Kettles
+  item text Sale ends in 9 minutes
+  item button Add steel
+  item button Add glass
+  item private Gift code
+  item link Basket
+  item text Thanks
+  end
+
+  """
+
+// Leaves a shopper who listens fast on the shop's page, with a helper and no focus yet.
+fn pair_at_shop() {
+  _ = pair()
+  expect send("shopper", "rate 2000\n{shop}") == "page 1\n"
+  expect receive("helper").ends_with("item 6 text Thanks\nend\n")
+}
+
+// Sends the shopper's lines, and returns all that the shopper and the helper are then sent.
+fn report(lines: Str) -> (Text, Text) { (send_and_wait("shopper", lines), receive("helper")) }
+
+// Points at an item, and checks that both sides get these directions.
+fn expect_directions(page_and_item: Str, directions: Str) {
+  item = page_and_item.cut(' ').1 else panic("no item")
+  expect send_and_wait("helper", "point {page_and_item}\n") == "pointing {item}\n{directions}"
+  expect receive("shopper") == directions
+}
+
+fn point_at_add_glass() {
+  pair_at_shop()
+  expect report("focus 0\n") == ("", "focus 0\n")
+  expect_directions("1 3", "directions 1 1 0 3 f*2 Press F 2 times, to reach Add glass, button.\n")
+}
+
+test "a new label leaves the directions standing, and is used in the next ones" with scenarios {
+  with_server(() => {
+    point_at_add_glass()
+    expect report("relabel 3\n") == ("edited\n", "relabel 3\n")
+    expect report("relabel 3 Buy\rglass\t\n") == ("edited\n", "relabel 3 Buy glass\n")
+    expect report("repeat\n").0
+      == "withdrawn 1 repeated\ndirections 2 1 0 3 f*2 Press F 2 times, to reach Buy glass, button.\n"
+  })
+}

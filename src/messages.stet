@@ -10,6 +10,7 @@ pub type FromShopper =
   | item(kind: Kind, label: Phrase)
   | value(item: Size, text: Phrase)
   | end
+  | relabel(item: Size, label: Phrase)
   | focus(Focus)
   | away
   | rate(WordsPerMinute)
@@ -35,6 +36,7 @@ pub type ToShopper =
   | helper_joined
   | helper_left
   | page_accepted(number: Int)
+  | edited
   | guidance(Guidance)
   | remark(Remark)
   | waiting
@@ -44,6 +46,7 @@ pub type ToHelper =
   | welcome
   | page(Page)
   | no_page
+  | relabel(item: Size, label: Phrase)
   | value(item: Size, text: Phrase)
   | focus(item: Size)
   | away

@@ -46,6 +46,14 @@ pub fn Page.add(edit self, kind: Kind, label: Phrase) fails PageError {
   @items.push(Item { kind, label, value: "" })
 }
 
+pub fn Page.relabel(edit self, item: Size, label: Phrase) fails PageError {
+  edit found = @items.get(item) else fail PageError.no_such_item
+  text_size = @text_size - found.label.size + label.size
+  if text_size > max_text_size { fail PageError.too_large }
+  @text_size = text_size
+  found.label = label
+}
+
 pub spec fn Page.is_private(self, item: Int) -> Bool {
   0 <= item < @items.size and @items[item].kind is :private_field
 }

@@ -14,3 +14,14 @@ test "labels and values share one limit, and a replaced value frees its room" {
   expect not page.set_value(1, "a long secret")
   expect page.items.map(item => item.value) == ["plum", ""]
 }
+
+test "a new label takes the old one's room, and leaves the value" {
+  var page = Page.new(1, "Shop")
+  page.add(:field, "Name")
+  page.add(:text, "x".repeat((1 << 20) - 7))
+  expect page.set_value(0, "Ann")
+  page.relabel(0, "Town")
+  expect page.relabel(0, "Email") fails :too_large
+  expect page.relabel(2, "Email") fails :no_such_item
+  expect page.items[0].label == "Town" and page.items[0].value == "Ann"
+}

@@ -190,6 +190,9 @@ spec fn Session.fits(self, message: FromShopper) -> Bool {
       and (field.kind is :private_field
         or (field.kind is :field and page.text_size - field.value.size + text.size <= 1 << 20))
     :end => @view is :loading(_)
+    :relabel(item, label) => @view is :shown(page)
+      and page.items.get(item) is some(found)
+      and page.text_size - found.label.size + label.size <= 1 << 20
     :focus(focus) => @view is :shown(page) and focus.item < page.items.size
     else => true
   }
@@ -217,6 +220,7 @@ fn Session.obey_shopper(edit self, message: FromShopper, now: MonotonicTime) {
     :item(kind, label) => @add_item(kind, label)
     :value(item, text) => @set_value(item, text)
     :end => @show_page()
+    :relabel(item, label) => @relabel(item, label)
     :focus(focus) => @move_to(focus, now)
     :away => @set_focus(none)
     :rate(rate) => @speech.set_rate(rate)
@@ -256,6 +260,12 @@ fn Session.show_page(edit self) {
   @tell_shopper(:page_accepted(page.number))
   @tell_helper(:page(page))
   @change_view(:shown(page))
+}
+
+fn Session.relabel(edit self, item: Size, label: Phrase) {
+  if edit @view is :shown(page) { page.relabel(item, label) } else { fail Refusal.out_of_order }
+  @tell_helper(:relabel(item, label))
+  @tell_shopper(:edited)
 }
 
 // Only the first refusal is sent, since the rest of a long outline may already be on its way.

@@ -29,6 +29,10 @@ pub fn parse_shopper(line: Str) -> FromShopper? {
       :value(try parse_number(item), phrase.of(text))
     }
     ("end", "") => :end
+    ("relabel", rest) => {
+      (item, label) = split_word(rest)
+      :relabel(try parse_number(item), phrase.of(label))
+    }
     ("focus", rest) => :focus(try parse_focus(rest))
     ("away", "") => :away
     ("rate", rate) => :rate(try WordsPerMinute.of(try parse_number(rate)))
@@ -80,6 +84,7 @@ pub fn for_shopper(message: ToShopper) -> Text {
     :helper_joined => "joined\n"
     :helper_left => "left\n"
     :page_accepted(number) => "page {number}\n"
+    :edited => "edited\n"
     :remark(remark) => "remark {remark.text}\n"
     :waiting => "waiting\n"
     :guidance(guidance) => guidance_line(guidance)
@@ -92,6 +97,7 @@ pub fn for_helper(message: ToHelper) -> Text {
     :welcome => "welcome\n"
     :page(page) => outline(page)
     :no_page => "no-page\n"
+    :relabel(item, label) => line_with("relabel {item}", label)
     :value(item, text) => line_with("value {item}", text)
     :focus(item) => "focus {item}\n"
     :away => "away\n"
