@@ -1,4 +1,5 @@
 // Keeps the shopper's directions true as the focus, the pointer and the page change.
+import ./numbering { Numbering }
 import ./page { Focus, Kind }
 import ./route { Key, leads }
 
@@ -21,20 +22,29 @@ pub type Update =
 
 pub type Guide {
   pub readonly kinds: List<Kind> = [],
+  pub readonly numbering: Numbering = Numbering.new(),
   pub readonly focus: Focus? = none,
   pub readonly target: Size? = none,
   pub readonly standing: Directions? = none,  // given, and not yet finished or withdrawn
   given_count: Int = 0,
 }
-  claim if @focus is some(focus) { focus.item < @kinds.size }
-  claim if @target is some(target) { target < @kinds.size }
+  claim @numbering.numbers.size == @kinds.size
+  claim if @focus is some(focus) { @numbering.has(focus.item) }
+  claim if @target is some(target) { @numbering.has(target) }
   // Directions that stand lead from the reported focus to the item pointed at, on the present page.
   claim if @standing is some(directions) {
     @focus == directions.from
       and @target == directions.target
       and directions.from.item != directions.target
-      and leads(@kinds, directions.from, directions.keys, directions.target)
+      and are_good(directions, @kinds, @numbering)
   }
+
+// Both ends are on this page, and the keys lead from one to the other.
+pub spec fn are_good(directions: Directions, kinds: [Kind], numbering: Numbering) -> Bool {
+  numbering.position(directions.from.item) is some(start)
+    and numbering.position(directions.target) is some(end)
+    and leads(kinds, Focus { ..directions.from, item: start }, directions.keys, end)
+}
 
 // Someone who held `before`, and is told `update`, holds `after`. So directions never change or
 // lapse without the shopper being told.
@@ -48,21 +58,24 @@ pub spec fn is_told(before: Directions?, update: Update?, after: Directions?) ->
 
 pub fn Guide.new() -> Guide { Guide {} }
 
-// Items are known only by their positions, so neither the focus nor the pointer carries over.
-pub fn Guide.change_page(edit self, take kinds: List<Kind>) -> Update? {
+// A new page numbers its items afresh, so neither the focus nor the pointer carries over.
+pub fn Guide.change_page(edit self, take kinds: List<Kind>, take numbering: Numbering) -> Update? {
+  require numbering.numbers.size == kinds.size
   claim is_told(old @standing, result, @standing)
-  claim @kinds == old kinds and @standing is none and @focus is none and @target is none
+  claim @kinds == old kinds and @numbering == old numbering
+  claim @standing is none and @focus is none and @target is none
 
   update = @withdraw(:page_changed)
   @focus = none
   @target = none
   @kinds = kinds
+  @numbering = numbering
   update
 }
 
 // `focus` is none when it has left the page.
 pub fn Guide.move_to(edit self, focus: Focus?) -> Update? {
-  require focus is not some(place) or place.item < @kinds.size
+  require focus is not some(place) or @numbering.has(place.item)
   claim is_told(old @standing, result, @standing)
   claim @focus == focus
 
@@ -82,7 +95,7 @@ pub fn Guide.move_to(edit self, focus: Focus?) -> Update? {
     return :arrived(directions.number)
   }
 
-  if route.press(@kinds, directions.from, directions.keys[0]) is not some(next) or focus != next {
+  if @landing(directions.from, directions.keys[0]) is not some(next) or focus != next {
     return :withdrawn(directions.number, :moved)
   }
 
@@ -91,9 +104,22 @@ pub fn Guide.move_to(edit self, focus: Focus?) -> Update? {
   :advanced(rest)
 }
 
+// Where the key takes the focus on the present page.
+fn Guide.landing(self, from: Focus, key: Key) -> Focus? {
+  to = try route.press(@kinds, @locate(from), key)
+  Focus { ..to, item: @numbering.numbers[to.item] }
+}
+
+fn Guide.position(self, item: Size) -> Size {
+  @numbering.position(item) else panic("the focus and the pointer are on the page")
+}
+
+// The same focus by position, as route.stet takes it.
+fn Guide.locate(self, focus: Focus) -> Focus { Focus { ..focus, item: @position(focus.item) } }
+
 // `target` is none to stop pointing.
 pub fn Guide.point_at(edit self, target: Size?) -> Update? {
-  require target is not some(item) or item < @kinds.size
+  require target is not some(item) or @numbering.has(item)
   claim is_told(old @standing, result, @standing)
   claim @target == target
 
@@ -119,7 +145,7 @@ pub fn Guide.is_due(self) -> Bool {
 pub fn Guide.give(edit self) -> Directions {
   require @is_due()
   claim result.from == @focus and result.target == old @target
-  claim leads(@kinds, result.from, result.keys, result.target)
+  claim are_good(result, @kinds, @numbering)
   claim if result.keys.is_empty() { @standing is none } else { @standing == result }
 
   from = @focus else panic("directions are due only with a focus")
@@ -129,7 +155,7 @@ pub fn Guide.give(edit self) -> Directions {
     number: @given_count,
     from,
     target,
-    keys: route.find(@kinds, from, target),
+    keys: route.find(@kinds, @locate(from), @position(target)),
   }
 
   if from.item == target { @target = none } else { @standing = directions }

@@ -1,7 +1,16 @@
+import ./page { Page }
+
+fn page_of(kinds: [Kind]) -> Page {
+  var shop = Page.new(1, "Shop")
+  for kind in kinds { shop.add(kind, "") }
+  shop
+}
+
 // The shopper is at item 0, and has been told to press H twice.
 fn guide_with_directions() -> Guide {
   var guide = Guide.new()
-  _ = guide.change_page([:text, :text, :heading, :field, :heading, :text, :text, :text])
+  shop = page_of([:text, :text, :heading, :field, :heading, :text, :text, :text])
+  _ = guide.change_page(shop.kinds(), shop.numbering)
   _ = guide.move_to(Focus { item: 0 })
   _ = guide.point_at(4)
   expect guide.give().keys == [:next_heading, :next_heading]
@@ -32,7 +41,7 @@ test "no directions are due while the focus is off the page" {
 
 test "a page change withdraws the directions and the pointer, even if it looks the same" {
   var guide = guide_with_directions()
-  expect guide.change_page(copy guide.kinds) == :withdrawn(1, :page_changed)
+  expect guide.change_page(copy guide.kinds, copy guide.numbering) == :withdrawn(1, :page_changed)
   expect guide.move_to(Focus { item: 0 }) is none and not guide.is_due()
 }
 

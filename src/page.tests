@@ -25,3 +25,15 @@ test "a new label takes the old one's room, and leaves the value" {
   expect page.relabel(2, "Email") fails :no_such_item
   expect page.items[0].label == "Town" and page.items[0].value == "Ann"
 }
+
+test "items keep their numbers when another is put before them" {
+  var page = Page.new(1, "Shop")
+  page.add(:field, "Name")
+  page.add(:private_field, "PIN")
+  expect page.insert(0, :private_field, "Card") == 2
+  expect page.insert(1, :field, "Town") == 3
+  expect page.numbering.numbers == [2, 0, 3, 1]
+  expect List.filled_by(4, item => page.set_value(item, "{item}")) == [true, false, false, true]
+  expect page.items.map(item => item.label + item.value) == ["Card", "Name0", "Town3", "PIN"]
+  expect page.insert(4, :text, "") fails :no_such_item
+}

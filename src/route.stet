@@ -1,4 +1,5 @@
-// Finds a short way from the shopper's focus to an item.
+// Finds a short way from the shopper's focus to an item. Here an item is known by its position in
+// reading order, and not by its number.
 import ./page { Focus, Kind }
 
 // "H 9 times" is easier to follow by ear than "H, then F, then H twice, then K". So a route costs 1

@@ -1,10 +1,10 @@
 // The rules of one shopper's session. The shopper's connection owns it, and nothing here waits.
 import ./guide { Guide, Update }
 import ./messages { FromHelper, FromShopper, Guidance, Refusal, ToHelper, ToShopper }
+import ./numbering { Numbering }
 import ./page { Focus, Item, Kind, Page, PageError }
 import ./phrase { Phrase }
 import ./remarks { Remarks }
-import ./route { leads }
 import ./speech { Speech }
 import ./wording
 
@@ -35,10 +35,14 @@ pub type Session {
   mail: Mail = Mail {},
 }
   // Routes are worked out on the page that the shopper last sent, and on no other.
-  claim if @view is :shown(page) { @guide.kinds == page.kinds() } else { @guide.kinds.is_empty() }
+  claim if @view is :shown(page) {
+    @guide.kinds == page.kinds() and @guide.numbering == page.numbering
+  } else {
+    @guide.kinds.is_empty()
+  }
   // While the focus is known, there's a pause just if it's on a private field.
   claim if @guide.focus is some(focus) {
-    (@pause is not :off) == (@guide.kinds.get(focus.item) == :private_field)
+    (@pause is not :off) == (@view is :shown(page) and page.is_private(focus.item))
   }
   // Nothing is addressed to a helper who has gone, or kept for one who has yet to come.
   claim @has_helper or @mail.to_helper.is_empty()
@@ -99,7 +103,7 @@ pub fn Session.hear_shopper(edit self, message: FromShopper, now: MonotonicTime)
 
   // A value is passed on only from a field that's known not to be private, so not after a refusal.
   claim @value_count() <= (old self).value_count()
-    or (message is :value(item, _) and (old self).kinds().get(item) == :field)
+    or (message is :value(item, _) and (old self).page()?.item(item)?.kind == :field)
 
   claim reports_change(old self, self)
   claim @speech_count() == (old self).speech_count()
@@ -186,14 +190,14 @@ spec fn Session.fits(self, message: FromShopper) -> Bool {
       and page.items.size < 10_000
       and page.text_size + label.size <= 1 << 20
     :value(item, text) => @page() is some(page)
-      and page.items.get(item) is some(field)
+      and page.item(item) is some(field)
       and (field.kind is :private_field
         or (field.kind is :field and page.text_size - field.value.size + text.size <= 1 << 20))
     :end => @view is :loading(_)
     :relabel(item, label) => @view is :shown(page)
-      and page.items.get(item) is some(found)
+      and page.item(item) is some(found)
       and page.text_size - found.label.size + label.size <= 1 << 20
-    :focus(focus) => @view is :shown(page) and focus.item < page.items.size
+    :focus(focus) => @view is :shown(page) and page.item(focus.item) is not none
     else => true
   }
 }
@@ -201,10 +205,10 @@ spec fn Session.fits(self, message: FromShopper) -> Bool {
 // The item that this report moves the focus to, if it's on the page and the focus was elsewhere.
 spec fn Session.new_item(self, focus: Focus) -> Item? {
   :shown(page) = @view else return none
-  if focus.item == @guide.focus?.item { none } else { page.items.get(focus.item) }
+  if focus.item == @guide.focus?.item { none } else { page.item(focus.item) }
 }
 
-spec fn Session.is_private(self, item: Int) -> Bool {
+spec fn Session.is_private(self, item: Size) -> Bool {
   @page() is some(page) and page.is_private(item)
 }
 
@@ -277,7 +281,11 @@ fn Session.drop_page(edit self, refusal: Refusal) {
 
 fn Session.change_view(edit self, take next: View) {
   was_shown = @view is :shown(_)
-  update = @guide.change_page(if next is :shown(page) { page.kinds() } else { [] })
+  update = match next {
+    :shown(page) => @guide.change_page(page.kinds(), page.numbering)
+    else => @guide.change_page([], Numbering.new())
+  }
+
   @view = next
   @announce(update)
   if was_shown { @tell_helper(:no_page) }
@@ -285,7 +293,7 @@ fn Session.change_view(edit self, take next: View) {
 
 fn Session.move_to(edit self, focus: Focus, now: MonotonicTime) {
   :shown(page) = @view else fail Refusal.out_of_order
-  item = page.items.get(focus.item) else fail Refusal.no_such_item
+  item = page.item(focus.item) else fail Refusal.no_such_item
   if focus.item != @guide.focus?.item { @speech.read_item(wording.reading(item), now) }
   @set_focus(focus)
 }
@@ -296,7 +304,7 @@ fn Session.set_focus(edit self, focus: Focus?) {
   }
 
   update = @guide.move_to(focus)
-  is_private = focus is some(place) and @guide.kinds[place.item] is :private_field
+  is_private = focus is some(place) and @view is :shown(page) and page.is_private(place.item)
   if not is_private { @pause = :off } else if @pause is :off { @pause = :holding }
   @announce(update)
 }
@@ -327,7 +335,7 @@ pub fn Session.hear_helper(edit self, message: FromHelper) {
   // Pointing counts just if it names an item of the page that's shown now.
   claim match message {
     :point(number, item)
-      if @view is :shown(page) and page.number == number and item < page.items.size =>
+      if @view is :shown(page) and page.number == number and page.item(item) is not none =>
         @guide.target == item
     :unpoint => @guide.target is none
     else => @guide.target == old @guide.target
@@ -370,7 +378,7 @@ fn Session.hear_point(edit self, number: Size, item: Size) {
     return @tell_helper(:refused(:stale_page))
   }
 
-  if item >= @guide.kinds.size { return @tell_helper(:refused(:no_such_item)) }
+  if not @guide.numbering.has(item) { return @tell_helper(:refused(:no_such_item)) }
   @point_at(item)
 }
 
@@ -425,8 +433,9 @@ pub fn Session.speak(edit self, now: MonotonicTime) {
         and @speech.relay_ends == now + @speech.time_to_say(sentence)
         and @guide.focus == directions.from
         and old @guide.target == directions.target
-        and leads(page.kinds(), directions.from, directions.keys, directions.target)
-        and sentence == wording.sentence(directions.keys, page.items[directions.target])
+        and guide.are_good(directions, page.kinds(), page.numbering)
+        and page.item(directions.target) is some(target)
+        and sentence == wording.sentence(directions.keys, target)
         and (directions.keys.is_empty() or @guide.standing == directions)
       else => false
     }
@@ -469,7 +478,8 @@ fn Session.give_directions(edit self, now: MonotonicTime) {
 
   directions = @guide.give()
   :shown(page) = @view else panic("there's a focus only on a page that's shown")
-  sentence = wording.sentence(directions.keys, page.items[directions.target])
+  target = page.item(directions.target) else panic("the pointer is on the page")
+  sentence = wording.sentence(directions.keys, target)
   @speech.say(sentence, now)
   @were_directions_last = true
   @tell_both(:given(page.number, directions, sentence))

@@ -131,7 +131,8 @@ fn key_list(keys: [Key]) -> Text {
 
 fn outline(page: Page) -> Text {
   var lines = line_with("page {page.number}", page.title)
-  for number, item in page.items {
+  for at, item in page.items {
+    number = page.numbering.numbers[at]
     lines.add(line_with("item {number} {item.kind.word}", item.label))
     if item.value != "" { lines.add(line_with("value {number}", item.value)) }
   }
