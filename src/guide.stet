@@ -73,6 +73,28 @@ pub fn Guide.change_page(edit self, take kinds: List<Kind>, take numbering: Numb
   update
 }
 
+// Takes the page as it is after an edit.
+pub fn Guide.edit_page(edit self, take kinds: List<Kind>, take numbering: Numbering) -> Update? {
+  require numbering.numbers.size == kinds.size
+  claim is_told(old @standing, result, @standing)
+
+  standing = @standing.take()
+  @kinds = kinds
+  @numbering = numbering
+  directions = try standing
+  if not route.reaches(
+    @kinds,
+    @locate(directions.from),
+    directions.keys,
+    @position(directions.target),
+  ) {
+    return :withdrawn(directions.number, :page_changed)
+  }
+
+  @standing = directions
+  none
+}
+
 // `focus` is none when it has left the page.
 pub fn Guide.move_to(edit self, focus: Focus?) -> Update? {
   require focus is not some(place) or @numbering.has(place.item)

@@ -908,3 +908,51 @@ test "a new label leaves the directions standing, and is used in the next ones" 
       == "withdrawn 1 repeated\ndirections 2 1 0 3 f*2 Press F 2 times, to reach Buy glass, button.\n"
   })
 }
+
+test "directions stand through edits that don't change where their keys land" with scenarios {
+  with_server(() => {
+    point_at_add_glass()
+    expect report("relabel 1 Sale ends in 8 minutes\ninsert 2 text New\nrelabel 3 Buy glass\n")
+      == (
+        "edited\n".repeat(3),
+        "relabel 1 Sale ends in 8 minutes\ninsert 7 2 text New\nrelabel 3 Buy glass\n",
+      )
+    expect report("focus 2\n").0 == "progress 1 2 f\n"
+    (withdrawal, directions) = report("repeat\n").0.cut_text("\ndirections 2 1 2 3 ")
+    expect withdrawal == "withdrawn 1 repeated"
+    expect directions?.ends_with("to reach Buy glass, button.\n") == true
+  })
+}
+
+test "an item in the way withdraws the directions, and new ones go by it" with scenarios {
+  with_server(() => {
+    point_at_add_glass()
+    directions = "directions 2 1 0 3 f*3 Press F 3 times, to reach Add glass, button.\n"
+    expect report("insert 2 button Add copper\n")
+      == (
+        "withdrawn 1 page-changed\nedited\n{directions}",
+        "insert 7 2 button Add copper\nwithdrawn 1 page-changed\n{directions}",
+      )
+    expect report("focus 7\n").0 == "progress 2 7 f*2\n"
+  })
+}
+
+// Shows a second page of a heading, eight buttons and two texts, with the focus at its top.
+fn show_buttons() {
+  pair_at_shop()
+  items = "item heading Top\n{"item button Buy\n".repeat(8)}{"item text Note\n".repeat(2)}"
+  expect report("page More\n{items}end\nfocus 0\n").0 == "page 2\n"
+}
+
+test "directions stand if their keys get there by other stops" with scenarios {
+  with_server(() => {
+    show_buttons()
+    expect_directions(
+      "2 8",
+      "directions 1 2 0 8 ctrl+end,shift+f Press Control End, then Shift F, to reach Buy, button.\n",
+    )
+    expect report("insert end text Bye\n") == ("edited\n", "insert 11 end text Bye\n")
+    expect report("focus 11\n").0 == "progress 1 11 shift+f\n"
+    expect report("focus 8\n").0 == "arrived 1\n"
+  })
+}

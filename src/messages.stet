@@ -10,6 +10,7 @@ pub type FromShopper =
   | item(kind: Kind, label: Phrase)
   | value(item: Size, text: Phrase)
   | end
+  | insert(before: Size?, kind: Kind, label: Phrase)  // `before` is none for the end
   | relabel(item: Size, label: Phrase)
   | focus(Focus)
   | away
@@ -46,6 +47,7 @@ pub type ToHelper =
   | welcome
   | page(Page)
   | no_page
+  | insert(item: Size, before: Size?, kind: Kind, label: Phrase)
   | relabel(item: Size, label: Phrase)
   | value(item: Size, text: Phrase)
   | focus(item: Size)

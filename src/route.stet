@@ -82,6 +82,20 @@ pub fn press(kinds: [Kind], from: Focus, key: Key) -> Focus? {
   Focus { item }
 }
 
+pub fn reaches(kinds: [Kind], from: Focus, keys: [Key], target: Size) -> Bool {
+  require from.item < kinds.size
+  claim result == leads(kinds, from, keys, target)
+
+  var at = from
+  for done, key in keys {
+    invariant leads(kinds, at, keys[done..], target) == leads(kinds, from, keys, target)
+
+    at = press(kinds, at, key) else return false
+  }
+
+  at.item == target
+}
+
 pub fn find(kinds: [Kind], from: Focus, target: Size) -> List<Key> {
   require from.item < kinds.size, target < kinds.size
   claim leads(kinds, from, result, target)

@@ -159,6 +159,7 @@ pub fn Session.hear_shopper(edit self, message: FromShopper, now: MonotonicTime)
     :page(_) => @view is :loading(page) and page.items.is_empty() and @guide.focus is none
     :item(kind, _) => @view is :loading(page) and page.kinds() == (old self).kinds() + [kind]
     :end => @view is :shown(page) and page.kinds() == (old self).kinds()
+    :insert(_, _, _) => @guide.focus == old @guide.focus
     :focus(focus) => @guide.focus == focus and @kinds() == (old self).kinds()
     :away => @guide.focus is none and @kinds() == (old self).kinds()
     else => @guide.focus == old @guide.focus and @kinds() == (old self).kinds()
@@ -194,6 +195,10 @@ spec fn Session.fits(self, message: FromShopper) -> Bool {
       and (field.kind is :private_field
         or (field.kind is :field and page.text_size - field.value.size + text.size <= 1 << 20))
     :end => @view is :loading(_)
+    :insert(before, _, label) => @view is :shown(page)
+      and (before is not some(item) or page.item(item) is not none)
+      and page.items.size < 10_000
+      and page.text_size + label.size <= 1 << 20
     :relabel(item, label) => @view is :shown(page)
       and page.item(item) is some(found)
       and page.text_size - found.label.size + label.size <= 1 << 20
@@ -224,6 +229,7 @@ fn Session.obey_shopper(edit self, message: FromShopper, now: MonotonicTime) {
     :item(kind, label) => @add_item(kind, label)
     :value(item, text) => @set_value(item, text)
     :end => @show_page()
+    :insert(before, kind, label) => @insert(before, kind, label)
     :relabel(item, label) => @relabel(item, label)
     :focus(focus) => @move_to(focus, now)
     :away => @set_focus(none)
@@ -266,8 +272,18 @@ fn Session.show_page(edit self) {
   @change_view(:shown(page))
 }
 
+fn Session.insert(edit self, before: Size?, kind: Kind, label: Phrase) {
+  if edit @view is not :shown(page) { fail Refusal.out_of_order }
+  item = page.insert(before, kind, label)
+  update = @guide.edit_page(page.kinds(), page.numbering)
+  @tell_helper(:insert(item, before, kind, label))
+  @announce(update)
+  @tell_shopper(:edited)
+}
+
 fn Session.relabel(edit self, item: Size, label: Phrase) {
-  if edit @view is :shown(page) { page.relabel(item, label) } else { fail Refusal.out_of_order }
+  if edit @view is not :shown(page) { fail Refusal.out_of_order }
+  page.relabel(item, label)
   @tell_helper(:relabel(item, label))
   @tell_shopper(:edited)
 }

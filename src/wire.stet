@@ -22,13 +22,14 @@ pub fn parse_shopper(line: Str) -> FromShopper? {
     ("page", title) => :page(phrase.of(title))
     ("item", rest) => {
       (word, label) = split_word(rest)
-      :item(try Kind.all.first_where(kind => kind.word == word), phrase.of(label))
+      :item(try parse_kind(word), phrase.of(label))
     }
     ("value", rest) => {
       (item, text) = split_word(rest)
       :value(try parse_number(item), phrase.of(text))
     }
     ("end", "") => :end
+    ("insert", rest) => parse_insert(rest)
     ("relabel", rest) => {
       (item, label) = split_word(rest)
       :relabel(try parse_number(item), phrase.of(label))
@@ -45,6 +46,15 @@ pub fn parse_shopper(line: Str) -> FromShopper? {
     else => none
   }
 }
+
+fn parse_insert(text: Str) -> FromShopper? {
+  (place, rest) = split_word(text)
+  (word, label) = split_word(rest)
+  before: Size? = if place == "end" { none } else { try parse_number(place) }
+  :insert(before, try parse_kind(word), phrase.of(label))
+}
+
+fn parse_kind(word: Str) -> Kind? { Kind.all.first_where(kind => kind.word == word) }
 
 fn parse_focus(text: Str) -> Focus? {
   match split_word(text) {
@@ -97,6 +107,9 @@ pub fn for_helper(message: ToHelper) -> Text {
     :welcome => "welcome\n"
     :page(page) => outline(page)
     :no_page => "no-page\n"
+    :insert(item, some(before), kind, label) =>
+      line_with("insert {item} {before} {kind.word}", label)
+    :insert(item, none, kind, label) => line_with("insert {item} end {kind.word}", label)
     :relabel(item, label) => line_with("relabel {item}", label)
     :value(item, text) => line_with("value {item}", text)
     :focus(item) => "focus {item}\n"

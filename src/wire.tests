@@ -5,12 +5,18 @@ test parse_shopper {
   "rate 10"                   => :rate(10)
   "rate 2000"                 => :rate(2000)
   "item private"              => :item(:private_field, "")
+  "insert end private"        => :insert(none, :private_field, "")
+  "insert 0 link end"         => :insert(0, :link, "end")
 
   // Guessing at these could type a key into a field, or show the helper a secret.
   "focus 3 Typing"            => none
   "focus 3 typing now"        => none
   "item Private Card number"  => none
   "item password Card number" => none
+  "insert last link Help"     => none
+  "insert 0 Private PIN"      => none
+  "insert 0"                  => none
+  "relabel end Help"          => none
 }
 
 // Otherwise the end of the session could tell the helper something about a private value.
