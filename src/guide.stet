@@ -9,6 +9,7 @@ pub data Directions { number: Int, from: Focus, target: Size, keys: List<Key> }
 pub table Reason | word: Str {
   moved          | "moved"
   page_changed   | "page-changed"
+  gone           | "gone"
   repointed      | "repointed"
   canceled       | "canceled"
   repeated       | "repeated"
@@ -73,7 +74,7 @@ pub fn Guide.change_page(edit self, take kinds: List<Kind>, take numbering: Numb
   update
 }
 
-// Takes the page as it is after an edit.
+// Takes the page as it is after an edit. The focus and the pointer last as long as their items.
 pub fn Guide.edit_page(edit self, take kinds: List<Kind>, take numbering: Numbering) -> Update? {
   require numbering.numbers.size == kinds.size
   claim is_told(old @standing, result, @standing)
@@ -81,18 +82,20 @@ pub fn Guide.edit_page(edit self, take kinds: List<Kind>, take numbering: Number
   standing = @standing.take()
   @kinds = kinds
   @numbering = numbering
+  if @focus is some(focus) and not @numbering.has(focus.item) { @focus = none }
+  if @target is some(target) and not @numbering.has(target) { @target = none }
   directions = try standing
-  if not route.reaches(
-    @kinds,
-    @locate(directions.from),
-    directions.keys,
-    @position(directions.target),
-  ) {
+  if @target is none { return :withdrawn(directions.number, :gone) }
+  if @focus is none or not @still_lead(directions) {
     return :withdrawn(directions.number, :page_changed)
   }
 
   @standing = directions
   none
+}
+
+fn Guide.still_lead(self, directions: Directions) -> Bool {
+  route.reaches(@kinds, @locate(directions.from), directions.keys, @position(directions.target))
 }
 
 // `focus` is none when it has left the page.

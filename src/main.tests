@@ -956,3 +956,100 @@ test "directions stand if their keys get there by other stops" with scenarios {
     expect report("focus 8\n").0 == "arrived 1\n"
   })
 }
+
+test "the pointer goes with its item, and doesn't come back with a lookalike" with scenarios {
+  with_server(() => {
+    point_at_add_glass()
+    expect report("remove 3\n")
+      == ("withdrawn 1 gone\nedited\n", "remove 3\nwithdrawn 1 gone\nnot-pointing\n")
+    expect report("insert 4 button Add glass\n") == ("edited\n", "insert 7 4 button Add glass\n")
+    expect send("helper", "point 1 3\n") == "refused no-such-item\n"
+    expect_directions(
+      "1 7",
+      "directions 2 1 0 7 f*2 Press F 2 times, to reach Add glass, button.\n",
+    )
+  })
+}
+
+test "when the focused item is removed, new directions wait for a focus" with scenarios {
+  with_server(() => {
+    point_at_add_glass()
+    expect report("remove 0\n")
+      == ("withdrawn 1 page-changed\nedited\n", "remove 0\naway\nwithdrawn 1 page-changed\n")
+    expect report("focus 1\n").0.starts_with("directions 2 1 1 3 f*2 ")
+  })
+}
+
+test "a helper is told that the pointer is gone, even if no directions stood" with scenarios {
+  with_server(() => {
+    pair_at_shop()
+    _ = report("speaking\nfocus 3\n")
+    expect send("helper", "point 1 3\n") == "pointing 3\n"
+    expect report("remove 3\nquiet\n") == ("edited\n", "remove 3\naway\nnot-pointing\n")
+  })
+}
+
+test "a pause outlasts the removal of its private field" with scenarios {
+  with_server(() => {
+    pair_at_shop()
+    expect report("focus 4 typing\n") == ("", "focus 4\n")
+    expect send("helper", "point 1 5\n") == "pointing 5\n" and receive("shopper") == "waiting\n"
+    expect send("helper", "say Stop\n") == "held 1\n" and receive("shopper") == "waiting\n"
+    expect report("remove 4\n") == ("edited\n", "remove 4\naway\n")
+    expect send("helper", "say Wait\n") == "held 2\n"
+    expect report("quiet\n") == ("", "")
+    expect report("focus 0\n").0
+      == "directions 1 1 0 5 k Press K, to reach Basket, link.\nremark Stop\nremark Wait\n"
+  })
+}
+
+const edited_shop_for_helper = """
+  page 1 Shop
+  item 7 link Skip
+  item 0 heading Kettles
+  item 2 button Add steel
+  item 3 button Add glass
+  item 4 private Gift code
+  item 5 link Basket
+  item 6 text Thanks
+  item 8 field Email
+  value 8 a@b.example
+  item 9 private PIN
+  end
+  focus 7
+
+  """
+
+test "a late helper gets the edited page in reading order, and nothing private" with scenarios {
+  with_server(() => {
+    pair_at_shop()
+    expect report("insert 0 link Skip\nremove 1\ninsert end field Email\nvalue 8 a@b.example\n").1
+      == "insert 7 0 link Skip\nremove 1\ninsert 8 end field Email\nvalue 8 a@b.example\n"
+    expect report("insert end private PIN\nvalue 9 1234\nfocus 7\n").1
+      == "insert 9 end private PIN\nfocus 7\n"
+    (reply, goodbye) = report("dismiss\n")
+    expect goodbye == "bye ended\n"
+    expect send("second", "helper {code_in(reply)}\n") == "welcome\n{edited_shop_for_helper}"
+  })
+}
+
+test "only the shopper edits, and only a complete page" with scenarios {
+  with_server(() => {
+    pair_at_shop()
+    expect send("helper", "remove 1\ninsert end text X\nrelabel 0 X\n")
+      == "refused unknown-command\n".repeat(3)
+    expect report("remove 1\nremove 1\n")
+      == ("edited\nrefused no-such-item\n", "remove 1\nno-page\n")
+    expect report("relabel 0 X\n") == ("", "")
+    expect report("page Next\ninsert end text X\n") == ("refused out-of-order\n", "")
+    expect send("shopper", "insert 0 picture X\n") == "bye bad-line\n"
+  })
+}
+
+test "a removed item is no such item, in any line" with scenarios {
+  with_server(() => {
+    pair_at_shop()
+    line = each("focus 4", "value 4 1234", "insert 4 text X", "relabel 4 X")
+    expect report("remove 4\n{line}\n") == ("edited\nrefused no-such-item\n", "remove 4\nno-page\n")
+  })
+}

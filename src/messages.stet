@@ -11,6 +11,7 @@ pub type FromShopper =
   | value(item: Size, text: Phrase)
   | end
   | insert(before: Size?, kind: Kind, label: Phrase)  // `before` is none for the end
+  | remove(item: Size)
   | relabel(item: Size, label: Phrase)
   | focus(Focus)
   | away
@@ -48,6 +49,7 @@ pub type ToHelper =
   | page(Page)
   | no_page
   | insert(item: Size, before: Size?, kind: Kind, label: Phrase)
+  | remove(item: Size)
   | relabel(item: Size, label: Phrase)
   | value(item: Size, text: Phrase)
   | focus(item: Size)

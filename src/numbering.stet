@@ -25,3 +25,9 @@ pub fn Numbering.insert(edit self, at: Size) -> Size {
   @numbers.insert(at, item)
   item
 }
+
+pub fn Numbering.remove(edit self, at: Size) {
+  require at < @numbers.size
+
+  @numbers.remove(at)
+}

@@ -62,6 +62,13 @@ pub fn Page.insert(edit self, before: Size?, kind: Kind, label: Phrase) -> Size 
   @numbering.insert(at)
 }
 
+pub fn Page.remove(edit self, item: Size) fails PageError {
+  at = @position(item)
+  removed = @items.remove(at)
+  @numbering.remove(at)
+  @text_size -= removed.label.size + removed.value.size
+}
+
 pub fn Page.relabel(edit self, item: Size, label: Phrase) fails PageError {
   edit found = @items[@position(item)]
   text_size = @text_size - found.label.size + label.size

@@ -37,3 +37,15 @@ test "items keep their numbers when another is put before them" {
   expect page.items.map(item => item.label + item.value) == ["Card", "Name0", "Town3", "PIN"]
   expect page.insert(4, :text, "") fails :no_such_item
 }
+
+test "a removed item frees the room of its label and value, but not its number" {
+  var page = Page.new(1, "Shop")
+  page.add(:text, "x".repeat((1 << 20) - 7))
+  page.add(:field, "Name")
+  expect page.set_value(1, "Ann")
+  page.remove(1)
+  expect page.remove(1) fails :no_such_item
+  expect page.insert(1, :text, "Too long") fails :no_such_item
+  expect page.insert(none, :text, "Too long") fails :too_large
+  expect page.insert(none, :text, "Just so") == 2
+}

@@ -160,6 +160,8 @@ pub fn Session.hear_shopper(edit self, message: FromShopper, now: MonotonicTime)
     :item(kind, _) => @view is :loading(page) and page.kinds() == (old self).kinds() + [kind]
     :end => @view is :shown(page) and page.kinds() == (old self).kinds()
     :insert(_, _, _) => @guide.focus == old @guide.focus
+    :remove(item) => @guide.focus
+      == if old @guide.focus?.item == item { none } else { old @guide.focus }
     :focus(focus) => @guide.focus == focus and @kinds() == (old self).kinds()
     :away => @guide.focus is none and @kinds() == (old self).kinds()
     else => @guide.focus == old @guide.focus and @kinds() == (old self).kinds()
@@ -199,6 +201,7 @@ spec fn Session.fits(self, message: FromShopper) -> Bool {
       and (before is not some(item) or page.item(item) is not none)
       and page.items.size < 10_000
       and page.text_size + label.size <= 1 << 20
+    :remove(item) => @view is :shown(page) and page.item(item) is not none
     :relabel(item, label) => @view is :shown(page)
       and page.item(item) is some(found)
       and page.text_size - found.label.size + label.size <= 1 << 20
@@ -230,6 +233,7 @@ fn Session.obey_shopper(edit self, message: FromShopper, now: MonotonicTime) {
     :value(item, text) => @set_value(item, text)
     :end => @show_page()
     :insert(before, kind, label) => @insert(before, kind, label)
+    :remove(item) => @remove(item)
     :relabel(item, label) => @relabel(item, label)
     :focus(focus) => @move_to(focus, now)
     :away => @set_focus(none)
@@ -278,6 +282,19 @@ fn Session.insert(edit self, before: Size?, kind: Kind, label: Phrase) {
   update = @guide.edit_page(page.kinds(), page.numbering)
   @tell_helper(:insert(item, before, kind, label))
   @announce(update)
+  @tell_shopper(:edited)
+}
+
+fn Session.remove(edit self, item: Size) {
+  if edit @view is not :shown(page) { fail Refusal.out_of_order }
+  page.remove(item)
+  was_focused = @guide.focus?.item == item
+  was_pointed_at = @guide.target == item
+  update = @guide.edit_page(page.kinds(), page.numbering)
+  @tell_helper(:remove(item))
+  if was_focused { @tell_helper(:away) }
+  @announce(update)
+  if was_pointed_at { @tell_helper(:pointing(none)) }
   @tell_shopper(:edited)
 }
 

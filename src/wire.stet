@@ -30,6 +30,7 @@ pub fn parse_shopper(line: Str) -> FromShopper? {
     }
     ("end", "") => :end
     ("insert", rest) => parse_insert(rest)
+    ("remove", item) => :remove(try parse_number(item))
     ("relabel", rest) => {
       (item, label) = split_word(rest)
       :relabel(try parse_number(item), phrase.of(label))
@@ -110,6 +111,7 @@ pub fn for_helper(message: ToHelper) -> Text {
     :insert(item, some(before), kind, label) =>
       line_with("insert {item} {before} {kind.word}", label)
     :insert(item, none, kind, label) => line_with("insert {item} end {kind.word}", label)
+    :remove(item) => "remove {item}\n"
     :relabel(item, label) => line_with("relabel {item}", label)
     :value(item, text) => line_with("value {item}", text)
     :focus(item) => "focus {item}\n"

@@ -16,6 +16,7 @@ test parse_shopper {
   "insert last link Help"     => none
   "insert 0 Private PIN"      => none
   "insert 0"                  => none
+  "remove 1 2"                => none
   "relabel end Help"          => none
 }
 
