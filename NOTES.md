@@ -30,9 +30,6 @@ There are none.
 - After an edit, directions stand just if the keys that are left would still land on the pointed item,
   even by other stops or a longer way than needed. A jump or an arrow with nothing ahead of it lands
   nowhere. Otherwise they're withdrawn as `page-changed`, and the pointer stays.
-- An edit can leave the shopper already where Control Home or Control End would take them. Their
-  program may report the same focus for that key, which counts as the step, or report only the key
-  after it, which counts as both.
 - Relabeling never withdraws directions. Later sentences use the new label.
 - Removing the pointed item withdraws them as `gone`, and the helper then gets `not-pointing`, even if
   none stood.
