@@ -10,11 +10,23 @@ type Place = Int where 0 <= it < 40
 
 type Rate = Int where 10 <= it <= 2000
 
-type Misfit = focus_past_end | value_past_end | value_for_other_kind | stray_item | stray_end
+type Misfit =
+  | focus_on_missing(Place)
+  | value_for_missing(Place)
+  | insert_before_missing(Place)
+  | remove_missing(Place)
+  | relabel_missing(Place)
+  | value_for_other_kind
+  | stray_item
+  | stray_end
+
+type Edit = insert(Place, Kind) | append(Kind) | remove(Place) | relabel(Place, length: Small)
+type Edits = List<Edit> where 1 <= it.size <= 4
 
 type Action =
   | new_page(Outline)
   | begin_page(Outline)
+  | change(Edit)
   | misfit(Misfit)
   | wander(Place, is_typing: Bool)
   | follow
@@ -28,7 +40,8 @@ type Action =
   | dismiss
   | leave
   | point(Place)
-  | point_wrongly(is_stale: Bool)
+  | point_at_old_page
+  | point_at_missing(Place)
   | unpoint
   | say(long_words: Small)
   | say_too_much
@@ -38,9 +51,12 @@ type Action =
 // Directions as the shopper's program holds them.
 data Held { number: Text, keys: List<Text> }
 
+// An item, with its kind as that's spelled on the wire.
+data Entry { number: Int, kind: Text, label: Text }
+
 // The page as the helper's program holds it.
 data Screen {
-  items: List<Text> = [],
+  items: List<Entry> = [],
   values: Map<Int, Text> = Map(),
   at: Int? = none,
   target: Int? = none,
@@ -57,7 +73,8 @@ type Play {
   now: MonotonicTime,
   page_number: Int = 0,
   stage: Stage = :blank,
-  kinds: List<Text> = [],
+  items: List<Entry> = [],
+  used_count: Int = 0,             // of the items' numbers
   values: Map<Int, Text> = Map(),  // of the fields that aren't private
   at: Int? = none,
   is_typing: Bool = false,
@@ -103,20 +120,35 @@ fn Play.lose_helper(edit self) {
 }
 
 fn Play.fill_in(edit self, item: Int, length: Int) {
-  if @kinds.get(item) == "private" { @shopper("value {item} hunter2{" x".repeat(length)}") }
-  if @kinds.get(item) == "field" {
+  if @entry(item)?.kind == "private" { @shopper("value {item} hunter2{" x".repeat(length)}") }
+  if @entry(item)?.kind == "field" {
     @values[item] = "pears{" x".repeat(length)}"
     @shopper("value {item} {@values[item]}")
   }
 }
 
-fn Play.item_at(self, place: Place) -> Int { place % max(@kinds.size, 1) }
+fn Play.entry(self, item: Int) -> Entry? { @items.first_where(entry => entry.number == item) }
 
-fn Play.has_item(self, item: Int) -> Bool { @stage is :shown and item < @kinds.size }
+fn position_in(items: [Entry], item: Int?) -> Int {
+  items.find_where(entry => entry.number == item) else panic("there's no such item")
+}
+
+fn Play.item_at(self, place: Place) -> Int {
+  @items.get(place % max(@items.size, 1))?.number else 0
+}
+
+// The number of an item that has been removed, or else of the next one to be added.
+fn Play.missing_item(self, place: Place) -> Int {
+  missing = List.filled_by(@used_count + 1, item => item).filter(item => @entry(item) is none)
+  missing[place % missing.size]
+}
+
+fn Play.has_item(self, item: Int) -> Bool { @stage is :shown and @entry(item) is not none }
 
 fn Play.lose_page(edit self, stage: Stage) {
   @stage = stage
-  @kinds = []
+  @items = []
+  @used_count = 0
   @values.clear()
   @at = none
   @target = none
@@ -125,9 +157,15 @@ fn Play.lose_page(edit self, stage: Stage) {
 fn Play.begin_page(edit self, kinds: [Kind]) {
   @lose_page(:loading)
   @page_number += 1
-  @kinds = kinds.map(kind => "{kind.word}")
+  @items = kinds.map(kind => @new_entry(kind))
   @shopper("page Shop")
-  for item, kind in kinds { @shopper("item {kind.word} Label {item}") }
+  for entry in copy @items { @shopper("item {entry.kind} {entry.label}") }
+}
+
+fn Play.new_entry(edit self, kind: Kind) -> Entry {
+  number = @used_count
+  @used_count += 1
+  Entry { number, kind: kind.word, label: "Label {number}" }
 }
 
 fn Play.end_page(edit self) {
@@ -144,20 +182,61 @@ fn Play.refuse(edit self, line: Str, reason: Str) {
   @shopper(line)
 }
 
-fn Play.move(edit self, item: Int, is_typing: Bool) {
-  line = "focus {item}{if is_typing { " typing" } else { "" }}"
-  if not @has_item(item) {
-    return @refuse(line, if @stage is :shown { "no-such-item" } else { "out-of-order" })
+fn Play.refuse_missing(edit self, line: Str) {
+  @refuse(line, if @stage is :shown { "no-such-item" } else { "out-of-order" })
+}
+
+fn Play.insert(edit self, before: Int?, kind: Kind) {
+  entry = @new_entry(kind)
+  line = "insert {before.map(item => "{item}") else "end"} {entry.kind} {entry.label}"
+  if @stage is not :shown or (before is some(item) and not @has_item(item)) {
+    return @refuse_missing(line)
   }
 
+  @items.insert(if before is none { @items.size } else { position_in(@items, before) }, entry)
+  @send_edit(line)
+}
+
+fn Play.remove(edit self, item: Int) {
+  if not @has_item(item) { return @refuse_missing("remove {item}") }
+  @items.retain(entry => entry.number != item)
+  @values.swap_remove(item)
+  if @at == item { @at = none }
+  if @target == item { @target = none }
+  @send_edit("remove {item}")
+}
+
+fn Play.relabel(edit self, item: Int, length: Int) {
+  label = "Renamed {item}{" x".repeat(length)}"
+  if not @has_item(item) { return @refuse_missing("relabel {item} {label}") }
+  @items[position_in(@items, item)].label = label
+  @send_edit("relabel {item} {label}")
+}
+
+// The edit has been made to `items` already. Directions are withdrawn just if it spoils them.
+fn Play.send_edit(edit self, line: Str) {
+  if @held is some(held) and (@target is none or @landing(held.keys) != @target) {
+    @owed.push("withdrawn {held.number} {if @target is none { "gone" } else { "page-changed" }}")
+    @held = none
+  }
+
+  @owed.push("edited")
+  @shopper(line)
+}
+
+fn Play.move(edit self, item: Int, is_typing: Bool) {
+  line = "focus {item}{if is_typing { " typing" } else { "" }}"
+  if not @has_item(item) { return @refuse_missing(line) }
+
+  entry = @items[position_in(@items, item)]
   if @at != item {
     @reading_until =
-      @now + @time_for("Label {item} {@kinds[item]} {@values.get(item) else ""}".trim())
+      @now + @time_for("{entry.label} {entry.kind} {@values.get(item) else ""}".trim())
   }
 
   @at = item
   @is_typing = is_typing
-  if @kinds[item] == "private" { @is_paused = true } else { @end_pause() }
+  if entry.kind == "private" { @is_paused = true } else { @end_pause() }
   @shopper(line)
 }
 
@@ -179,14 +258,17 @@ fn Play.needs_signal(self) -> Bool {
 
 fn Play.send_misfit(edit self, misfit: Misfit) {
   match misfit {
-    :focus_past_end => @move(@kinds.size, false)
-    :value_past_end => @refuse(
-      "value {@kinds.size} x",
+    :focus_on_missing(place) => @move(@missing_item(place), false)
+    :insert_before_missing(place) => @insert(@missing_item(place), :text)
+    :remove_missing(place) => @remove(@missing_item(place))
+    :relabel_missing(place) => @relabel(@missing_item(place), 0)
+    :value_for_missing(place) => @refuse(
+      "value {@missing_item(place)} x",
       if @stage is :blank { "out-of-order" } else { "no-such-item" },
     )
-    :value_for_other_kind => if @kinds.find_where(kind => kind != "field" and kind != "private")
-        is some(item) {
-      @refuse("value {item} x", "not-a-field")
+    :value_for_other_kind => if @items.first_where(entry => entry.kind is not "field" | "private")
+        is some(entry) {
+      @refuse("value {entry.number} x", "not-a-field")
     }
     :stray_item => if @stage is not :loading { @refuse("item link Late", "out-of-order") }
     :stray_end => @end_page()
@@ -206,9 +288,15 @@ fn Play.act(edit self, action: Action) {
       if not kinds.is_empty() { @move(0, false) }
     }
     :begin_page(kinds) => @begin_page(kinds)
+    :change(:insert(place, kind)) => @insert(@item_at(place), kind)
+    :change(:append(kind)) => @insert(none, kind)
+    :change(:remove(place)) => @remove(@item_at(place))
+    :change(:relabel(place, length)) => @relabel(@item_at(place), length)
     :misfit(misfit) => @send_misfit(misfit)
     :wander(place, is_typing) => @move(@item_at(place), is_typing)
-    :follow => if @held is some(held) { @move(@landing(held.keys[..1]), false) }
+    :follow => if @held is some(held) {
+      @move(@landing(held.keys[..1]) else panic("the next key has nowhere to go"), false)
+    }
     :go_away => {
       @at = none
       @end_pause()
@@ -241,8 +329,8 @@ fn Play.act(edit self, action: Action) {
       @pass_on(:left)
     }
     :point(place) => @point(@page_number, @item_at(place))
-    :point_wrongly(true) => @point(max(@page_number - 1, 0), 0)
-    :point_wrongly(false) => @point(@page_number, @kinds.size)
+    :point_at_old_page => @point(max(@page_number - 1, 0), 0)
+    :point_at_missing(place) => @point(@page_number, @missing_item(place))
     :unpoint => {
       @target = none
       @helper("unpoint")
@@ -262,42 +350,83 @@ fn Play.act(edit self, action: Action) {
     }
   }
 
+  held_before = @held
   @session.speak(@now)
   @twin.speak(@now)
   mail = @session.take_mail()
   expect mail == @twin.take_mail()
-  for line in mail.to_helper.map(wire.for_helper).join("").lines() { @show(line) }
+  if not mail.to_helper.is_empty() {
+    edit screen = @screen else panic("there's no helper to be sent anything")
+    screen.show(mail.to_helper, @page_number)
+  }
+
   for message in mail.to_shopper { @read(wire.for_shopper(message)) }
   expect @owed.is_empty() and not @needs_signal()
   expect mail.to_shopper.find(:waiting) is not some(at) or at == mail.to_shopper.size - 1
 
   // Whatever directions the shopper holds at this moment are good.
-  if @held is some(held) { expect @landing(held.keys) == @target }
+  if @held is some(held) {
+    expect @target is not none and @landing(held.keys) == @target
+  }
+
+  // Neither an edit nor the next key withdraws directions, unless the edit spoils them.
+  if action is :change(_) and @stage is :shown {
+    expect @held == held_before or held_before is none
+  }
+
+  if action is :follow { expect not mail.to_shopper.any(is_withdrawal) }
 
   // A helper sees the page just as it is, whenever they joined.
   if @screen is some(screen) { expect screen == @true_screen() }
+  if action is :change(_) { expect @newcomer_screen() == @true_screen() }
+}
+
+fn is_withdrawal(message: ToShopper) -> Bool { message is :guidance(:updated(:withdrawn(_, _))) }
+
+// What a helper would see who joined just now.
+fn Play.newcomer_screen(self) -> Screen {
+  var session = copy @session, screen = Screen {}
+  session.hear_helper(:left)
+  session.hear_helper(:joined)
+  screen.show(session.take_mail().to_helper, @page_number)
+  screen
 }
 
 fn Play.true_screen(self) -> Screen {
   if @stage is not :shown { return Screen {} }
-  items = List.filled_by(@kinds.size, item => "item {item} {@kinds[item]} Label {item}")
-  Screen { items, values: @values, at: @at, target: @target }
+  Screen { items: @items, values: @values, at: @at, target: @target }
 }
 
-fn Play.show(edit self, line: Str) {
-  edit screen = @screen else panic("there's no helper to be sent: {line}")
-  expect not line.contains("hunter2")
-  match line.words().list() {
-    ["page", number, "Shop"] => expect number.to_int() == @page_number and screen == Screen {}
-    ["no-page"] => screen = Screen {}
-    ["item", ..] => screen.items.push(line)
-    ["value", item, ..] =>
-      screen.values[item.to_int() else panic("bad item")] = line.trim_prefix("value {item} ")
-    ["focus", item] => screen.at = item.to_int()
-    ["away"] => screen.at = none
-    ["pointing", item] => screen.target = item.to_int()
-    ["not-pointing"] | ["arrived", _] => screen.target = none
-    else => {}
+fn number_in(word: Str) -> Int { word.to_int() else panic("{word} isn't a number") }
+
+fn entry_from(item: Str, kind: Str, label: [Str]) -> Entry {
+  Entry { number: number_in(item), kind, label: label.join(" ") }
+}
+
+fn Screen.show(edit self, messages: [ToHelper], page_number: Int) {
+  for line in messages.map(wire.for_helper).join("").lines() {
+    expect not line.contains("hunter2")
+    words = line.words().list()
+    match words {
+      ["page", number, "Shop"] => expect number_in(number) == page_number and self == Screen {}
+      ["no-page"] => self = Screen {}
+      ["item", item, kind, ..] => @items.push(entry_from(item, kind, words[3..]))
+      ["insert", item, "end", kind, ..] => @items.push(entry_from(item, kind, words[4..]))
+      ["insert", item, before, kind, ..] =>
+        @items.insert(position_in(@items, number_in(before)), entry_from(item, kind, words[4..]))
+      ["remove", item] => {
+        @items.remove(position_in(@items, number_in(item)))
+        @values.swap_remove(number_in(item))
+      }
+      ["relabel", item, ..] =>
+        @items[position_in(@items, number_in(item))].label = words[2..].join(" ")
+      ["value", item, ..] => @values[number_in(item)] = line.trim_prefix("value {item} ")
+      ["focus", item] => @at = number_in(item)
+      ["away"] => @at = none
+      ["pointing", item] => @target = number_in(item)
+      ["not-pointing"] | ["arrived", _] => @target = none
+      else => {}
+    }
   }
 }
 
@@ -311,7 +440,8 @@ fn Play.read(edit self, line: Str) {
       // The shopper goes by what they hear, and their program by the list of keys.
       sentence = words[6..].join(" ")
       heard = reader.listen_to(sentence)
-      expect heard.keys == expand(keys) and heard.destination.starts_with("Label {to}, ")
+      expect heard.keys == expand(keys)
+        and heard.destination.starts_with("{@items[position_in(@items, @target)].label}, ")
       @held = Held { number, keys: heard.keys }
       @hear(sentence)
     }
@@ -323,7 +453,7 @@ fn Play.read(edit self, line: Str) {
       expect @held.take()?.number == number and @at == @target
       @target = none
     }
-    ["withdrawn", number, _] => expect @held.take()?.number == number
+    ["withdrawn", number, _] if @held is not none => expect @held.take()?.number == number
     ["remark", ..] => {
       expect line == "remark {@unheard.first() else "(nothing)"}\n"
       @hear(@unheard.remove(0))
@@ -356,16 +486,16 @@ fn expand(keys: Str) -> List<Text> {
   })
 }
 
-fn Play.landing(self, keys: [Text]) -> Int {
-  var at = @at else panic("there are directions, but no focus")
+// Returns none if there's no focus, or a key has nowhere to go.
+fn Play.landing(self, keys: [Text]) -> Int? {
+  kinds = @items.map(entry => entry.kind)
+  var at = position_in(@items, try @at)
   for index, key in keys {
     expect (key == "escape") == (index == 0 and @is_typing)
-    if key != "escape" {
-      at = reader.press(@kinds, at, key) else panic("{key} has nowhere to go")
-    }
+    if key != "escape" { at = try reader.press(kinds, at, key) }
   }
 
-  at
+  @items[at].number
 }
 
 test "any session keeps the rules, and leaves nothing undone" (
@@ -385,15 +515,35 @@ test "any session keeps the rules, and leaves nothing undone" (
   }
 
   // A shopper who now listens, and does as they're told, hears every remark and gets there.
-  if play.at is none and play.has_item(0) { play.act(:wander(0, false)) }
+  if play.at is none and play.has_item(play.item_at(0)) { play.act(:wander(0, false)) }
   play.act(:stop_speaking)
 
   // There's a turn for each remark, for one set of directions, and for each of its keys.
-  for _ in 0..play.unheard.size + 1 + play.kinds.size {
+  for _ in 0..play.unheard.size + 1 + play.items.size {
     if play.is_paused { play.act(:get_ready) }
     play.act(:wait_for_relay)
     play.act(:follow)
   }
 
   expect play.target is none and play.unheard.is_empty()
+}
+
+// The test above seldom edits a page while directions stand, so this one does little else.
+test "a shopper gets there, or is told why not, while the page keeps changing" (
+  kinds: Outline,
+  trips: List<(Place, Place, Bool, List<Edits>)>,
+) {
+  now = Clock.monotonic()
+  var play = Play { now, listening_until: now, reading_until: now }
+  play.act(:new_page(kinds.first_items(32) + Kind.all))
+  for (from, to, is_typing, legs) in trips.first_items(6) {
+    play.act(:wander(from, is_typing))
+    play.act(:point(to))
+    for edits in legs.first_items(6) {
+      play.act(:get_ready)
+      play.act(:wait_for_relay)
+      for change in edits { play.act(:change(change)) }
+      play.act(:follow)
+    }
+  }
 }
