@@ -1053,3 +1053,18 @@ test "a removed item is no such item, in any line" with scenarios {
     expect report("remove 4\n{line}\n") == ("edited\nrefused no-such-item\n", "remove 4\nno-page\n")
   })
 }
+
+test "the limits count only what's on the page now" with scenarios {
+  with_server(() => {
+    pair_at_shop()
+    expect report("page Links\n{"item link A\n".repeat(10_000)}end\n").0 == "page 2\n"
+    _ = receive_all("helper")
+    expect report("remove 0\ninsert end link X\n")
+      == ("edited\nedited\n", "remove 0\ninsert 10000 end link X\n")
+    pairs = List.filled_by(1000, item => "remove {item + 1}\ninsert end link X\n")
+    expect report(pairs.join("")).0 == "edited\n".repeat(2000)
+    (line, refusal) =
+      each(("insert end link X", "page-too-large"), ("insert 0 link X", "no-such-item"))
+    expect report("{line}\n").0 == "refused {refusal}\n"
+  })
+}

@@ -68,6 +68,30 @@ fn fill_pause(edit shopper: Client, edit helper: Client) {
   _ = helper.read_to("delivered 1")
 }
 
+// A full page slides along under the shopper, whose directions are judged again at each edit.
+fn edit_largest_page(port: net.Port) {
+  var (shopper, helper) = pair(port)
+  label = "x".repeat(104)
+  shopper.send("page Feed\n{"item text {label}\n".repeat(10_000)}end\nfocus 1001\nquiet")
+  _ = helper.read_to("focus 1001")
+  helper.send("point 1 5000")
+  _ = shopper.read_to("directions 1 1 1001 5000 down*3999 ")
+
+  start = Clock.monotonic()
+  for item in 0..1000 {
+    shopper.send("remove {item}\ninsert end link {label}\nrelabel {10_000 + item} X")
+    for _ in 0..3 {
+      if shopper.read_to("") != "edited" { panic("an edit withdrew good directions") }
+    }
+
+    _ = helper.read_to("relabel {10_000 + item} X")
+  }
+
+  if Clock.monotonic() - start > 10s { panic("the edits took too long") }
+  shopper.send("focus 1002")
+  _ = shopper.read_to("progress 1 1002 down*3998")
+}
+
 fn shop(port: net.Port, number: Int) {
   var (shopper, helper) = pair(port)
   shopper.send("page Shop {number}\nitem text Hi\nitem button Buy {number}\nend\nfocus 0")
@@ -87,6 +111,7 @@ fn main() {
 
   tasks.limit_waits(50s, () => {
     cross_largest_page(port)
+    edit_largest_page(port)
     _ = tasks.map_index(50, number => shop(port, number))
   })
 
