@@ -1,6 +1,6 @@
 // All that the shopper, the helper and the relay can say to each other. wire.stet spells it.
 import ./guide { Directions, Update }
-import ./page { Focus, Kind, Page }
+import ./page { Edit, Focus, Kind, Page }
 import ./phrase { Phrase }
 import ./remarks { Remark }
 import ./speech { WordsPerMinute }
@@ -10,9 +10,7 @@ pub type FromShopper =
   | item(kind: Kind, label: Phrase)
   | value(item: Size, text: Phrase)
   | end
-  | insert(before: Size?, kind: Kind, label: Phrase)  // `before` is none for the end
-  | remove(item: Size)
-  | relabel(item: Size, label: Phrase)
+  | change(Edit)
   | focus(Focus)
   | away
   | rate(WordsPerMinute)
@@ -48,9 +46,7 @@ pub type ToHelper =
   | welcome
   | page(Page)
   | no_page
-  | insert(item: Size, before: Size?, kind: Kind, label: Phrase)
-  | remove(item: Size)
-  | relabel(item: Size, label: Phrase)
+  | change(item: Size, change: Edit)
   | value(item: Size, text: Phrase)
   | focus(item: Size)
   | away

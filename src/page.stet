@@ -34,6 +34,11 @@ pub type Page {
   claim @numbering.numbers.size == @items.size
   claim @text_size == @items.sum(item => item.label.size + item.value.size)
 
+pub type Edit =
+  | insert(before: Size?, kind: Kind, label: Phrase)  // `before` is none for the end
+  | remove(item: Size)
+  | relabel(item: Size, label: Phrase)
+
 pub type PageError = too_large | no_such_item | not_a_field
 
 pub fn Page.new(number: Int, title: Phrase) -> Page { Page { number, title } }
@@ -50,8 +55,34 @@ pub fn Page.add(edit self, kind: Kind, label: Phrase) fails PageError {
   _ = @insert(none, kind, label)
 }
 
-// `before` is none to put it last. Returns the new item's number.
-pub fn Page.insert(edit self, before: Size?, kind: Kind, label: Phrase) -> Size fails PageError {
+// Whether the edit names an item that's there, and keeps the page within README.md's limits.
+pub spec fn Page.allows(self, change: Edit) -> Bool {
+  match change {
+    :insert(before, _, label) => (before is not some(item) or @item(item) is not none)
+      and @items.size < 10_000
+      and @text_size + label.size <= 1 << 20
+    :remove(item) => @item(item) is not none
+    :relabel(item, label) =>
+      @item(item) is some(found) and @text_size - found.label.size + label.size <= 1 << 20
+  }
+}
+
+// Returns the number of the item that was inserted, removed or relabeled.
+pub fn Page.apply(edit self, change: Edit) -> Size fails PageError {
+  match change {
+    :insert(before, kind, label) => @insert(before, kind, label)
+    :remove(item) => {
+      @remove(item)
+      item
+    }
+    :relabel(item, label) => {
+      @relabel(item, label)
+      item
+    }
+  }
+}
+
+fn Page.insert(edit self, before: Size?, kind: Kind, label: Phrase) -> Size fails PageError {
   at = if before is some(item) { @position(item) } else { @items.size }
   if @items.size >= max_items or @text_size + label.size > max_text_size {
     fail PageError.too_large
@@ -62,14 +93,14 @@ pub fn Page.insert(edit self, before: Size?, kind: Kind, label: Phrase) -> Size 
   @numbering.insert(at)
 }
 
-pub fn Page.remove(edit self, item: Size) fails PageError {
+fn Page.remove(edit self, item: Size) fails PageError {
   at = @position(item)
   removed = @items.remove(at)
   @numbering.remove(at)
   @text_size -= removed.label.size + removed.value.size
 }
 
-pub fn Page.relabel(edit self, item: Size, label: Phrase) fails PageError {
+fn Page.relabel(edit self, item: Size, label: Phrase) fails PageError {
   edit found = @items[@position(item)]
   text_size = @text_size - found.label.size + label.size
   if text_size > max_text_size { fail PageError.too_large }

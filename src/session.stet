@@ -2,7 +2,7 @@
 import ./guide { Guide, Update }
 import ./messages { FromHelper, FromShopper, Guidance, Refusal, ToHelper, ToShopper }
 import ./numbering { Numbering }
-import ./page { Focus, Item, Kind, Page, PageError }
+import ./page { Edit, Focus, Item, Kind, Page, PageError }
 import ./phrase { Phrase }
 import ./remarks { Remarks }
 import ./speech { Speech }
@@ -159,9 +159,12 @@ pub fn Session.hear_shopper(edit self, message: FromShopper, now: MonotonicTime)
     :page(_) => @view is :loading(page) and page.items.is_empty() and @guide.focus is none
     :item(kind, _) => @view is :loading(page) and page.kinds() == (old self).kinds() + [kind]
     :end => @view is :shown(page) and page.kinds() == (old self).kinds()
-    :insert(_, _, _) => @guide.focus == old @guide.focus
-    :remove(item) => @guide.focus
-      == if old @guide.focus?.item == item { none } else { old @guide.focus }
+    :change(change) => @guide.focus
+      == if change is :remove(item) and old @guide.focus?.item == item {
+        none
+      } else {
+        old @guide.focus
+      }
     :focus(focus) => @guide.focus == focus and @kinds() == (old self).kinds()
     :away => @guide.focus is none and @kinds() == (old self).kinds()
     else => @guide.focus == old @guide.focus and @kinds() == (old self).kinds()
@@ -197,14 +200,7 @@ spec fn Session.fits(self, message: FromShopper) -> Bool {
       and (field.kind is :private_field
         or (field.kind is :field and page.text_size - field.value.size + text.size <= 1 << 20))
     :end => @view is :loading(_)
-    :insert(before, _, label) => @view is :shown(page)
-      and (before is not some(item) or page.item(item) is not none)
-      and page.items.size < 10_000
-      and page.text_size + label.size <= 1 << 20
-    :remove(item) => @view is :shown(page) and page.item(item) is not none
-    :relabel(item, label) => @view is :shown(page)
-      and page.item(item) is some(found)
-      and page.text_size - found.label.size + label.size <= 1 << 20
+    :change(change) => @view is :shown(page) and page.allows(change)
     :focus(focus) => @view is :shown(page) and page.item(focus.item) is not none
     else => true
   }
@@ -232,9 +228,7 @@ fn Session.obey_shopper(edit self, message: FromShopper, now: MonotonicTime) {
     :item(kind, label) => @add_item(kind, label)
     :value(item, text) => @set_value(item, text)
     :end => @show_page()
-    :insert(before, kind, label) => @insert(before, kind, label)
-    :remove(item) => @remove(item)
-    :relabel(item, label) => @relabel(item, label)
+    :change(change) => @edit_page(change)
     :focus(focus) => @move_to(focus, now)
     :away => @set_focus(none)
     :rate(rate) => @speech.set_rate(rate)
@@ -276,32 +270,15 @@ fn Session.show_page(edit self) {
   @change_view(:shown(page))
 }
 
-fn Session.insert(edit self, before: Size?, kind: Kind, label: Phrase) {
+fn Session.edit_page(edit self, change: Edit) {
   if edit @view is not :shown(page) { fail Refusal.out_of_order }
-  item = page.insert(before, kind, label)
+  item = page.apply(change)
+  (focus_before, target_before) = (@guide.focus, @guide.target)
   update = @guide.edit_page(page.kinds(), page.numbering)
-  @tell_helper(:insert(item, before, kind, label))
+  @tell_helper(:change(item, change))
+  if @guide.focus != focus_before { @tell_helper(:away) }
   @announce(update)
-  @tell_shopper(:edited)
-}
-
-fn Session.remove(edit self, item: Size) {
-  if edit @view is not :shown(page) { fail Refusal.out_of_order }
-  page.remove(item)
-  was_focused = @guide.focus?.item == item
-  was_pointed_at = @guide.target == item
-  update = @guide.edit_page(page.kinds(), page.numbering)
-  @tell_helper(:remove(item))
-  if was_focused { @tell_helper(:away) }
-  @announce(update)
-  if was_pointed_at { @tell_helper(:pointing(none)) }
-  @tell_shopper(:edited)
-}
-
-fn Session.relabel(edit self, item: Size, label: Phrase) {
-  if edit @view is not :shown(page) { fail Refusal.out_of_order }
-  page.relabel(item, label)
-  @tell_helper(:relabel(item, label))
+  if @guide.target != target_before { @tell_helper(:pointing(none)) }
   @tell_shopper(:edited)
 }
 

@@ -20,13 +20,13 @@ type Misfit =
   | stray_item
   | stray_end
 
-type Edit = insert(Place, Kind) | append(Kind) | remove(Place) | relabel(Place, length: Small)
-type Edits = List<Edit> where 1 <= it.size <= 4
+type Change = insert(Place, Kind) | append(Kind) | remove(Place) | relabel(Place, length: Small)
+type Changes = List<Change> where 1 <= it.size <= 4
 
 type Action =
   | new_page(Outline)
   | begin_page(Outline)
-  | change(Edit)
+  | change(Change)
   | misfit(Misfit)
   | wander(Place, is_typing: Bool)
   | follow
@@ -531,7 +531,7 @@ test "any session keeps the rules, and leaves nothing undone" (
 // The test above seldom edits a page while directions stand, so this one does little else.
 test "a shopper gets there, or is told why not, while the page keeps changing" (
   kinds: Outline,
-  trips: List<(Place, Place, Bool, List<Edits>)>,
+  trips: List<(Place, Place, Bool, List<Changes>)>,
 ) {
   now = Clock.monotonic()
   var play = Play { now, listening_until: now, reading_until: now }
@@ -539,10 +539,10 @@ test "a shopper gets there, or is told why not, while the page keeps changing" (
   for (from, to, is_typing, legs) in trips.first_items(6) {
     play.act(:wander(from, is_typing))
     play.act(:point(to))
-    for edits in legs.first_items(6) {
+    for changes in legs.first_items(6) {
       play.act(:get_ready)
       play.act(:wait_for_relay)
-      for change in edits { play.act(:change(change)) }
+      for change in changes { play.act(:change(change)) }
       play.act(:follow)
     }
   }

@@ -1,7 +1,7 @@
 // How each message is spelled as a line of text.
 import ./guide { Directions }
 import ./messages { FromHelper, FromShopper, Guidance, ToHelper, ToShopper }
-import ./page { Focus, Kind, Page }
+import ./page { Edit, Focus, Kind, Page }
 import ./phrase
 import ./route { Key }
 import ./speech { WordsPerMinute }
@@ -29,11 +29,11 @@ pub fn parse_shopper(line: Str) -> FromShopper? {
       :value(try parse_number(item), phrase.of(text))
     }
     ("end", "") => :end
-    ("insert", rest) => parse_insert(rest)
-    ("remove", item) => :remove(try parse_number(item))
+    ("insert", rest) => :change(try parse_insert(rest))
+    ("remove", item) => :change(:remove(try parse_number(item)))
     ("relabel", rest) => {
       (item, label) = split_word(rest)
-      :relabel(try parse_number(item), phrase.of(label))
+      :change(:relabel(try parse_number(item), phrase.of(label)))
     }
     ("focus", rest) => :focus(try parse_focus(rest))
     ("away", "") => :away
@@ -48,7 +48,7 @@ pub fn parse_shopper(line: Str) -> FromShopper? {
   }
 }
 
-fn parse_insert(text: Str) -> FromShopper? {
+fn parse_insert(text: Str) -> Edit? {
   (place, rest) = split_word(text)
   (word, label) = split_word(rest)
   before: Size? = if place == "end" { none } else { try parse_number(place) }
@@ -108,11 +108,7 @@ pub fn for_helper(message: ToHelper) -> Text {
     :welcome => "welcome\n"
     :page(page) => outline(page)
     :no_page => "no-page\n"
-    :insert(item, some(before), kind, label) =>
-      line_with("insert {item} {before} {kind.word}", label)
-    :insert(item, none, kind, label) => line_with("insert {item} end {kind.word}", label)
-    :remove(item) => "remove {item}\n"
-    :relabel(item, label) => line_with("relabel {item}", label)
+    :change(item, change) => edit_line(item, change)
     :value(item, text) => line_with("value {item}", text)
     :focus(item) => "focus {item}\n"
     :away => "away\n"
@@ -122,6 +118,15 @@ pub fn for_helper(message: ToHelper) -> Text {
     :pointing(none) => "not-pointing\n"
     :guidance(guidance) => guidance_line(guidance)
     :refused(refusal) => "refused {refusal.word}\n"
+  }
+}
+
+fn edit_line(item: Size, change: Edit) -> Text {
+  match change {
+    :insert(some(before), kind, label) => line_with("insert {item} {before} {kind.word}", label)
+    :insert(none, kind, label) => line_with("insert {item} end {kind.word}", label)
+    :remove(_) => "remove {item}\n"
+    :relabel(_, label) => line_with("relabel {item}", label)
   }
 }
 

@@ -5,8 +5,8 @@ test parse_shopper {
   "rate 10"                   => :rate(10)
   "rate 2000"                 => :rate(2000)
   "item private"              => :item(:private_field, "")
-  "insert end private"        => :insert(none, :private_field, "")
-  "insert 0 link end"         => :insert(0, :link, "end")
+  "insert end private"        => :change(:insert(none, :private_field, ""))
+  "insert 0 link end"         => :change(:insert(0, :link, "end"))
 
   // Guessing at these could type a key into a field, or show the helper a secret.
   "focus 3 Typing"            => none
