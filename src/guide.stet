@@ -42,6 +42,7 @@ pub type Guide {
 
 // Both ends are on this page, and the keys lead from one to the other.
 pub spec fn are_good(directions: Directions, kinds: [Kind], numbering: Numbering) -> Bool {
+  opaque
   numbering.position(directions.from.item) is some(start)
     and numbering.position(directions.target) is some(end)
     and leads(kinds, Focus { ..directions.from, item: start }, directions.keys, end)
@@ -78,6 +79,18 @@ pub fn Guide.change_page(edit self, take kinds: List<Kind>, take numbering: Numb
 pub fn Guide.edit_page(edit self, take kinds: List<Kind>, take numbering: Numbering) -> Update? {
   require numbering.numbers.size == kinds.size
   claim is_told(old @standing, result, @standing)
+  claim @kinds == old kinds and @numbering == old numbering
+  claim @focus
+    == if old @focus is some(focus) and @numbering.has(focus.item) { old @focus } else { none }
+  claim @target
+    == if old @target is some(target) and @numbering.has(target) { old @target } else { none }
+
+  // Directions stand just if their keys would still get there.
+  claim result == match old @standing {
+    some(held) if @target is none => :withdrawn(held.number, :gone)
+    some(held) if not are_good(held, @kinds, @numbering) => :withdrawn(held.number, :page_changed)
+    else => none
+  }
 
   standing = @standing.take()
   @kinds = kinds
@@ -100,7 +113,7 @@ fn Guide.still_lead(self, directions: Directions) -> Bool {
 
 // `focus` is none when it has left the page.
 pub fn Guide.move_to(edit self, focus: Focus?) -> Update? {
-  require focus is not some(place) or @numbering.has(place.item)
+  proved require focus is not some(place) or @numbering.has(place.item)
   claim is_told(old @standing, result, @standing)
   claim @focus == focus
 
@@ -144,7 +157,7 @@ fn Guide.locate(self, focus: Focus) -> Focus { Focus { ..focus, item: @position(
 
 // `target` is none to stop pointing.
 pub fn Guide.point_at(edit self, target: Size?) -> Update? {
-  require target is not some(item) or @numbering.has(item)
+  proved require target is not some(item) or @numbering.has(item)
   claim is_told(old @standing, result, @standing)
   claim @target == target
 

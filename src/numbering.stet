@@ -19,6 +19,8 @@ pub fn Numbering.has(self, item: Size) -> Bool { @position(item) is not none }
 // Returns the new item's number.
 pub fn Numbering.insert(edit self, at: Size) -> Size {
   require at <= @numbers.size
+  claim result == old @used_count and @used_count == result + 1
+  claim @numbers == (old @numbers)[..at] + [result] + (old @numbers)[at..]
 
   item = @used_count
   @used_count += 1

@@ -52,6 +52,16 @@ fn Page.position(self, item: Size) -> Size fails PageError {
 }
 
 pub fn Page.add(edit self, kind: Kind, label: Phrase) fails PageError {
+  claim succeeds == (old self).allows(:insert(none, kind, label))
+  claim if fails { identical(self, old self) }
+  claim @number == old @number
+  claim if succeeds { @kinds() == (old self).kinds() + [kind] }
+  claim if succeeds {
+    was = old @numbering
+    @numbering.numbers == was.numbers + [was.used_count]
+      and @numbering.used_count == was.used_count + 1
+  }
+
   _ = @insert(none, kind, label)
 }
 
@@ -67,8 +77,57 @@ pub spec fn Page.allows(self, change: Edit) -> Bool {
   }
 }
 
+// Whether `now` is what a helper who has `was` makes of it, on being sent this edit of this item.
+pub spec fn follows(was: Page, item: Size, change: Edit, now: Page) -> Bool {
+  opaque
+  numbers = was.numbering.numbers
+  match change {
+    :insert(before, kind, label) => {
+      at = (if before is some(next) { numbers.find(next) } else { numbers.size }) else return false
+      now.numbering.numbers == numbers[..at] + [item] + numbers[at..]
+        and now.items.get(at) is some(added)
+        and added.kind == kind
+        and added.label == label
+        and added.value == ""
+        and now.items == was.items[..at] + [added] + was.items[at..]
+    }
+    :remove(named) => item == named
+      and numbers.find(item) is some(at)
+      and now.numbering.numbers == numbers.without(at)
+      and now.items == was.items.without(at)
+    :relabel(named, label) => item == named
+      and numbers.find(item) is some(at)
+      and now.numbering.numbers == numbers
+      and now.items.get(at) is some(found)
+      and found.kind == was.items[at].kind
+      and found.label == label
+      and found.value == was.items[at].value
+      and now.items == was.items.with_item_at(at, found)
+  }
+}
+
+// An edit can't redirect a `point`. It makes just one number name something else, which is either
+// the one that it names or one that has never been used.
+pub spec fn keeps_numbers(was: Page, item: Size, change: Edit, now: Page) -> Bool {
+  used_count = was.numbering.used_count
+  (every other: Size { other == item or now.item(other) == was.item(other) }) and match change {
+    :insert(_, _, _) => item == used_count and now.numbering.used_count == used_count + 1
+    :remove(named) =>
+      item == named and now.item(item) is none and now.numbering.used_count == used_count
+    :relabel(named, _) => item == named
+      and now.item(item)?.kind == was.item(item)?.kind
+      and now.numbering.used_count == used_count
+  }
+}
+
 // Returns the number of the item that was inserted, removed or relabeled.
 pub fn Page.apply(edit self, change: Edit) -> Size fails PageError {
+  claim succeeds == (old self).allows(change)
+  claim @number == old @number and @title == old @title
+  claim if fails { identical(self, old self) }
+  claim if succeeds { follows(old self, result, change, self) }
+  claim if succeeds { keeps_numbers(old self, result, change, self) }
+
   match change {
     :insert(before, kind, label) => @insert(before, kind, label)
     :remove(item) => {

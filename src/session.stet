@@ -2,7 +2,7 @@
 import ./guide { Guide, Update }
 import ./messages { FromHelper, FromShopper, Guidance, Refusal, ToHelper, ToShopper }
 import ./numbering { Numbering }
-import ./page { Edit, Focus, Item, Kind, Page, PageError }
+import ./page { Edit, Focus, Item, Kind, Page, PageError, follows, keeps_numbers }
 import ./phrase { Phrase }
 import ./remarks { Remarks }
 import ./speech { Speech }
@@ -170,6 +170,23 @@ pub fn Session.hear_shopper(edit self, message: FromShopper, now: MonotonicTime)
     else => @guide.focus == old @guide.focus and @kinds() == (old self).kinds()
   }
 
+  claim if message is :change(change) and (old self).fits(message) {
+    is_edited(old self, change, self)
+  }
+
+  // An outline numbers its items from 0, and after that only an edit changes the numbers.
+  claim if @page() is some(page) {
+    was = (old self).page()?.numbering
+    match message {
+      :page(_) => page.numbering.used_count == 0
+      :item(_, _) => was is some(before)
+        and page.numbering.numbers == before.numbers + [before.used_count]
+        and page.numbering.used_count == before.used_count + 1
+      :change(_) => true
+      else => page.numbering == was
+    }
+  }
+
   @obey_shopper(message, now) catch e {
     @drop_page(match e {
       Refusal(refusal) => refusal
@@ -270,7 +287,51 @@ fn Session.show_page(edit self) {
   @change_view(:shown(page))
 }
 
+// Rules 7 to 9 of NOTES.md.
+spec fn is_edited(before: Session, change: Edit, after: Session) -> Bool {
+  opaque
+  :shown(was) = before.view else return false
+  :shown(now) = after.view else return false
+  item = match change {
+    :insert(_, _, _) => was.numbering.used_count
+    :remove(named) | :relabel(named, _) => named
+  }
+
+  is_target_gone = change is :remove(_) and before.guide.target == item
+  still_lead =
+    before.guide.standing is some(held) and guide.are_good(held, now.kinds(), now.numbering)
+  keeps_numbers(was, item, change, now)
+    and after.guide.target == (if is_target_gone { none } else { before.guide.target })
+    and after.guide.standing == (if still_lead { before.guide.standing } else { none })
+    and follows(was, item, change, now)
+    and (not before.has_helper
+      or after.mail.to_helper.get(before.mail.to_helper.size) == :change(item, change))
+    and after.mail.to_shopper.size > before.mail.to_shopper.size
+    and after.mail.to_shopper.last() == :edited
+}
+
 fn Session.edit_page(edit self, change: Edit) {
+  claim succeeds == (old @view is :shown(page) and page.allows(change))
+  claim if fails { identical(self, old self) }
+  claim if succeeds { is_edited(old self, change, self) }
+  claim if succeeds {
+    @view is :shown(page) and page.number == (old self).page()?.number
+  }
+
+  claim identical(self, Session { ..old self, view: @view, guide: @guide, mail: @mail })
+  claim @guide.target is none or @guide.target == old @guide.target
+  claim if succeeds {
+    @guide.focus
+      == if change is :remove(item) and old @guide.focus?.item == item {
+        none
+      } else {
+        old @guide.focus
+      }
+  }
+
+  claim reports_change(old self, self)
+  claim @speech_count() == (old self).speech_count() and @value_count() == (old self).value_count()
+
   if edit @view is not :shown(page) { fail Refusal.out_of_order }
   item = page.apply(change)
   (focus_before, target_before) = (@guide.focus, @guide.target)
@@ -302,6 +363,24 @@ fn Session.change_view(edit self, take next: View) {
 }
 
 fn Session.move_to(edit self, focus: Focus, now: MonotonicTime) {
+  claim succeeds == (old self).fits(:focus(focus))
+  claim if fails { identical(self, old self) } else { @guide.focus == focus }
+  claim identical(@view, old @view)
+    and (@guide.target is none or @guide.target == old @guide.target)
+  claim if succeeds {
+    @pause
+      == if not @is_private(focus.item) {
+        :off
+      } else if old @pause is :off {
+        :holding
+      } else {
+        old @pause
+      }
+  }
+
+  claim reports_change(old self, self)
+  claim @speech_count() == (old self).speech_count() and @value_count() == (old self).value_count()
+
   :shown(page) = @view else fail Refusal.out_of_order
   item = page.item(focus.item) else fail Refusal.no_such_item
   if focus.item != @guide.focus?.item { @speech.read_item(wording.reading(item), now) }
@@ -309,6 +388,8 @@ fn Session.move_to(edit self, focus: Focus, now: MonotonicTime) {
 }
 
 fn Session.set_focus(edit self, focus: Focus?) {
+  proved require focus is not some(place) or @guide.numbering.has(place.item)
+
   if focus?.item != @guide.focus?.item {
     @tell_helper(if focus is some(place) { :focus(place.item) } else { :away })
   }
@@ -393,6 +474,8 @@ fn Session.hear_point(edit self, number: Size, item: Size) {
 }
 
 fn Session.point_at(edit self, target: Size?) {
+  proved require target is not some(item) or @guide.numbering.has(item)
+
   @announce(@guide.point_at(target))
   @tell_helper(:pointing(target))
 }
@@ -545,6 +628,24 @@ pub fn shopper_line_hides_speech(
   var b = Session { ..a, speech }
   a.hear_shopper(message, times.0)
   b.hear_shopper(message, times.1)
+  prove if message is :item(_, _) { differ_only_in_speech(a, b) } by {
+    unfold Session.hear_shopper
+    unfold Session.obey_shopper
+    unfold Session.add_item
+  }
+
+  prove if message is :change(_) { differ_only_in_speech(a, b) } by {
+    unfold Session.hear_shopper
+    unfold Session.obey_shopper
+    unfold Session.edit_page
+  }
+
+  prove if message is :focus(_) { differ_only_in_speech(a, b) } by {
+    unfold Session.hear_shopper
+    unfold Session.obey_shopper
+    unfold Session.move_to
+  }
+
   prove identical(a.mail.to_shopper, b.mail.to_shopper) by { cases message }
   prove identical(a.mail.to_helper, b.mail.to_helper) by { cases message }
   proof_only(differ_only_in_speech(a, b))
