@@ -783,6 +783,7 @@ type Report = speaking | quiet | slow_rate | fast_rate | half_line
 type PrivateEvent =
   | move(is_to_code: Bool, is_typing: Bool)
   | reload
+  | change_page
   | misfit
   | repeat
   | cancel
@@ -830,6 +831,7 @@ fn Payer.undergo(edit self, event: PrivateEvent) -> Text {
       @page += 1
       _ = @send(payment)
     }
+    :change_page => _ = @send("insert 3 field Name\nrelabel 1 Sum\nremove 2\n")
     :misfit => _ = @send("focus 99\n")
     :repeat => _ = @send("repeat\n")
     :cancel => _ = @send("cancel\n")
@@ -1066,5 +1068,25 @@ test "the limits count only what's on the page now" with scenarios {
     (line, refusal) =
       each(("insert end link X", "page-too-large"), ("insert 0 link X", "no-such-item"))
     expect report("{line}\n").0 == "refused {refusal}\n"
+  })
+}
+
+test "an edit can't redirect a point that crosses with it" with scenarios {
+  with_server(() => {
+    pair_at_shop()
+    _ = report("focus 0\n")
+    (_, to_shopper) = simulate(
+      only: [],
+      () => tasks.all(
+        () => send_and_wait("helper", "point 1 3\n"),
+        () => send_and_wait("shopper", "insert 2 button Add copper\nremove 1\n"),
+      ),
+    )
+
+    latest = to_shopper.lines().last_where(line => line.starts_with("directions"))
+      else panic("no directions")
+    expect latest.ends_with(" 1 0 3 f*3 Press F 3 times, to reach Add glass, button.")
+    expect report("focus 7\nfocus 2\nfocus 3\n").0.lines().map(line => line.cut(' ').0)
+      == ["progress", "progress", "arrived"]
   })
 }
