@@ -628,6 +628,8 @@ pub fn shopper_line_hides_speech(
   var b = Session { ..a, speech }
   a.hear_shopper(message, times.0)
   b.hear_shopper(message, times.1)
+
+  // The claims of these three don't give their mail exactly, so the proof has to read their code.
   prove if message is :item(_, _) { differ_only_in_speech(a, b) } by {
     unfold Session.hear_shopper
     unfold Session.obey_shopper
