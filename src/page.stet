@@ -45,7 +45,11 @@ pub fn Page.new(number: Int, title: Phrase) -> Page { Page { number, title } }
 
 pub fn Page.kinds(self) -> List<Kind> { @items.map(item => item.kind) }
 
-pub fn Page.item(self, number: Size) -> read Item? { @items[try @numbering.position(number)] }
+pub fn Page.item(self, number: Size) -> read Item? {
+  claim result == if @numbering.numbers.find(number) is some(at) { @items.get(at) } else { none }
+
+  @items[try @numbering.position(number)]
+}
 
 fn Page.position(self, item: Size) -> Size fails PageError {
   @numbering.position(item) else fail PageError.no_such_item
@@ -167,7 +171,9 @@ fn Page.relabel(edit self, item: Size, label: Phrase) fails PageError {
   found.label = label
 }
 
-pub fn Page.is_private(self, item: Size) -> Bool { @item(item)?.kind == :private_field }
+pub spec fn Page.is_private(self, item: Size) -> Bool {
+  @numbering.numbers.find(item) is some(at) and @items[at].kind is :private_field
+}
 
 // Returns whether the value was kept.
 pub fn Page.set_value(edit self, item: Size, value: Phrase) -> Bool fails PageError {

@@ -395,7 +395,8 @@ fn Session.set_focus(edit self, focus: Focus?) {
   }
 
   update = @guide.move_to(focus)
-  is_private = focus is some(place) and @view is :shown(page) and page.is_private(place.item)
+  is_private =
+    focus is some(place) and @view is :shown(page) and page.item(place.item)?.kind == :private_field
   if not is_private { @pause = :off } else if @pause is :off { @pause = :holding }
   @announce(update)
 }
