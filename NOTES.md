@@ -17,6 +17,7 @@ There are none.
 8. The keys that I hold lead to that item on the page as edited, or I'm told at once that they're
    withdrawn.
 9. A helper who follows the edits sees the same page as one who has just joined.
+10. Changing an item's kind never moves or drops my focus, or my helper's pointer.
 
 ## Other rules
 - The keys are those of NVDA's browse mode, where one arrow press moves by one item of the outline, and
@@ -31,6 +32,11 @@ There are none.
   even by other stops or a longer way than needed. A jump or an arrow with nothing ahead of it lands
   nowhere. Otherwise they're withdrawn as `page-changed`, and the pointer stays.
 - Relabeling never withdraws directions. Later sentences use the new label.
+- `rekind` keeps an item's number, label and place, and whether the shopper is typing in it. Jumps go by
+  the new kind at once, and later sentences name it.
+- An item whose kind changes has no value afterwards, and no `value` line says so. That includes a field
+  that becomes private, and a private one that becomes a plain field, whose later values are passed on.
+  Giving an item the kind that it has changes nothing, but is answered and passed on.
 - Removing the pointed item withdraws them as `gone`, and the helper then gets `not-pointing`, even if
   none stood.
 - Removing the focused item withdraws them as `page-changed`, and the helper gets `away` straight after
@@ -45,9 +51,10 @@ There are none.
   page.
 - `quiet` and a new rate don't change the time allowed for what the relay has already sent.
 - When directions and remarks are both waiting, they take turns.
-- A pause begins when a `focus` on a private field is accepted, with or without `typing`. It ends only
-  with an accepted `focus` on another kind of item, or `away`. So it outlasts a move to another private
-  field, a new page, a refusal, a change of helper and any edit, even one that removes the field.
+- A pause begins when a `focus` on a private field is accepted, with or without `typing`, or when
+  `rekind` makes the focused item private. It ends only with an accepted `focus` on another kind of item,
+  or `away`. So it outlasts a move to another private field, a new page, a refusal, a change of helper
+  and any edit, even one that removes the field or changes its kind.
 - In a pause, directions and remarks wait, even after `quiet`, and every other line is sent at once.
 - In a pause, `ready` lets out one set of directions or one remark, by the usual turns, when the speech
   has room. If nothing is waiting, it's kept for the next to come. Several unused ones count as one,
