@@ -1090,3 +1090,141 @@ test "an edit can't redirect a point that crosses with it" with scenarios {
       == ["progress", "progress", "arrived"]
   })
 }
+
+const order_form = """
+  page Checkout
+  item heading Basket
+  item text Address
+  item field Name
+  item text Terms
+  item button Apply
+  item text Pay now
+  item link Help
+  item text Thanks
+  end
+
+  """
+
+// Leaves a shopper who listens fast on the order form, with a helper and no focus yet.
+fn pair_at_order_form() {
+  _ = pair()
+  expect send("shopper", "rate 2000\n{order_form}") == "page 1\n"
+  expect receive("helper").ends_with("item 7 text Thanks\nend\n")
+}
+
+fn point_at_apply() {
+  pair_at_order_form()
+  expect report("focus 0\n") == ("", "focus 0\n")
+  expect_directions("1 4", "directions 1 1 0 4 f*2 Press F 2 times, to reach Apply, button.\n")
+}
+
+test "directions stand through a change of kind that's out of their way" with scenarios {
+  with_server(() => {
+    point_at_apply()
+    expect report("rekind 5 button\n") == ("edited\n", "rekind 5 button\n")
+    expect report("focus 2\n").0 == "progress 1 2 f\n"
+    expect report("focus 4\n").0 == "arrived 1\n"
+  })
+}
+
+test "an item that becomes a stop on the way withdraws the directions" with scenarios {
+  with_server(() => {
+    point_at_apply()
+    directions = "directions 2 1 0 4 f*3 Press F 3 times, to reach Apply, button.\n"
+    expect report("rekind 1 field\n")
+      == (
+        "withdrawn 1 page-changed\nedited\n{directions}",
+        "rekind 1 field\nwithdrawn 1 page-changed\n{directions}",
+      )
+  })
+}
+
+test "the pointer stays on an item whose kind changes, and later sentences name the new kind"
+    with scenarios {
+  with_server(() => {
+    pair_at_order_form()
+    expect report("focus 4\n") == ("", "focus 4\n")
+    expect_directions("1 5", "directions 1 1 4 5 down Press Down Arrow, to reach Pay now, text.\n")
+    expect report("rekind 5 button\n") == ("edited\n", "rekind 5 button\n")
+
+    to_button = "directions 2 1 0 5 f*3 Press F 3 times, to reach Pay now, button.\n"
+    expect report("focus 0\n")
+      == ("withdrawn 1 moved\n{to_button}", "focus 0\nwithdrawn 1 moved\n{to_button}")
+
+    to_text = "directions 3 1 0 5 down*5 Press Down Arrow 5 times, to reach Pay now, text.\n"
+    expect report("rekind 5 text\n")
+      == (
+        "withdrawn 2 page-changed\nedited\n{to_text}",
+        "rekind 5 text\nwithdrawn 2 page-changed\n{to_text}",
+      )
+  })
+}
+
+test "the focus stays on an item that becomes a field" with scenarios {
+  with_server(() => {
+    pair_at_order_form()
+    expect report("focus 1\n") == ("", "focus 1\n")
+    expect_directions("1 6", "directions 1 1 1 6 k Press K, to reach Help, link.\n")
+    expect report("rekind 1 field\n") == ("edited\n", "rekind 1 field\n")
+    expect report("value 1 12 High Street\n") == ("", "value 1 12 High Street\n")
+    expect report("focus 6\n").0 == "arrived 1\n"
+  })
+}
+
+// Dismisses the helper, and returns what the next one is sent on joining.
+fn replace_helper(next: Str) -> Text {
+  send(next, "helper {code_in(send("shopper", "dismiss\n"))}\n")
+}
+
+test "a late helper gets the new kinds, and a value only if its field stayed one" with scenarios {
+  with_server(() => {
+    pair_at_order_form()
+    expect report("value 2 Ann\nrekind 2 field\n") == ("edited\n", "value 2 Ann\nrekind 2 field\n")
+    expect replace_helper("second").contains("item 2 field Name\nvalue 2 Ann\nitem 3 ")
+
+    edits = "rekind 2 text\nrekind 2 field\nrekind 5 heading-button\n"
+    expect send("shopper", edits) == "joined\n{"edited\n".repeat(3)}"
+    expect receive("second") == edits
+    outline = replace_helper("third")
+    expect outline.contains("item 2 field Name\n") and not outline.contains("value")
+    expect outline.contains("item 5 heading-button Pay now\n")
+  })
+}
+
+test "only the shopper changes a kind, and only on a complete page" with scenarios {
+  with_server(() => {
+    pair_at_order_form()
+    expect send("helper", "rekind 5 button\n") == "refused unknown-command\n"
+    expect report("rekind 2 text\nvalue 2 x\n")
+      == ("edited\nrefused not-a-field\n", "rekind 2 text\nno-page\n")
+    expect report("rekind 0 text\n") == ("", "")
+    expect report("page Next\nitem text A\nrekind 0 link\n") == ("refused out-of-order\n", "")
+  })
+}
+
+test "a removed item has no kind to change" with scenarios {
+  with_server(() => {
+    pair_at_order_form()
+    expect report("remove 3\nrekind 3 link\n")
+      == ("edited\nrefused no-such-item\n", "remove 3\nno-page\n")
+  })
+}
+
+test "a kind that's missing, unknown or followed by more is a bad line" with scenarios {
+  with_server(() => {
+    pair_at_order_form()
+    line = each("rekind 5", "rekind 5 picture", "rekind 5 button Pay")
+    expect send("shopper", "{line}\n") == "bye bad-line\n"
+  })
+}
+
+test "a value that's lost to a change of kind stops counting toward the limit" with scenarios {
+  with_server(() => {
+    pair_at_order_form()
+    text = "x".repeat(8000)
+    fields = List.filled_by(131, item => "item field\nvalue {item} {text}\n")
+    expect report("page Full\n{fields.join("")}end\n").0 == "page 2\n"
+    expect report("rekind 0 text\ninsert end text {text}\n").0 == "edited\nedited\n"
+    expect report("insert end text {text}\n").0 == "refused page-too-large\n"
+  })
+}

@@ -38,6 +38,7 @@ pub type Edit =
   | insert(before: Size?, kind: Kind, label: Phrase)  // `before` is none for the end
   | remove(item: Size)
   | relabel(item: Size, label: Phrase)
+  | rekind(item: Size, kind: Kind)
 
 pub type PageError = too_large | no_such_item | not_a_field
 
@@ -75,7 +76,7 @@ pub spec fn Page.allows(self, change: Edit) -> Bool {
     :insert(before, _, label) => (before is not some(item) or @item(item) is not none)
       and @items.size < 10_000
       and @text_size + label.size <= 1 << 20
-    :remove(item) => @item(item) is not none
+    :remove(item) | :rekind(item, _) => @item(item) is not none
     :relabel(item, label) =>
       @item(item) is some(found) and @text_size - found.label.size + label.size <= 1 << 20
   }
@@ -107,6 +108,18 @@ pub spec fn follows(was: Page, item: Size, change: Edit, now: Page) -> Bool {
       and found.label == label
       and found.value == was.items[at].value
       and now.items == was.items.with_item_at(at, found)
+    :rekind(named, kind) => item == named
+      and numbers.find(item) is some(at)
+      and now.numbering.numbers == numbers
+      and now.items.get(at) is some(found)
+      and found.kind == kind
+      and found.label == was.items[at].label
+      and (if kind == was.items[at].kind {
+        found.value == was.items[at].value
+      } else {
+        found.value == ""
+      })
+      and now.items == was.items.with_item_at(at, found)
   }
 }
 
@@ -121,10 +134,12 @@ pub spec fn keeps_numbers(was: Page, item: Size, change: Edit, now: Page) -> Boo
     :relabel(named, _) => item == named
       and now.item(item)?.kind == was.item(item)?.kind
       and now.numbering.used_count == used_count
+    :rekind(named, kind) =>
+      item == named and now.item(item)?.kind == kind and now.numbering.used_count == used_count
   }
 }
 
-// Returns the number of the item that was inserted, removed or relabeled.
+// Returns the number of the item that was inserted, removed or changed.
 pub fn Page.apply(edit self, change: Edit) -> Size fails PageError {
   claim succeeds == (old self).allows(change)
   claim @number == old @number and @title == old @title
@@ -140,6 +155,10 @@ pub fn Page.apply(edit self, change: Edit) -> Size fails PageError {
     }
     :relabel(item, label) => {
       @relabel(item, label)
+      item
+    }
+    :rekind(item, kind) => {
+      @rekind(item, kind)
       item
     }
   }
@@ -169,6 +188,14 @@ fn Page.relabel(edit self, item: Size, label: Phrase) fails PageError {
   if text_size > max_text_size { fail PageError.too_large }
   @text_size = text_size
   found.label = label
+}
+
+// Only a plain field has a value, so any change of kind leaves the item empty.
+fn Page.rekind(edit self, item: Size, kind: Kind) fails PageError {
+  edit found = @items[@position(item)]
+  if found.kind == kind { return }
+  @text_size -= found.value.size
+  found = Item { kind, label: found.label, value: "" }
 }
 
 pub spec fn Page.is_private(self, item: Size) -> Bool {

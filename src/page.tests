@@ -49,3 +49,16 @@ test "a removed item frees the room of its label and value, but not its number" 
   expect page.insert(none, :text, "Too long") fails :too_large
   expect page.insert(none, :text, "Just so") == 2
 }
+
+test "a field keeps its value, and the room for it, only while its kind stays the same" {
+  var page = Page.new(1, "Shop")
+  page.add(:field, "Name")
+  expect page.set_value(0, "Ann")
+  kind = each(Kind.all)
+  page.rekind(0, kind)
+  value = if kind is :field { "Ann" } else { "" }
+  expect page.items == [Item { kind, label: "Name", value }] and page.text_size == 4 + value.size
+  page.rekind(0, :field)
+  expect page.items == [Item { kind: :field, label: "Name", value }]
+  expect page.rekind(1, kind) fails :no_such_item
+}

@@ -294,7 +294,7 @@ spec fn is_edited(before: Session, change: Edit, after: Session) -> Bool {
   :shown(now) = after.view else return false
   item = match change {
     :insert(_, _, _) => was.numbering.used_count
-    :remove(named) | :relabel(named, _) => named
+    :remove(named) | :relabel(named, _) | :rekind(named, _) => named
   }
 
   is_target_gone = change is :remove(_) and before.guide.target == item

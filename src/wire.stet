@@ -35,6 +35,10 @@ pub fn parse_shopper(line: Str) -> FromShopper? {
       (item, label) = split_word(rest)
       :change(:relabel(try parse_number(item), phrase.of(label)))
     }
+    ("rekind", rest) => {
+      (item, word) = split_word(rest)
+      :change(:rekind(try parse_number(item), try parse_kind(word)))
+    }
     ("focus", rest) => :focus(try parse_focus(rest))
     ("away", "") => :away
     ("rate", rate) => :rate(try WordsPerMinute.of(try parse_number(rate)))
@@ -127,6 +131,7 @@ fn edit_line(item: Size, change: Edit) -> Text {
     :insert(none, kind, label) => line_with("insert {item} end {kind.word}", label)
     :remove(_) => "remove {item}\n"
     :relabel(_, label) => line_with("relabel {item}", label)
+    :rekind(_, kind) => "rekind {item} {kind.word}\n"
   }
 }
 

@@ -7,6 +7,7 @@ test parse_shopper {
   "item private"              => :item(:private_field, "")
   "insert end private"        => :change(:insert(none, :private_field, ""))
   "insert 0 link end"         => :change(:insert(0, :link, "end"))
+  "rekind 5 heading-link"     => :change(:rekind(5, :heading_link))
 
   // Guessing at these could type a key into a field, or show the helper a secret.
   "focus 3 Typing"            => none
@@ -18,6 +19,9 @@ test parse_shopper {
   "insert 0"                  => none
   "remove 1 2"                => none
   "relabel end Help"          => none
+  "rekind 5 Private"          => none
+  "rekind 5 field private"    => none
+  "rekind end text"           => none
 }
 
 // Otherwise the end of the session could tell the helper something about a private value.
