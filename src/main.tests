@@ -1,6 +1,7 @@
 // These tests run the real main on a simulated network and clock.
 import tasks
 import server/scenarios { checkpoint, close, send_sigterm, wait, write_bytes, write_bytes_until }
+import ./page { Kind }
 
 fn with_server(scenario: fn()) {
   scenarios.run(main, settings: ["--listen", "127.0.0.1:8090"], scenario)
@@ -784,6 +785,7 @@ type PrivateEvent =
   | move(is_to_code: Bool, is_typing: Bool)
   | reload
   | change_page
+  | change_kind(PaymentItem, Kind)
   | misfit
   | repeat
   | cancel
@@ -796,14 +798,23 @@ type PrivateEvent =
 type PrivateEvents = List<(Report, PrivateEvent)> where 4 <= it.size <= 16
 
 // A shopper in a private field, and their helper.
-data Payer { name: Text, helper: Text, page: Int = 1, rest_of_line: Text = "" }
+data Payer {
+  name: Text,
+  helper: Text,
+  page: Int = 1,
+  rest_of_line: Text = "",
+  rekinded: Set<Int> = Set(),
+}
 
-fn begin_paying(name: Str, has_directions: Bool) -> Payer {
+fn begin_paying(name: Str, has_directions: Bool, is_plain_at_first: Bool) -> Payer {
   payer = Payer { name, helper: "{name}'s helper" }
   pair_at_payment(name, payer.helper)
   _ = send(name, "focus 0\n")
   if has_directions { _ = send(payer.helper, "point 1 3\n") }
-  _ = send(name, "focus 2\n")
+  _ = send(
+    name,
+    if is_plain_at_first { "rekind 2 field\nfocus 2\nrekind 2 private\n" } else { "focus 2\n" },
+  )
   _ = receive(payer.helper)
   payer
 }
@@ -825,13 +836,21 @@ fn Payer.report(edit self, report: Report) {
 // Returns what the helper is sent meanwhile.
 fn Payer.undergo(edit self, event: PrivateEvent) -> Text {
   match event {
-    :move(is_to_code, is_typing) =>
-      _ = @send("focus {if is_to_code { 3 } else { 2 }}{if is_typing { " typing" } else { "" }}\n")
+    :move(is_to_code, is_typing) => {
+      // The field is made private again first, since a focus on any other kind ends the pause.
+      item = if is_to_code { 3 } else { 2 }
+      if @rekinded.has(item) { _ = @send("rekind {item} private\n") }
+      _ = @send("focus {item}{if is_typing { " typing" } else { "" }}\n")
+    }
     :reload => {
       @page += 1
       _ = @send(payment)
     }
     :change_page => _ = @send("insert 3 field Name\nrelabel 1 Sum\nremove 2\n")
+    :change_kind(item, kind) => {
+      @rekinded.add(item)
+      _ = @send("rekind {item} {kind.word}\n")
+    }
     :misfit => _ = @send("focus 99\n")
     :repeat => _ = @send("repeat\n")
     :cancel => _ = @send("cancel\n")
@@ -852,11 +871,12 @@ fn Payer.undergo(edit self, event: PrivateEvent) -> Text {
 
 test "in a private field, a helper is sent the same lines at the same points whatever the speech" (
   has_directions: Bool,
+  is_plain_at_first: Bool,
   events: PrivateEvents,
 ) with scenarios {
   with_server(() => {
-    var aloud = begin_paying("ann", has_directions)
-    var silent = begin_paying("bo", has_directions)
+    var aloud = begin_paying("ann", has_directions, is_plain_at_first)
+    var silent = begin_paying("bo", has_directions, is_plain_at_first)
     for (report, event) in events {
       aloud.report(report)
       expect receive(aloud.helper) == ""
@@ -1226,5 +1246,63 @@ test "a value that's lost to a change of kind stops counting toward the limit" w
     expect report("page Full\n{fields.join("")}end\n").0 == "page 2\n"
     expect report("rekind 0 text\ninsert end text {text}\n").0 == "edited\nedited\n"
     expect report("insert end text {text}\n").0 == "refused page-too-large\n"
+  })
+}
+
+test "a field that becomes private loses its value, and one that stops being so starts empty"
+    with scenarios {
+  with_server(() => {
+    pair_at_order_form()
+    expect report("value 2 Ann\nrekind 2 private\nvalue 2 Annie\n")
+      == ("edited\n", "value 2 Ann\nrekind 2 private\n")
+    expect replace_helper("second").contains("item 2 private Name\nitem 3 ")
+    _ = send("shopper", "value 2 Annabel\nrekind 2 field\n")
+    expect receive("second") == "rekind 2 field\n"
+    expect replace_helper("third").contains("item 2 field Name\nitem 3 ")
+    _ = send("shopper", "value 2 Bo\n")
+    expect receive("third") == "value 2 Bo\n"
+  })
+}
+
+test "a pause begins when the focused item becomes private" with scenarios {
+  with_server(() => {
+    pair_at_order_form()
+    (item, mode) = each((2, " typing"), (2, ""), (1, ""))
+    expect report("focus {item}{mode}\nspeaking\nready\n") == ("", "focus {item}\n")
+    expect send("helper", "say One\nsay Two\n") == "held 1\nheld 2\n"
+    expect report("rekind {item} private\n") == ("edited\nwaiting\n", "rekind {item} private\n")
+    expect report("quiet\nspeaking\nquiet\n") == ("", "")
+    expect report("ready\n") == ("remark One\nwaiting\n", "delivered 1\n")
+    expect report("focus 0\n") == ("remark Two\n", "focus 0\ndelivered 2\n")
+  })
+}
+
+test "no pause begins when another item becomes private" with scenarios {
+  with_server(() => {
+    pair_at_order_form()
+    _ = report(each("focus 1\n", "focus 2\naway\n"))
+    expect report("rekind 2 private\n") == ("edited\n", "rekind 2 private\n")
+    expect send("helper", "say Hello\n") == "held 1\ndelivered 1\n"
+  })
+}
+
+test "a pause and its signal outlast a change to the field's kind" with scenarios {
+  with_server(() => {
+    pair_at_shop()
+    expect report("focus 4 typing\n") == ("", "focus 4\n")
+    expect send("helper", "say Stop\n") == "held 1\n" and receive("shopper") == "waiting\n"
+    for kind in ["private", "field", "private", "text"] {
+      expect report("rekind 4 {kind}\n") == ("edited\n", "rekind 4 {kind}\n")
+    }
+
+    expect report("focus 4\n") == ("remark Stop\n", "delivered 1\n")
+  })
+}
+
+test "an unused ready outlasts a change to the field's kind" with scenarios {
+  with_server(() => {
+    pair_at_shop()
+    expect report("focus 4\nready\nrekind 4 field\nrekind 4 private\n").0 == "edited\nedited\n"
+    expect send("helper", "say Hello\n") == "held 1\ndelivered 1\n"
   })
 }

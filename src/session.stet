@@ -15,8 +15,8 @@ pub data Mail { to_shopper: List<ToShopper> = [], to_helper: List<ToHelper> = []
 type View = blank | loading(Page) | shown(Page) | dropped
 
 // Directions and remarks wait while the shopper is in a private field, since a helper who could
-// time them would learn when each key was echoed. Losing the page doesn't end a pause, since the
-// shopper may still be typing.
+// time them would learn when each key was echoed. Neither an edit nor losing the page ends a
+// pause, since the shopper may still be typing.
 type Pause =
   | off
   | holding
@@ -40,9 +40,9 @@ pub type Session {
   } else {
     @guide.kinds.is_empty()
   }
-  // While the focus is known, there's a pause just if it's on a private field.
-  claim if @guide.focus is some(focus) {
-    (@pause is not :off) == (@view is :shown(page) and page.is_private(focus.item))
+  // There's a pause whenever the focus is on a private field, however that came about.
+  claim if @guide.focus is some(focus) and @view is :shown(page) and page.is_private(focus.item) {
+    @pause is not :off
   }
   // Nothing is addressed to a helper who has gone, or kept for one who has yet to come.
   claim @has_helper or @mail.to_helper.is_empty()
@@ -138,10 +138,12 @@ pub fn Session.hear_shopper(edit self, message: FromShopper, now: MonotonicTime)
     else => @speech.reader_ends == old @speech.reader_ends
   }
 
-  // Only an accepted focus or `away` begins or ends a pause, and only `ready` makes a gap in one.
+  // Only an accepted focus or `away` ends a pause, and only `ready` makes a gap in one. It begins
+  // when the focus comes to a private field, or the item that it's on becomes one.
   claim @pause == match message {
     :focus(focus) if (old self).fits(message) and not (old self).is_private(focus.item) => :off
     :focus(_) if (old self).fits(message) and old @pause is :off => :holding
+    :change(change) if (old self).begins_pause(change) => :holding
     :away => :off
     :ready if old @pause is not :off => :ready
     :dismiss if old @pause is not :off => :holding
@@ -233,6 +235,10 @@ spec fn Session.is_private(self, item: Size) -> Bool {
   @page() is some(page) and page.is_private(item)
 }
 
+spec fn Session.begins_pause(self, change: Edit) -> Bool {
+  @pause is :off and change is :rekind(item, :private_field) and @guide.focus?.item == item
+}
+
 table refusal_for(error: PageError) -> Refusal {
   :too_large    => :page_too_large
   :no_such_item => :no_such_item
@@ -318,7 +324,8 @@ fn Session.edit_page(edit self, change: Edit) {
     @view is :shown(page) and page.number == (old self).page()?.number
   }
 
-  claim identical(self, Session { ..old self, view: @view, guide: @guide, mail: @mail })
+  spec pause = if (old self).begins_pause(change) { Pause.holding } else { old @pause }
+  claim identical(self, Session { ..old self, view: @view, guide: @guide, mail: @mail, pause })
   claim @guide.target is none or @guide.target == old @guide.target
   claim if succeeds {
     @guide.focus
@@ -336,6 +343,10 @@ fn Session.edit_page(edit self, change: Edit) {
   item = page.apply(change)
   (focus_before, target_before) = (@guide.focus, @guide.target)
   update = @guide.edit_page(page.kinds(), page.numbering)
+  if change is :rekind(_, :private_field) and @guide.focus?.item == item and @pause is :off {
+    @pause = :holding
+  }
+
   @tell_helper(:change(item, change))
   if @guide.focus != focus_before { @tell_helper(:away) }
   @announce(update)
