@@ -16,11 +16,20 @@ type Misfit =
   | insert_before_missing(Place)
   | remove_missing(Place)
   | relabel_missing(Place)
+  | rekind_missing(Place)
   | value_for_other_kind
   | stray_item
   | stray_end
 
-type Change = insert(Place, Kind) | append(Kind) | remove(Place) | relabel(Place, length: Small)
+type Change =
+  | insert(Place, Kind)
+  | append(Kind)
+  | remove(Place)
+  | relabel(Place, length: Small)
+  | rekind(Place, Kind)
+  | rekind_focused(Kind)
+  | rekind_pointed(Kind)
+
 type Changes = List<Change> where 1 <= it.size <= 4
 
 type Action =
@@ -213,6 +222,15 @@ fn Play.relabel(edit self, item: Int, length: Int) {
   @send_edit("relabel {item} {label}")
 }
 
+fn Play.rekind(edit self, item: Int, kind: Str) {
+  line = "rekind {item} {kind}"
+  if not @has_item(item) { return @refuse_missing(line) }
+  if @entry(item)?.kind != kind { @values.swap_remove(item) }
+  @items[position_in(@items, item)].kind = kind
+  if @at == item and kind == "private" { @is_paused = true }
+  @send_edit(line)
+}
+
 // The edit has been made to `items` already. Directions are withdrawn just if it spoils them.
 fn Play.send_edit(edit self, line: Str) {
   if @held is some(held) and (@target is none or @landing(held.keys) != @target) {
@@ -262,6 +280,7 @@ fn Play.send_misfit(edit self, misfit: Misfit) {
     :insert_before_missing(place) => @insert(@missing_item(place), :text)
     :remove_missing(place) => @remove(@missing_item(place))
     :relabel_missing(place) => @relabel(@missing_item(place), 0)
+    :rekind_missing(place) => @rekind(@missing_item(place), "text")
     :value_for_missing(place) => @refuse(
       "value {@missing_item(place)} x",
       if @stage is :blank { "out-of-order" } else { "no-such-item" },
@@ -292,6 +311,9 @@ fn Play.act(edit self, action: Action) {
     :change(:append(kind)) => @insert(none, kind)
     :change(:remove(place)) => @remove(@item_at(place))
     :change(:relabel(place, length)) => @relabel(@item_at(place), length)
+    :change(:rekind(place, kind)) => @rekind(@item_at(place), kind.word)
+    :change(:rekind_focused(kind)) => if @at is some(item) { @rekind(item, kind.word) }
+    :change(:rekind_pointed(kind)) => if @target is some(item) { @rekind(item, kind.word) }
     :misfit(misfit) => @send_misfit(misfit)
     :wander(place, is_typing) => @move(@item_at(place), is_typing)
     :follow => if @held is some(held) {
@@ -420,6 +442,11 @@ fn Screen.show(edit self, messages: [ToHelper], page_number: Int) {
       }
       ["relabel", item, ..] =>
         @items[position_in(@items, number_in(item))].label = words[2..].join(" ")
+      ["rekind", item, kind] => {
+        edit entry = @items[position_in(@items, number_in(item))]
+        if entry.kind != kind { @values.swap_remove(entry.number) }
+        entry.kind = kind
+      }
       ["value", item, ..] => @values[number_in(item)] = line.trim_prefix("value {item} ")
       ["focus", item] => @at = number_in(item)
       ["away"] => @at = none
@@ -440,8 +467,9 @@ fn Play.read(edit self, line: Str) {
       // The shopper goes by what they hear, and their program by the list of keys.
       sentence = words[6..].join(" ")
       heard = reader.listen_to(sentence)
-      expect heard.keys == expand(keys)
-        and heard.destination.starts_with("{@items[position_in(@items, @target)].label}, ")
+      target = @items[position_in(@items, @target)]
+      kind = target.kind.replace("-", " ").replace("private", "private field")
+      expect heard.keys == expand(keys) and heard.destination == "{target.label}, {kind}"
       @held = Held { number, keys: heard.keys }
       @hear(sentence)
     }
