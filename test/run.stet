@@ -92,6 +92,29 @@ fn edit_largest_page(port: net.Port) {
   _ = shopper.read_to("progress 1 1002 down*3998")
 }
 
+// Every item of a full page changes kind, under directions whose one jump crosses them all.
+fn rekind_largest_page(port: net.Port) {
+  var (shopper, helper) = pair(port)
+  label = "x".repeat(104)
+  items = "{"item text {label}\n".repeat(9997)}item button Pay\n{"item text {label}\n".repeat(2)}"
+  shopper.send("page Terms\n{items}end\nfocus 0\nquiet")
+  _ = helper.read_to("focus 0")
+  helper.send("point 1 9997")
+  _ = shopper.read_to("directions 1 1 0 9997 f ")
+
+  start = Clock.monotonic()
+  for item in 0..9997 {
+    shopper.send("rekind {item} heading-link")
+    if shopper.read_to("") != "edited" { panic("a change of kind withdrew good directions") }
+    _ = helper.read_to("rekind {item} heading-link")
+  }
+
+  if Clock.monotonic() - start > 20s { panic("the changes of kind took too long") }
+  shopper.send("rekind 5000 private\nvalue 5000 hunter2")
+  _ = shopper.read_to("withdrawn 1 page-changed")
+  _ = helper.read_to("directions 2 1 0 9997 f*2 ")
+}
+
 fn shop(port: net.Port, number: Int) {
   var (shopper, helper) = pair(port)
   shopper.send("page Shop {number}\nitem text Hi\nitem button Buy {number}\nend\nfocus 0")
@@ -112,6 +135,7 @@ fn main() {
   tasks.limit_waits(50s, () => {
     cross_largest_page(port)
     edit_largest_page(port)
+    rekind_largest_page(port)
     _ = tasks.map_index(50, number => shop(port, number))
   })
 
