@@ -343,15 +343,20 @@ fn Session.edit_page(edit self, change: Edit) {
   item = page.apply(change)
   (focus_before, target_before) = (@guide.focus, @guide.target)
   update = @guide.edit_page(page.kinds(), page.numbering)
-  if change is :rekind(_, :private_field) and @guide.focus?.item == item and @pause is :off {
-    @pause = :holding
-  }
-
+  @pause = pause_after(change, @guide.focus, @pause)
   @tell_helper(:change(item, change))
   if @guide.focus != focus_before { @tell_helper(:away) }
   @announce(update)
   if @guide.target != target_before { @tell_helper(:pointing(none)) }
   @tell_shopper(:edited)
+}
+
+// An edit begins a pause if it makes the focused item private, and never ends one.
+fn pause_after(change: Edit, focus: Focus?, pause: Pause) -> Pause {
+  match change {
+    :rekind(item, :private_field) if focus?.item == item and pause is :off => :holding
+    else => pause
+  }
 }
 
 // Only the first refusal is sent, since the rest of a long outline may already be on its way.
@@ -641,7 +646,7 @@ pub fn shopper_line_hides_speech(
   a.hear_shopper(message, times.0)
   b.hear_shopper(message, times.1)
 
-  // The claims of these three don't give their mail exactly, so the proof has to read their code.
+  // The claims of these calls don't give their mail exactly, so the proof has to read their code.
   prove if message is :item(_, _) { differ_only_in_speech(a, b) } by {
     unfold Session.hear_shopper
     unfold Session.obey_shopper
@@ -652,6 +657,7 @@ pub fn shopper_line_hides_speech(
     unfold Session.hear_shopper
     unfold Session.obey_shopper
     unfold Session.edit_page
+    unfold Page.apply
   }
 
   prove if message is :focus(_) { differ_only_in_speech(a, b) } by {
