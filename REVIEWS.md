@@ -48,3 +48,49 @@ All of it was on the built program, over real sockets.
   silence.
 - 30 helpers racing for one code, a helper who hangs up at once, a shutdown, and an old code after a
   restart.
+
+## 2027-01-09, at 9642013
+A second review of the same code, looking where the first didn't. I found no new bug. The one above is
+still open.
+
+### For the owner to decide
+I saw each of these happen. None breaks README.md or NOTES.md, and most are gaps that they name.
+1. **An on-screen keypad gives its PIN away.** With ten `private` items labeled 0 to 9, the helper was
+   sent `focus 4`, `focus 9`, `focus 2` and `focus 7`, in a pause. Where the secret is which item is
+   chosen, `private` doesn't hide it, and README.md doesn't warn programs. Should it?
+2. **A shopper who finds the item alone is sent back to it.** The helper points at Card number. The
+   shopper takes a wrong turn, reaches the field before the correction is spoken, fills it in and moves
+   on. They get no `arrived`, and then "Press Escape, then Shift F, to reach Card number". It happened on
+   "Add to cart" too, after 1.5 s there, which invites a second press. Should landing on the item drop
+   the pointer even when no directions stand?
+3. **After `away`, a helper can count keys again.** It ends the pause, though the shopper may be typing
+   in a browser's password prompt. With silent remarks, 4 and 7 echoed keys gave 4 and 7 bursts of
+   `delivered` lines.
+4. **"Stop" can wait for minutes.** All three are at the usual rate.
+   - A helper left 100 remarks behind, and they were spoken after the next one's `joined`. The new
+     helper's "Stop" was refused as `too-many-remarks`, and on a second try came after 131 s.
+   - After one remark of 250 short words, then `quiet` and `dismiss`, a new helper's "Stop" took 83 s.
+   - After `focus` on a 200-word paragraph, and `away` with no `quiet`, it took 67 s.
+5. **A helper isn't heard while their page is downloading.** With the largest page, read at 500 kbit/s,
+   `say Stop` took 16 s to reach a silent shopper. One who read nothing for 60 s was dropped, well short
+   of 4 MiB behind, but that's the server library's way.
+6. **Strangers can lock out an invited helper.** With all 3,012 places held, a good code got `bye full`.
+   So did a helper who lost their connection, once a stranger took the place. Sessions under way went on.
+7. **README.md's other warnings are real.** A card preview's `relabel` reaches the helper during a pause.
+   A helper who sent three remarks and hung up with the page unread lost one, in 40 runs of 40. Without
+   `speaking`, a remark comes straight after a new page, and a slower rate doesn't delay the next one.
+
+### What I tried
+All of it was on the built program, over real sockets.
+- 2,000 pages of 2 to 300 items, sent in odd pieces, against my own search. Each spoken sentence, turned
+  back into keys, was a cheapest route, and following it gave `progress` at each step and then `arrived`.
+- Every Unicode character in a value, and 160 MB of labels and values replaced in one session.
+- The memory limit: the largest page, long routes and a stalled helper's backlog, all at once.
+- 45,000 edits in one write on a full page, under directions of 4,990 keys. They took a second, and other
+  sessions waited under 10 ms. Eight of the largest pages in a row didn't drop a helper.
+- Real minutes: a split line before and after 130 s of silence, 135 s of input that always stopped in
+  mid-line, and a code first used after 130 s.
+- Either side closing in mid-line or only half closing, and 20,000 sessions closed or reset, after which
+  the relay's memory and open files hadn't grown.
+- A helper timing about 200,000 replies while the shopper typed in a private field, for "the instant that
+  the relay takes to read a line". The 40 slowest replies showed none of 4, 7 or 16 keys.
