@@ -1306,3 +1306,58 @@ test "an unused ready outlasts a change to the field's kind" with scenarios {
     expect send("helper", "say Hello\n") == "held 1\ndelivered 1\n"
   })
 }
+
+const basket = """
+  page Checkout
+  item heading Basket
+  item field Name
+  item button Add to cart
+  item private PIN
+  item link Help
+  item text Thanks
+  end
+
+  """
+
+// Leaves a shopper who listens fast on the basket's page, with a helper and no focus yet.
+fn pair_at_basket() {
+  _ = pair()
+  expect send("shopper", "rate 2000\n{basket}") == "page 1\n"
+  expect receive("helper").ends_with("item 5 text Thanks\nend\n")
+}
+
+test "showing a password doesn't show it to the helper" with scenarios {
+  with_server(() => {
+    pair_at_basket()
+    expect report("focus 3 typing\nrekind 3 field\nvalue 3 12345\n")
+      == ("edited\n", "focus 3\nrekind 3 private\n")
+    expect report("focus 0\nfocus 3\n") == ("", "focus 0\nfocus 3\n")
+    expect send("helper", "say Hi\n") == "held 1\n" and receive_all("shopper") == "waiting\n"
+    outline = replace_helper("second")
+    expect outline.contains("item 3 private PIN\n") and not outline.contains("value")
+  })
+}
+
+test "an item that has been private is never a plain field, but a new item or page may be"
+    with scenarios {
+  with_server(() => {
+    pair_at_basket()
+    expect report("rekind 1 private\nrekind 1 text\nrekind 1 field\nvalue 1 Ann\n").1
+      == "rekind 1 private\nrekind 1 text\nrekind 1 private\n"
+    expect report("rekind 5 field\nvalue 5 x\n").1 == "rekind 5 field\nvalue 5 x\n"
+    expect report("remove 3\ninsert 4 field Code\nvalue 6 abc\n").1
+      == "remove 3\ninsert 6 4 field Code\nvalue 6 abc\n"
+    expect report(basket).0 == "page 2\n"
+    expect report("value 1 Ann\n") == ("", "value 1 Ann\n")
+  })
+}
+
+test "a pause begins when the focused item, once private, is made a field" with scenarios {
+  with_server(() => {
+    pair_at_basket()
+    expect report("rekind 3 text\nfocus 3\n") == ("edited\n", "rekind 3 text\nfocus 3\n")
+    expect send("helper", "say One\n") == "held 1\ndelivered 1\n"
+    expect report("rekind 3 field\n") == ("remark One\nedited\n", "rekind 3 private\n")
+    expect send("helper", "say Two\n") == "held 2\n" and receive_all("shopper") == "waiting\n"
+  })
+}
