@@ -17,9 +17,15 @@ pub table Kind   | word: Str        | spoken: Str {
   heading_button | "heading-button" | "heading button"
 }
 
-pub type Item { pub readonly kind: Kind, pub readonly label: Phrase, pub readonly value: Phrase }
-  // What's in a private field is never kept, so no code can pass it on.
-  claim if @kind is :private_field { @value == "" }
+pub type Item {
+  pub readonly kind: Kind,
+  pub readonly label: Phrase,
+  pub readonly value: Phrase,
+  pub readonly has_been_private: Bool,
+}
+  claim if @kind is :private_field { @has_been_private }
+  // What's in an item that has been private is never kept, so no code can pass it on.
+  claim if @has_been_private { @kind is not :field and @value == "" }
 
 // `is_typing` means that the screen reader passes keys to the page, where a letter would be typed.
 pub data Focus { item: Size, is_typing: Bool = false }
@@ -94,6 +100,7 @@ pub spec fn follows(was: Page, item: Size, change: Edit, now: Page) -> Bool {
         and added.kind == kind
         and added.label == label
         and added.value == ""
+        and added.has_been_private == (kind is :private_field)
         and now.items == was.items[..at] + [added] + was.items[at..]
     }
     :remove(named) => item == named
@@ -107,6 +114,7 @@ pub spec fn follows(was: Page, item: Size, change: Edit, now: Page) -> Bool {
       and found.kind == was.items[at].kind
       and found.label == label
       and found.value == was.items[at].value
+      and found.has_been_private == was.items[at].has_been_private
       and now.items == was.items.with_item_at(at, found)
     :rekind(named, kind) => item == named
       and numbers.find(item) is some(at)
@@ -114,6 +122,7 @@ pub spec fn follows(was: Page, item: Size, change: Edit, now: Page) -> Bool {
       and now.items.get(at) is some(found)
       and found.kind == kind
       and found.label == was.items[at].label
+      and found.has_been_private == (was.items[at].has_been_private or kind is :private_field)
       and (if kind == was.items[at].kind {
         found.value == was.items[at].value
       } else {
@@ -171,7 +180,7 @@ fn Page.insert(edit self, before: Size?, kind: Kind, label: Phrase) -> Size fail
   }
 
   @text_size += label.size
-  @items.insert(at, Item { kind, label, value: "" })
+  @items.insert(at, Item { kind, label, value: "", has_been_private: kind is :private_field })
   @numbering.insert(at)
 }
 
@@ -195,12 +204,15 @@ fn Page.rekind(edit self, item: Size, kind: Kind) fails PageError {
   edit found = @items[@position(item)]
   if found.kind == kind { return }
   @text_size -= found.value.size
-  found = Item { kind, label: found.label, value: "" }
+  has_been_private = found.has_been_private or kind is :private_field
+  found = Item { kind, label: found.label, value: "", has_been_private }
 }
 
 pub spec fn Page.is_private(self, item: Size) -> Bool {
   @numbering.numbers.find(item) is some(at) and @items[at].kind is :private_field
 }
+
+pub fn Page.has_been_private(self, item: Size) -> Bool { @item(item)?.has_been_private == true }
 
 // Returns whether the value was kept.
 pub fn Page.set_value(edit self, item: Size, value: Phrase) -> Bool fails PageError {

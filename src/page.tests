@@ -57,8 +57,10 @@ test "a field keeps its value, and the room for it, only while its kind stays th
   kind = each(Kind.all)
   page.rekind(0, kind)
   value = if kind is :field { "Ann" } else { "" }
-  expect page.items == [Item { kind, label: "Name", value }] and page.text_size == 4 + value.size
+  has_been_private = kind is :private_field
+  expect page.items == [Item { kind, label: "Name", value, has_been_private }]
+  expect page.text_size == 4 + value.size
   page.rekind(0, :field)
-  expect page.items == [Item { kind: :field, label: "Name", value }]
+  expect page.items == [Item { kind: :field, label: "Name", value, has_been_private }]
   expect page.rekind(1, kind) fails :no_such_item
 }

@@ -101,9 +101,20 @@ pub fn Session.hear_shopper(edit self, message: FromShopper, now: MonotonicTime)
   // A report about the speech changes only the estimate of it, and sends nothing to anyone.
   claim if message is :speaking | :quiet | :rate(_) { differ_only_in_speech(self, old self) }
 
-  // A value is passed on only from a field that's known not to be private, so not after a refusal.
+  // A value is passed on only from a field that's known never to have been private, so not after a
+  // refusal.
   claim @value_count() <= (old self).value_count()
-    or (message is :value(item, _) and (old self).page()?.item(item)?.kind == :field)
+    or (message is :value(item, _)
+      and (old self).page()?.item(item) is some(field)
+      and field.kind is :field
+      and not field.has_been_private)
+
+  // Only a new page forgets that an item has been private.
+  claim if message is not :page(_) and (old self).page() is some(was) and @page() is some(page) {
+    every item: Size {
+      if was.has_been_private(item) { page.has_been_private(item) or page.item(item) is none }
+    }
+  }
 
   claim reports_change(old self, self)
   claim @speech_count() == (old self).speech_count()

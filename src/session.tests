@@ -75,7 +75,7 @@ type Stage = blank | loading | shown | dropped
 
 type Play {
   session: Session = Session.new(),
-  // This one hears all the same lines, except that nothing is ever typed in a private field.
+  // This one hears all the same lines, except for what's typed in an item that has been private.
   twin: Session = Session.new(),
   // What the helper has been shown. It's none while there's no helper.
   screen: Screen? = none,
@@ -85,6 +85,7 @@ type Play {
   items: List<Entry> = [],
   used_count: Int = 0,             // of the items' numbers
   values: Map<Int, Text> = Map(),  // of the fields that aren't private
+  once_private: Set<Int> = Set(),
   at: Int? = none,
   is_typing: Bool = false,
   is_paused: Bool = false,
@@ -129,8 +130,10 @@ fn Play.lose_helper(edit self) {
 }
 
 fn Play.fill_in(edit self, item: Int, length: Int) {
-  if @entry(item)?.kind == "private" { @shopper("value {item} hunter2{" x".repeat(length)}") }
-  if @entry(item)?.kind == "field" {
+  if @entry(item)?.kind is not some("field" | "private") { return }
+  if @once_private.has(item) {
+    @shopper("value {item} hunter2{" x".repeat(length)}")
+  } else {
     @values[item] = "pears{" x".repeat(length)}"
     @shopper("value {item} {@values[item]}")
   }
@@ -159,6 +162,7 @@ fn Play.lose_page(edit self, stage: Stage) {
   @items = []
   @used_count = 0
   @values.clear()
+  @once_private.clear()
   @at = none
   @target = none
 }
@@ -174,6 +178,7 @@ fn Play.begin_page(edit self, kinds: [Kind]) {
 fn Play.new_entry(edit self, kind: Kind) -> Entry {
   number = @used_count
   @used_count += 1
+  if kind is :private_field { @once_private.add(number) }
   Entry { number, kind: kind.word, label: "Label {number}" }
 }
 
@@ -222,9 +227,11 @@ fn Play.relabel(edit self, item: Int, length: Int) {
   @send_edit("relabel {item} {label}")
 }
 
-fn Play.rekind(edit self, item: Int, kind: Str) {
-  line = "rekind {item} {kind}"
+fn Play.rekind(edit self, item: Int, asked: Str) {
+  line = "rekind {item} {asked}"
   if not @has_item(item) { return @refuse_missing(line) }
+  if asked == "private" { @once_private.add(item) }
+  kind = if asked == "field" and @once_private.has(item) { "private" } else { asked }
   if @entry(item)?.kind != kind { @values.swap_remove(item) }
   @items[position_in(@items, item)].kind = kind
   if @at == item and kind == "private" { @is_paused = true }
@@ -573,5 +580,20 @@ test "a shopper gets there, or is told why not, while the page keeps changing" (
       for change in changes { play.act(:change(change)) }
       play.act(:follow)
     }
+  }
+}
+
+// The first test seldom types in an item whose kind has changed, so this one always does.
+test "what's typed in an item that has been private stays secret, whatever it becomes" (
+  kinds: Outline,
+  changes: List<Change>,
+) {
+  now = Clock.monotonic()
+  var play = Play { now, listening_until: now, reading_until: now }
+  play.act(:unpoint)
+  play.act(:new_page([Kind.private_field, Kind.field] + kinds.first_items(2)))
+  for change in changes.first_items(12) {
+    play.act(:change(change))
+    for place in 0..play.items.size { play.act(:fill_in(place, 1)) }
   }
 }
