@@ -8,9 +8,9 @@ There are none.
 2. When my moving or a new page makes my directions wrong, I'm told at once that they're withdrawn,
    on a private field too.
 3. My helper can never press anything, or type into a field, not even through the keys I'm given.
-4. My helper never learns what's in a private field. While the relay knows that I'm on one, neither
-   what my helper is sent nor when it's sent depends on my speech, except for the one thing that each
-   `ready` lets out.
+4. My helper never learns what's in a private field. Once an item has been private, they're sent no
+   more of its values on that page. While the relay knows that I'm on one, neither what my helper is
+   sent nor when it's sent depends on my speech, except for the one thing that each `ready` lets out.
 5. Nothing from my helper talks over my speech, and the remarks that wait reach me in order, once.
 6. Only the one helper I invited sees my page, and only until I dismiss them.
 7. However the page is edited, the pointer is on the very item that my helper pointed at, or it's gone.
@@ -35,8 +35,8 @@ There are none.
 - `rekind` keeps an item's number, label and place, and whether the shopper is typing in it. Jumps go by
   the new kind at once, and later sentences name it.
 - An item whose kind changes has no value afterwards, and no `value` line says so. That includes a field
-  that becomes private, and a private one that becomes a plain field, whose later values are passed on.
-  Giving an item the kind that it has changes nothing, but is answered and passed on.
+  that becomes private. Giving an item the kind that it has changes nothing, but is answered and passed
+  on.
 - Removing the pointed item withdraws them as `gone`, and the helper then gets `not-pointing`, even if
   none stood.
 - Removing the focused item withdraws them as `page-changed`, and the helper gets `away` straight after

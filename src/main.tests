@@ -813,7 +813,7 @@ fn begin_paying(name: Str, has_directions: Bool, is_plain_at_first: Bool) -> Pay
   if has_directions { _ = send(payer.helper, "point 1 3\n") }
   _ = send(
     name,
-    if is_plain_at_first { "rekind 2 field\nfocus 2\nrekind 2 private\n" } else { "focus 2\n" },
+    if is_plain_at_first { "rekind 2 button\nfocus 2\nrekind 2 private\n" } else { "focus 2\n" },
   )
   _ = receive(payer.helper)
   payer
@@ -1249,18 +1249,17 @@ test "a value that's lost to a change of kind stops counting toward the limit" w
   })
 }
 
-test "a field that becomes private loses its value, and one that stops being so starts empty"
-    with scenarios {
+test "a field that becomes private loses its value, and no later helper gets one" with scenarios {
   with_server(() => {
     pair_at_order_form()
     expect report("value 2 Ann\nrekind 2 private\nvalue 2 Annie\n")
       == ("edited\n", "value 2 Ann\nrekind 2 private\n")
     expect replace_helper("second").contains("item 2 private Name\nitem 3 ")
     _ = send("shopper", "value 2 Annabel\nrekind 2 field\n")
-    expect receive("second") == "rekind 2 field\n"
-    expect replace_helper("third").contains("item 2 field Name\nitem 3 ")
+    expect receive("second") == "rekind 2 private\n"
+    expect replace_helper("third").contains("item 2 private Name\nitem 3 ")
     _ = send("shopper", "value 2 Bo\n")
-    expect receive("third") == "value 2 Bo\n"
+    expect receive("third") == ""
   })
 }
 
@@ -1291,8 +1290,9 @@ test "a pause and its signal outlast a change to the field's kind" with scenario
     pair_at_shop()
     expect report("focus 4 typing\n") == ("", "focus 4\n")
     expect send("helper", "say Stop\n") == "held 1\n" and receive("shopper") == "waiting\n"
-    for kind in ["private", "field", "private", "text"] {
-      expect report("rekind 4 {kind}\n") == ("edited\n", "rekind 4 {kind}\n")
+    for kind in ["private", "field", "link", "private", "text"] {
+      sent = if kind == "field" { "private" } else { kind }
+      expect report("rekind 4 {kind}\n") == ("edited\n", "rekind 4 {sent}\n")
     }
 
     expect report("focus 4\n") == ("remark Stop\n", "delivered 1\n")
@@ -1302,7 +1302,7 @@ test "a pause and its signal outlast a change to the field's kind" with scenario
 test "an unused ready outlasts a change to the field's kind" with scenarios {
   with_server(() => {
     pair_at_shop()
-    expect report("focus 4\nready\nrekind 4 field\nrekind 4 private\n").0 == "edited\nedited\n"
+    expect report("focus 4\nready\nrekind 4 text\nrekind 4 private\n").0 == "edited\nedited\n"
     expect send("helper", "say Hello\n") == "held 1\ndelivered 1\n"
   })
 }

@@ -148,8 +148,14 @@ pub spec fn keeps_numbers(was: Page, item: Size, change: Edit, now: Page) -> Boo
   }
 }
 
+// Whether the edit would make a plain field of an item that has been private.
+pub spec fn Page.would_expose(self, change: Edit) -> Bool {
+  change is :rekind(item, :field) and @has_been_private(item)
+}
+
 // Returns the number of the item that was inserted, removed or changed.
 pub fn Page.apply(edit self, change: Edit) -> Size fails PageError {
+  proved require not @would_expose(change)
   claim succeeds == (old self).allows(change)
   claim @number == old @number and @title == old @title
   claim if fails { identical(self, old self) }
@@ -201,6 +207,8 @@ fn Page.relabel(edit self, item: Size, label: Phrase) fails PageError {
 
 // Only a plain field has a value, so any change of kind leaves the item empty.
 fn Page.rekind(edit self, item: Size, kind: Kind) fails PageError {
+  proved require not @would_expose(:rekind(item, kind))
+
   edit found = @items[@position(item)]
   if found.kind == kind { return }
   @text_size -= found.value.size

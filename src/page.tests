@@ -60,7 +60,8 @@ test "a field keeps its value, and the room for it, only while its kind stays th
   has_been_private = kind is :private_field
   expect page.items == [Item { kind, label: "Name", value, has_been_private }]
   expect page.text_size == 4 + value.size
-  page.rekind(0, :field)
-  expect page.items == [Item { kind: :field, label: "Name", value, has_been_private }]
+  last_kind = if has_been_private { Kind.private_field } else { Kind.field }
+  page.rekind(0, last_kind)
+  expect page.items == [Item { kind: last_kind, label: "Name", value, has_been_private }]
   expect page.rekind(1, kind) fails :no_such_item
 }

@@ -154,7 +154,7 @@ pub fn Session.hear_shopper(edit self, message: FromShopper, now: MonotonicTime)
   claim @pause == match message {
     :focus(focus) if (old self).fits(message) and not (old self).is_private(focus.item) => :off
     :focus(_) if (old self).fits(message) and old @pause is :off => :holding
-    :change(change) if (old self).begins_pause(change) => :holding
+    :change(change) if (old self).begins_pause((old self).counted_as(change)) => :holding
     :away => :off
     :ready if old @pause is not :off => :ready
     :dismiss if old @pause is not :off => :holding
@@ -184,7 +184,7 @@ pub fn Session.hear_shopper(edit self, message: FromShopper, now: MonotonicTime)
   }
 
   claim if message is :change(change) and (old self).fits(message) {
-    is_edited(old self, change, self)
+    is_edited(old self, (old self).counted_as(change), self)
   }
 
   // An outline numbers its items from 0, and after that only an edit changes the numbers.
@@ -262,7 +262,7 @@ fn Session.obey_shopper(edit self, message: FromShopper, now: MonotonicTime) {
     :item(kind, label) => @add_item(kind, label)
     :value(item, text) => @set_value(item, text)
     :end => @show_page()
-    :change(change) => @edit_page(change)
+    :change(change) => @edit_page(@counted_as(change))
     :focus(focus) => @move_to(focus, now)
     :away => @set_focus(none)
     :rate(rate) => @speech.set_rate(rate)
@@ -304,6 +304,22 @@ fn Session.show_page(edit self) {
   @change_view(:shown(page))
 }
 
+// A page that unmasks a private field, as "Show password" does, hasn't made it any less secret.
+fn Session.counted_as(self, change: Edit) -> Edit {
+  // Every other edit is taken at its word.
+  claim if @view is :shown(page) and page.would_expose(change) {
+    change is :rekind(item, _) and result == :rekind(item, :private_field)
+  } else {
+    result == change
+  }
+
+  if change is :rekind(item, :field) and @view is :shown(page) and page.has_been_private(item) {
+    return :rekind(item, :private_field)
+  }
+
+  change
+}
+
 // Rules 7 to 9 of NOTES.md.
 spec fn is_edited(before: Session, change: Edit, after: Session) -> Bool {
   opaque
@@ -328,6 +344,7 @@ spec fn is_edited(before: Session, change: Edit, after: Session) -> Bool {
 }
 
 fn Session.edit_page(edit self, change: Edit) {
+  proved require @view is not :shown(page) or not page.would_expose(change)
   claim succeeds == (old @view is :shown(page) and page.allows(change))
   claim if fails { identical(self, old self) }
   claim if succeeds { is_edited(old self, change, self) }
