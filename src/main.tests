@@ -1361,3 +1361,62 @@ test "a pause begins when the focused item, once private, is made a field" with 
     expect send("helper", "say Two\n") == "held 2\n" and receive_all("shopper") == "waiting\n"
   })
 }
+
+const to_add_to_cart = "directions 1 1 0 2 f*2 Press F 2 times, to reach Add to cart, button.\n"
+
+fn point_at_add_to_cart() {
+  pair_at_basket()
+  expect report("focus 0\n") == ("", "focus 0\n")
+  expect_directions("1 2", to_add_to_cart)
+}
+
+test "a shopper who finds the item after a withdrawal isn't sent back to it" with scenarios {
+  with_server(() => {
+    point_at_add_to_cart()
+    (line, reply) = each(
+      ("focus 4", "withdrawn 1 moved\n"),
+      ("repeat", "withdrawn 1 repeated\n"),
+      ("away", "withdrawn 1 moved\n"),
+      ("remove 1", "withdrawn 1 page-changed\nedited\n"),
+    )
+    expect report("speaking\n{line}\n").0 == reply
+    expect report("focus 2\n") == ("arrived 1\n", "focus 2\narrived 1\n")
+    expect report("focus 4\nquiet\n") == ("", "focus 4\n")
+  })
+}
+
+test "an arrival names the last directions given, and comes at once in a pause" with scenarios {
+  with_server(() => {
+    point_at_add_to_cart()
+    expect report("repeat\n").0.starts_with("withdrawn 1 repeated\ndirections 2 1 0 2 ")
+    expect report("focus 3\n").0 == "withdrawn 2 moved\nwaiting\n"
+    expect report("rekind 2 private\nfocus 2\n")
+      == ("edited\narrived 2\n", "rekind 2 private\nfocus 2\narrived 2\n")
+    expect report("ready\nfocus 4\n") == ("", "focus 4\n")
+  })
+}
+
+test "passing over an item changes nothing until there have been directions for this pointer"
+    with scenarios {
+  with_server(() => {
+    pair_at_basket()
+    expect report("focus 0\nspeaking\n") == ("", "focus 0\n")
+    expect send("helper", "point 1 2\n") == "pointing 2\n"
+    expect report("focus 2\nfocus 4\n").0 == ""
+    expect report("quiet\n").0
+      == "directions 1 1 4 2 shift+f*2 Press Shift F 2 times, to reach Add to cart, button.\n"
+    expect report("speaking\n") == ("", "")
+    expect send("helper", "point 1 1\n") == "withdrawn 1 repointed\npointing 1\n"
+    expect report("focus 1\n") == ("withdrawn 1 repointed\n", "focus 1\n")
+    expect report("quiet\n").0 == "directions 2 1 1 1 - You are on Name, field.\narrived 2\n"
+  })
+}
+
+test "pointing at the same item again doesn't forget its directions" with scenarios {
+  with_server(() => {
+    point_at_add_to_cart()
+    expect report("speaking\nfocus 4\n").0 == "withdrawn 1 moved\n"
+    expect send("helper", "point 1 2\n") == "pointing 2\n"
+    expect report("focus 2\n").0 == "arrived 1\n"
+  })
+}
