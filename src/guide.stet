@@ -27,6 +27,8 @@ pub type Guide {
   pub readonly focus: Focus? = none,
   pub readonly target: Size? = none,
   pub readonly standing: Directions? = none,  // given, and not yet finished or withdrawn
+  // The number of the last directions for this pointer, even if they've been withdrawn.
+  pub readonly last_given: Int? = none,
   given_count: Int = 0,
 }
   claim @numbering.numbers.size == @kinds.size
@@ -38,6 +40,14 @@ pub type Guide {
       and @target == directions.target
       and directions.from.item != directions.target
       and are_good(directions, @kinds, @numbering)
+      and @last_given == directions.number
+  }
+  // A pointer that has had directions doesn't outlast the shopper's reaching it, so they can't be
+  // sent there again.
+  claim if @last_given is not none { @target is some(target) and @focus?.item != target }
+  // Its directions are remembered for just as long as it lasts.
+  claim every method except [give] {
+    @last_given == if @target == old @target { old @last_given } else { none }
   }
 
 // Both ends are on this page, and the keys lead from one to the other.
@@ -70,6 +80,7 @@ pub fn Guide.change_page(edit self, take kinds: List<Kind>, take numbering: Numb
   update = @withdraw(:page_changed)
   @focus = none
   @target = none
+  @last_given = none
   @kinds = kinds
   @numbering = numbering
   update
@@ -96,7 +107,11 @@ pub fn Guide.edit_page(edit self, take kinds: List<Kind>, take numbering: Number
   @kinds = kinds
   @numbering = numbering
   if @focus is some(focus) and not @numbering.has(focus.item) { @focus = none }
-  if @target is some(target) and not @numbering.has(target) { @target = none }
+  if @target is some(target) and not @numbering.has(target) {
+    @target = none
+    @last_given = none
+  }
+
   directions = try standing
   if @target is none { return :withdrawn(directions.number, :gone) }
   if @focus is none or not @still_lead(directions) {
@@ -130,6 +145,7 @@ pub fn Guide.move_to(edit self, focus: Focus?) -> Update? {
   directions = try standing
   if focus?.item == directions.target {
     @target = none
+    @last_given = none
     return :arrived(directions.number)
   }
 
@@ -164,6 +180,7 @@ pub fn Guide.point_at(edit self, target: Size?) -> Update? {
   if target == @target { return none }
   update = @withdraw(if target is none { :canceled } else { :repointed })
   @target = target
+  @last_given = none
   update
 }
 
@@ -185,6 +202,7 @@ pub fn Guide.give(edit self) -> Directions {
   claim result.from == @focus and result.target == old @target
   claim are_good(result, @kinds, @numbering)
   claim if result.keys.is_empty() { @standing is none } else { @standing == result }
+  claim @last_given == if @target is none { none } else { result.number }
 
   from = @focus else panic("directions are due only with a focus")
   target = @target else panic("directions are due only with a target")
@@ -196,6 +214,12 @@ pub fn Guide.give(edit self) -> Directions {
     keys: route.find(@kinds, @locate(from), @position(target)),
   }
 
-  if from.item == target { @target = none } else { @standing = directions }
+  if from.item == target {
+    @target = none
+  } else {
+    @standing = directions
+    @last_given = directions.number
+  }
+
   directions
 }

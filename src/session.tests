@@ -39,6 +39,7 @@ type Action =
   | misfit(Misfit)
   | wander(Place, is_typing: Bool)
   | follow
+  | find_pointed(is_typing: Bool)
   | go_away
   | fill_in(Place, length: Small)
   | ask_again
@@ -97,9 +98,10 @@ type Play {
   reading_until: MonotonicTime,    // the item that the focus moved to
   target: Int? = none,
   held: Held? = none,
+  last_given: Text? = none,  // the number of the last directions for this pointer
   said_count: Int = 0,
   unheard: List<Text> = [],
-  // The lines that the shopper is about to be sent, apart from guidance, remarks and `waiting`.
+  // The lines that the shopper is about to be sent, apart from those that `read` judges by itself.
   owed: List<Text> = [],
 }
 
@@ -164,7 +166,12 @@ fn Play.lose_page(edit self, stage: Stage) {
   @values.clear()
   @once_private.clear()
   @at = none
-  @target = none
+  @set_target(none)
+}
+
+fn Play.set_target(edit self, target: Int?) {
+  if target != @target { @last_given = none }
+  @target = target
 }
 
 fn Play.begin_page(edit self, kinds: [Kind]) {
@@ -216,7 +223,7 @@ fn Play.remove(edit self, item: Int) {
   @items.retain(entry => entry.number != item)
   @values.swap_remove(item)
   if @at == item { @at = none }
-  if @target == item { @target = none }
+  if @target == item { @set_target(none) }
   @send_edit("remove {item}")
 }
 
@@ -261,6 +268,12 @@ fn Play.move(edit self, item: Int, is_typing: Bool) {
 
   @at = item
   @is_typing = is_typing
+  if @target == item and @last_given is some(number) {
+    @owed.push("arrived {number}")
+    @held = none
+    @set_target(none)
+  }
+
   if entry.kind == "private" { @is_paused = true } else { @end_pause() }
   @shopper(line)
 }
@@ -302,7 +315,7 @@ fn Play.send_misfit(edit self, misfit: Misfit) {
 }
 
 fn Play.point(edit self, page_number: Int, item: Int) {
-  if page_number == @page_number and @has_item(item) { @target = item }
+  if page_number == @page_number and @has_item(item) { @set_target(item) }
   @helper("point {page_number} {item}")
 }
 
@@ -326,6 +339,7 @@ fn Play.act(edit self, action: Action) {
     :follow => if @held is some(held) {
       @move(@landing(held.keys[..1]) else panic("the next key has nowhere to go"), false)
     }
+    :find_pointed(is_typing) => if @target is some(item) { @move(item, is_typing) }
     :go_away => {
       @at = none
       @end_pause()
@@ -348,7 +362,7 @@ fn Play.act(edit self, action: Action) {
     }
     :dismiss => {
       @lose_helper()
-      @target = none
+      @set_target(none)
       @unheard.clear()
       @renew_pause()
       @shopper("dismiss")
@@ -361,7 +375,7 @@ fn Play.act(edit self, action: Action) {
     :point_at_old_page => @point(max(@page_number - 1, 0), 0)
     :point_at_missing(place) => @point(@page_number, @missing_item(place))
     :unpoint => {
-      @target = none
+      @set_target(none)
       @helper("unpoint")
     }
     :say(long_words) => {
@@ -478,15 +492,16 @@ fn Play.read(edit self, line: Str) {
       kind = target.kind.replace("-", " ").replace("private", "private field")
       expect heard.keys == expand(keys) and heard.destination == "{target.label}, {kind}"
       @held = Held { number, keys: heard.keys }
+      @last_given = number
       @hear(sentence)
     }
     ["progress", number, at, keys] => {
       expect @held?.number == number and at.to_int() == @at
       @held = Held { number, keys: expand(keys) }
     }
-    ["arrived", number] => {
+    ["arrived", number] if @held is not none => {
       expect @held.take()?.number == number and @at == @target
-      @target = none
+      @set_target(none)
     }
     ["withdrawn", number, _] if @held is not none => expect @held.take()?.number == number
     ["remark", ..] => {
@@ -595,5 +610,24 @@ test "what's typed in an item that has been private stays secret, whatever it be
   for change in changes.first_items(12) {
     play.act(:change(change))
     for place in 0..play.items.size { play.act(:fill_in(place, 1)) }
+  }
+}
+
+// The first test seldom reaches an item without its directions, so this one does on every trip.
+test "a shopper who finds the item alone isn't sent back to it, whatever came between" (
+  kinds: Outline,
+  trips: List<(Place, Action, Action, Bool)>,
+) {
+  now = Clock.monotonic()
+  var play = Play { now, listening_until: now, reading_until: now }
+  for (to, first, second, is_typing) in trips.first_items(6) {
+    if play.stage is not :shown { play.act(:new_page(kinds.first_items(32) + Kind.all)) }
+    for action in [Action.wander(0, false), :stop_speaking, :point(to), :wait_for_relay] {
+      play.act(action)
+    }
+
+    for action in [Action.start_speaking, first, second, :find_pointed(is_typing)] {
+      play.act(action)
+    }
   }
 }
