@@ -18,6 +18,8 @@ There are none.
    withdrawn.
 9. A helper who follows the edits sees the same page as one who has just joined.
 10. Changing an item's kind never moves or drops my focus, or my helper's pointer.
+11. Once I've had directions to an item and reached it, I'm not sent there again unless my helper
+    points again.
 
 ## Other rules
 - The keys are those of NVDA's browse mode, where one arrow press moves by one item of the outline, and
@@ -28,6 +30,9 @@ There are none.
   still the one that the helper meant. The helper points again.
 - Any move but the next step withdraws the directions, unless it lands on the target. The pointer
   stays, and new directions follow once the speech has room.
+- Once directions have been given for the present pointer, a `focus` on its item ends it, even if they've
+  been withdrawn. Both get `arrived` at once. Until then, passing over the item changes nothing. Pointing
+  at the item that's already pointed at doesn't make a new pointer.
 - After an edit, directions stand just if the keys that are left would still land on the pointed item,
   even by other stops or a longer way than needed. A jump or an arrow with nothing ahead of it lands
   nowhere. Otherwise they're withdrawn as `page-changed`, and the pointer stays.
@@ -67,7 +72,7 @@ There are none.
 - Held remarks outlast a page change. They and the pointer outlast a helper who leaves, but `dismiss`
   drops both.
 - A helper who joins late is told the pointer, but not the directions that stand. So they may be sent
-  `progress` or `delivered` for something that they never saw.
+  `progress`, `arrived` or `delivered` for something that they never saw.
 - Whenever a helper goes, the shopper gets a new code. A helper who falls 4 MiB behind is dropped.
 - After a shopper's line is refused, the relay forgets the page, and ignores lines about it until the
   next `page`. A shopper's line that can't be read at all ends the session.

@@ -64,7 +64,8 @@ pub spec fn is_told(before: Directions?, update: Update?, after: Directions?) ->
   match update {
     none => after == before
     some(:advanced(rest)) => before?.number == rest.number and after == rest
-    some(:arrived(number) | :withdrawn(number, _)) => before?.number == number and after is none
+    some(:arrived(number)) => (before is none or before?.number == number) and after is none
+    some(:withdrawn(number, _)) => before?.number == number and after is none
   }
 }
 
@@ -132,23 +133,23 @@ pub fn Guide.move_to(edit self, focus: Focus?) -> Update? {
   claim is_told(old @standing, result, @standing)
   claim @focus == focus
 
-  // The pointer stays until the shopper gets there, so wrong turns are corrected.
-  claim if result is some(:arrived(_)) {
-    focus?.item == old @target
+  // The pointer stays until the shopper has had directions and gets there, so wrong turns are
+  // corrected.
+  claim if old @last_given is some(number) and focus?.item == old @target {
+    result == :arrived(number) and @target is none
   } else {
-    @target == old @target
+    result is not some(:arrived(_)) and @target == old @target
   }
 
   if focus == @focus { return none }
   standing = @standing.take()
   @focus = focus
-  directions = try standing
-  if focus?.item == directions.target {
+  if focus?.item == @target and @last_given.take() is some(number) {
     @target = none
-    @last_given = none
-    return :arrived(directions.number)
+    return :arrived(number)
   }
 
+  directions = try standing
   if @landing(directions.from, directions.keys[0]) is not some(next) or focus != next {
     return :withdrawn(directions.number, :moved)
   }

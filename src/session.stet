@@ -85,6 +85,19 @@ spec fn reports_change(before: Session, after: Session) -> Bool {
   }
 }
 
+// A move ends the pointer just if it's to that item and there have been directions, withdrawn or
+// not. Both sides are then told.
+spec fn ends_on_arrival(before: Session, focus: Focus, after: Session) -> Bool {
+  if before.guide.target == focus.item and before.guide.last_given is some(number) {
+    arrival = Guidance.updated(:arrived(number))
+    after.guide.target is none
+      and after.mail.to_shopper == before.mail.to_shopper + [:guidance(arrival)]
+      and (not before.has_helper or after.mail.to_helper.last() == :guidance(arrival))
+  } else {
+    after.guide.target == before.guide.target
+  }
+}
+
 // How many of the messages in the shopper's mail are to be spoken.
 spec fn Session.speech_count(self) -> Int {
   @mail.to_shopper.count(message => message is :remark(_) | :guidance(:given(_, _, _)))
@@ -121,6 +134,10 @@ pub fn Session.hear_shopper(edit self, message: FromShopper, now: MonotonicTime)
 
   // The shopper can end the pointing, but can't turn it to another item.
   claim @guide.target is none or @guide.target == old @guide.target
+
+  claim if message is :focus(focus) and (old self).fits(message) {
+    ends_on_arrival(old self, focus, self)
+  }
 
   // Each page has a number of its own, so pointing that was meant for an earlier one can't count.
   claim if message is :page(_) {
@@ -409,6 +426,7 @@ fn Session.change_view(edit self, take next: View) {
 fn Session.move_to(edit self, focus: Focus, now: MonotonicTime) {
   claim succeeds == (old self).fits(:focus(focus))
   claim if fails { identical(self, old self) } else { @guide.focus == focus }
+  claim if succeeds { ends_on_arrival(old self, focus, self) }
   claim identical(@view, old @view)
     and (@guide.target is none or @guide.target == old @guide.target)
   claim if succeeds {
