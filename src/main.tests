@@ -1420,3 +1420,60 @@ test "pointing at the same item again doesn't forget its directions" with scenar
     expect report("focus 2\n").0 == "arrived 1\n"
   })
 }
+
+test "a helper can't count keys after the relay has lost the shopper's place" with scenarios {
+  with_server(() => {
+    pair_at_basket()
+    expect report("focus 0\nremove 1\nvalue 1 Ann\n").0 == "edited\nrefused no-such-item\n"
+    expect send("helper", "say One\n") == "held 1\ndelivered 1\n"
+    expect report("focus 3 typing\n") == ("remark One\n", "")
+    expect send("helper", "say Two\n") == "held 2\n" and receive("shopper") == "waiting\n"
+    for _ in 0..7 {
+      expect (report("speaking\n"), report("quiet\n")) == (("", ""), ("", ""))
+    }
+
+    expect report(basket).0 == "page 2\n"
+    expect report("focus 0\n") == ("remark Two\n", "focus 0\ndelivered 2\n")
+  })
+}
+
+test "a focus that's refused begins a pause" with scenarios {
+  with_server(() => {
+    pair_at_basket()
+    (lines, refusal) =
+      each(("focus 99\n", "no-such-item"), ("page Next\nfocus 0\n", "out-of-order"))
+    expect report(lines) == ("refused {refusal}\n", "no-page\n")
+    expect send("helper", "say One\n") == "held 1\n" and receive_all("shopper") == "waiting\n"
+  })
+}
+
+test "away begins a pause, and doesn't end one" with scenarios {
+  with_server(() => {
+    pair_at_basket()
+    lines = "focus {each(0, 3)}\naway\n"
+    expect report(lines) == ("", lines)
+    expect send("helper", "say One\nsay Two\n") == "held 1\nheld 2\n"
+    expect receive_all("shopper") == "waiting\n"
+    expect report("ready\n") == ("remark One\nwaiting\n", "delivered 1\n")
+    expect report("away\n") == ("", "")
+    expect report("focus 0\n") == ("remark Two\n", "focus 0\ndelivered 2\n")
+  })
+}
+
+test "beginning a pause during one keeps an unused ready" with scenarios {
+  with_server(() => {
+    pair_at_basket()
+    _ = report("focus 3\nready\n{each("away", "focus 99", "focus 99\nfocus 0")}\n")
+    expect send_and_wait("helper", "say One\nsay Two\n") == "held 1\ndelivered 1\nheld 2\n"
+  })
+}
+
+test "neither removing the focused item nor a new page begins a pause" with scenarios {
+  with_server(() => {
+    pair_at_basket()
+    expect report("focus 0\nremove 0\n") == ("edited\n", "focus 0\nremove 0\naway\n")
+    if each(false, true) { expect report(basket).0 == "page 2\n" }
+    expect send("helper", "say Hi\n") == "held 1\ndelivered 1\n"
+    expect receive_all("shopper") == "remark Hi\n"
+  })
+}
