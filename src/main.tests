@@ -780,9 +780,13 @@ test "README.md's example runs as shown" with scenarios {
 type PaymentItem = Int where 0 <= it <= 4
 type Report = speaking | quiet | slow_rate | fast_rate | half_line
 
-// All that can happen without the shopper reporting that they've left the private fields.
+// Each way of coming to a place where the shopper may be typing a secret.
+type Entrance = private_field | made_private | away | refused_focus | ignored_focus
+
+// All that can happen without the relay accepting a focus on an item that isn't private.
 type PrivateEvent =
   | move(is_to_code: Bool, is_typing: Bool)
+  | go_away
   | reload
   | change_page
   | change_kind(PaymentItem, Kind)
@@ -797,7 +801,7 @@ type PrivateEvent =
 
 type PrivateEvents = List<(Report, PrivateEvent)> where 4 <= it.size <= 16
 
-// A shopper in a private field, and their helper.
+// A shopper who may be typing a secret, and their helper.
 data Payer {
   name: Text,
   helper: Text,
@@ -806,15 +810,19 @@ data Payer {
   rekinded: Set<Int> = Set(),
 }
 
-fn begin_paying(name: Str, has_directions: Bool, is_plain_at_first: Bool) -> Payer {
+fn begin_paying(name: Str, has_directions: Bool, entrance: Entrance) -> Payer {
   payer = Payer { name, helper: "{name}'s helper" }
   pair_at_payment(name, payer.helper)
   _ = send(name, "focus 0\n")
   if has_directions { _ = send(payer.helper, "point 1 3\n") }
-  _ = send(
-    name,
-    if is_plain_at_first { "rekind 2 button\nfocus 2\nrekind 2 private\n" } else { "focus 2\n" },
-  )
+  _ = send(name, match entrance {
+    :private_field => "focus 2\n"
+    :made_private => "rekind 2 button\nfocus 2\nrekind 2 private\n"
+    :away => "away\n"
+    :refused_focus => "focus 99\n"
+    :ignored_focus => "value 99 x\nfocus 2\n"
+  })
+
   _ = receive(payer.helper)
   payer
 }
@@ -842,6 +850,7 @@ fn Payer.undergo(edit self, event: PrivateEvent) -> Text {
       if @rekinded.has(item) { _ = @send("rekind {item} private\n") }
       _ = @send("focus {item}{if is_typing { " typing" } else { "" }}\n")
     }
+    :go_away => _ = @send("away\n")
     :reload => {
       @page += 1
       _ = @send(payment)
@@ -869,14 +878,14 @@ fn Payer.undergo(edit self, event: PrivateEvent) -> Text {
   receive(@helper)
 }
 
-test "in a private field, a helper is sent the same lines at the same points whatever the speech" (
+test "in a pause, a helper is sent the same lines at the same points whatever the speech" (
   has_directions: Bool,
-  is_plain_at_first: Bool,
+  entrance: Entrance,
   events: PrivateEvents,
 ) with scenarios {
   with_server(() => {
-    var aloud = begin_paying("ann", has_directions, is_plain_at_first)
-    var silent = begin_paying("bo", has_directions, is_plain_at_first)
+    var aloud = begin_paying("ann", has_directions, entrance)
+    var silent = begin_paying("bo", has_directions, entrance)
     for (report, event) in events {
       aloud.report(report)
       expect receive(aloud.helper) == ""

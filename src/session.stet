@@ -166,6 +166,12 @@ pub fn Session.hear_shopper(edit self, message: FromShopper, now: MonotonicTime)
     else => @speech.reader_ends == old @speech.reader_ends
   }
 
+  // Whenever the shopper says where they are, and when a pause ends, speech goes unhidden only if
+  // the relay can see them on an item that isn't private.
+  claim if @pause is :off and (message is :focus(_) | :away or old @pause is not :off) {
+    @view is :shown(page) and @guide.focus is some(focus) and not page.is_private(focus.item)
+  }
+
   // Only an accepted focus or `away` ends a pause, and only `ready` makes a gap in one. It begins
   // when the focus comes to a private field, or the item that it's on becomes one.
   claim @pause == match message {

@@ -258,7 +258,10 @@ fn Play.send_edit(edit self, line: Str) {
 
 fn Play.move(edit self, item: Int, is_typing: Bool) {
   line = "focus {item}{if is_typing { " typing" } else { "" }}"
-  if not @has_item(item) { return @refuse_missing(line) }
+  if not @has_item(item) {
+    @is_paused = true
+    return @refuse_missing(line)
+  }
 
   entry = @items[position_in(@items, item)]
   if @at != item {
@@ -342,7 +345,7 @@ fn Play.act(edit self, action: Action) {
     :find_pointed(is_typing) => if @target is some(item) { @move(item, is_typing) }
     :go_away => {
       @at = none
-      @end_pause()
+      @is_paused = true
       @shopper("away")
     }
     :fill_in(place, length) => @fill_in(@item_at(place), length)
