@@ -9,8 +9,9 @@ There are none.
    on a private field too.
 3. My helper can never press anything, or type into a field, not even through the keys I'm given.
 4. My helper never learns what's in a private field. Once an item has been private, they're sent no
-   more of its values on that page. While the relay knows that I'm on one, neither what my helper is
-   sent nor when it's sent depends on my speech, except for the one thing that each `ready` lets out.
+   more of its values on that page. In a pause, which there always is while the relay knows that I'm on
+   a private field, neither what my helper is sent nor when it's sent depends on my speech, except for
+   the one thing that each `ready` lets out.
 5. Nothing from my helper talks over my speech, and the remarks that wait reach me in order, once.
 6. Only the one helper I invited sees my page, and only until I dismiss them.
 7. However the page is edited, the pointer is on the very item that my helper pointed at, or it's gone.
@@ -56,10 +57,13 @@ There are none.
   page.
 - `quiet` and a new rate don't change the time allowed for what the relay has already sent.
 - When directions and remarks are both waiting, they take turns.
-- A pause begins when a `focus` on a private field is accepted, with or without `typing`, or when
-  `rekind` makes the focused item private. It ends only with an accepted `focus` on another kind of item,
-  or `away`. So it outlasts a move to another private field, a new page, a refusal, a change of helper
-  and any edit, even one that removes the field or changes its kind.
+- A pause begins when a `focus` on a private field is accepted, with or without `typing`, when `rekind`
+  makes the focused item private, with `away`, and with a `focus` that's refused or ignored. Other
+  refusals, a new page and removing the focused item begin none. Beginning one during one changes
+  nothing.
+- A pause ends only with an accepted `focus` on an item that isn't private. So it outlasts a move to
+  another private field, `away`, a new page, a refusal, a change of helper and any edit, even one that
+  removes the field or changes its kind.
 - In a pause, directions and remarks wait, even after `quiet`, and every other line is sent at once.
 - In a pause, `ready` lets out one set of directions or one remark, by the usual turns, when the speech
   has room. If nothing is waiting, it's kept for the next to come. Several unused ones count as one,

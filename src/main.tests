@@ -668,7 +668,7 @@ test "directions are followed through private fields as anywhere else" with scen
   })
 }
 
-test "a pause outlasts another private field, a new page and a refusal" with scenarios {
+test "a pause outlasts another private field, a new page, a refusal and away" with scenarios {
   with_server(() => {
     pair_at_payment()
     expect send("shopper", "focus 2\n") == ""
@@ -678,7 +678,8 @@ test "a pause outlasts another private field, a new page and a refusal" with sce
     expect send("shopper", payment) + receive_all("shopper") == "page 2\n"
     expect send("shopper", "focus 99\n") + receive_all("shopper") == "refused no-such-item\n"
     expect send("shopper", "focus 4\n") + receive_all("shopper") == ""  // which is ignored
-    expect send("shopper", "away\n") == "remark Stop\n"
+    expect send("shopper", "away\n") + receive_all("shopper") == ""
+    expect send("shopper", "{payment}focus 4\n") + receive_all("shopper") == "page 3\nremark Stop\n"
   })
 }
 
@@ -1288,7 +1289,7 @@ test "a pause begins when the focused item becomes private" with scenarios {
 test "no pause begins when another item becomes private" with scenarios {
   with_server(() => {
     pair_at_order_form()
-    _ = report(each("focus 1\n", "focus 2\naway\n"))
+    _ = report(each("focus 1\n", "focus 1\nremove 1\n"))
     expect report("rekind 2 private\n") == ("edited\n", "rekind 2 private\n")
     expect send("helper", "say Hello\n") == "held 1\ndelivered 1\n"
   })

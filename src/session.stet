@@ -14,9 +14,9 @@ pub data Mail { to_shopper: List<ToShopper> = [], to_helper: List<ToHelper> = []
 // from the real one, and keys worked out from it could land anywhere.
 type View = blank | loading(Page) | shown(Page) | dropped
 
-// Directions and remarks wait while the shopper is in a private field, since a helper who could
-// time them would learn when each key was echoed. Neither an edit nor losing the page ends a
-// pause, since the shopper may still be typing.
+// Directions and remarks wait while the shopper is in a private field, or somewhere that the relay
+// can't see, since a helper who could time them would learn when each key was echoed. Neither an
+// edit nor losing the page ends a pause, since the shopper may still be typing.
 type Pause =
   | off
   | holding
@@ -172,13 +172,12 @@ pub fn Session.hear_shopper(edit self, message: FromShopper, now: MonotonicTime)
     @view is :shown(page) and @guide.focus is some(focus) and not page.is_private(focus.item)
   }
 
-  // Only an accepted focus or `away` ends a pause, and only `ready` makes a gap in one. It begins
-  // when the focus comes to a private field, or the item that it's on becomes one.
+  // Only an accepted focus on an item that isn't private ends a pause, and only `ready` makes a gap
+  // in one. Any other focus begins one, and so does `away`, or the focused item's becoming private.
   claim @pause == match message {
     :focus(focus) if (old self).fits(message) and not (old self).is_private(focus.item) => :off
-    :focus(_) if (old self).fits(message) and old @pause is :off => :holding
+    :focus(_) | :away if old @pause is :off => :holding
     :change(change) if (old self).begins_pause((old self).counted_as(change)) => :holding
-    :away => :off
     :ready if old @pause is not :off => :ready
     :dismiss if old @pause is not :off => :holding
     else => old @pause
@@ -224,6 +223,7 @@ pub fn Session.hear_shopper(edit self, message: FromShopper, now: MonotonicTime)
   }
 
   @obey_shopper(message, now) catch e {
+    if message is :focus(_) and @pause is :off { @pause = :holding }
     @drop_page(match e {
       Refusal(refusal) => refusal
       PageError(error) => refusal_for(error)
@@ -463,9 +463,9 @@ fn Session.set_focus(edit self, focus: Focus?) {
   }
 
   update = @guide.move_to(focus)
-  is_private =
-    focus is some(place) and @view is :shown(page) and page.item(place.item)?.kind == :private_field
-  if not is_private { @pause = :off } else if @pause is :off { @pause = :holding }
+  is_safe =
+    focus is some(place) and @view is :shown(page) and page.item(place.item)?.kind != :private_field
+  if is_safe { @pause = :off } else if @pause is :off { @pause = :holding }
   @announce(update)
 }
 
@@ -737,7 +737,7 @@ pub fn helper_line_hides_speech(
   proof_only(differ_only_in_speech(a, b))
 }
 
-// Nor does what's then sent, in a private field with no unused `ready`.
+// Nor does what's then sent, in a pause with no unused `ready`.
 pub fn sending_hides_speech(
   take a: Session,
   speech: Speech,
