@@ -1487,3 +1487,12 @@ test "neither removing the focused item nor a new page begins a pause" with scen
     expect receive_all("shopper") == "remark Hi\n"
   })
 }
+
+test "with away in place of each focus, a helper learns nothing from a keypad" with scenarios {
+  with_server(() => {
+    pair_at_basket()
+    expect report("focus 0\naway\n") == ("", "focus 0\naway\n")
+    expect send("helper", "say One\n") == "held 1\n" and receive("shopper") == "waiting\n"
+    for _ in 0..4 { expect report("away\nspeaking\nquiet\n") == ("", "") }
+  })
+}
