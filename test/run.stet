@@ -115,6 +115,54 @@ fn rekind_largest_page(port: net.Port) {
   _ = helper.read_to("directions 2 1 0 9997 f*2 ")
 }
 
+// Reads as fast as it can, and has to be sent just these lines.
+fn Client.read_all(self, lines: Str) {
+  var received = copy @unread
+  while received.size < lines.size {
+    received.append(@socket.next() else panic("the connection closed after {received.size} bytes"))
+  }
+
+  if received != lines.bytes { panic("a line was lost, added or out of order") }
+}
+
+fn pair_at_form(port: net.Port) -> (Client, Client) {
+  var (shopper, helper) = pair(port)
+  shopper.send("page Checkout\nitem heading Basket\nitem field Name\nend")
+  _ = shopper.read_to("page 1")
+  _ = helper.read_to("end")
+  (shopper, helper)
+}
+
+// Each burst is one write, and both sides read as the lines come.
+fn send_bursts(port: net.Port) {
+  (shopper, helper) = pair_at_form(port)
+  (edits, values) = ("relabel 1 a\n".repeat(200_000), "value 1 {"x".repeat(8000)}\n".repeat(600))
+  _ = tasks.all(
+    () => {
+      shopper.socket.add(edits.bytes)
+      shopper.socket.add(values.bytes)
+    },
+    () => shopper.read_all("edited\n".repeat(200_000)),
+    () => helper.read_all(edits + values),
+  )
+
+  shopper.send("relabel 1 b")
+  shopper.read_all("edited\n")
+  helper.read_all("relabel 1 b\n")
+}
+
+fn flood_stalled_helper(port: net.Port) {
+  var (shopper, helper) = pair_at_form(port)
+  start = Clock.monotonic()
+  shopper.send("{"value 1 {"x".repeat(8000)}\n".repeat(3000)}relabel 1 b")
+  for reply in ["left", "invite ", "edited"] {
+    if not shopper.read_to("").starts_with(reply) { panic("the shopper wasn't sent {reply}") }
+  }
+
+  if Clock.monotonic() - start > 10s { panic("a stalled helper held the shopper up") }
+  _ = helper.read_to("value 1 ")
+}
+
 fn shop(port: net.Port, number: Int) {
   var (shopper, helper) = pair(port)
   shopper.send("page Shop {number}\nitem text Hi\nitem button Buy {number}\nend\nfocus 0")
@@ -136,6 +184,8 @@ fn main() {
     cross_largest_page(port)
     edit_largest_page(port)
     rekind_largest_page(port)
+    flood_stalled_helper(port)
+    send_bursts(port)
     _ = tasks.map_index(50, number => shop(port, number))
   })
 
