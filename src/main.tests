@@ -1496,3 +1496,50 @@ test "with away in place of each focus, a helper learns nothing from a keypad" w
     for _ in 0..4 { expect report("away\nspeaking\nquiet\n") == ("", "") }
   })
 }
+
+// A scene can't read while it writes, so test/run.stet has the burst whose every line is answered.
+type Burst = moves | short_values | long_values | edits | pages
+
+// Lines for the basket's page that are more than a helper may fall behind by, and what the helper
+// should be sent for them.
+fn Burst.lines(self) -> (Text, Text) {
+  long = "x".repeat(8000)
+  lines = match self {
+    :moves => "focus 1\nfocus 0\n".repeat(35_000)
+    :short_values => List.filled_by(70_000, count => "value 1 {count}\n").join("")
+    :long_values => List.filled_by(700, count => "value 1 {count}{long}\n").join("")
+    :edits => List.filled_by(700, count => "relabel 1 {count}{long}\n").join("")
+    :pages => "page Terms\n{"item text {long}\n".repeat(125)}end\n".repeat(7)
+  }
+
+  if self is not :pages { return (lines, lines) }
+  items = List.filled_by(125, item => "item {item} text {long}\n").join("")
+  (lines, List.filled_by(7, count => "no-page\npage {count + 2} Terms\n{items}end\n").join(""))
+}
+
+// Sends text, and reads until what has come ends with `last`.
+fn send_until(connection: Str, text: Str, last: Str) -> Text {
+  write_bytes_until(connection, text, 10s, reply => reply.bytes().ends_with(last))
+    .bytes()
+    .utf8_lossy()
+}
+
+test "a helper who keeps reading gets every line of any burst, even while they talk"
+    with scenarios {
+  set_time_limit(120s)
+  with_server(() => {
+    pair_at_basket()
+    (lines, expected) = each(Burst.all).lines()
+    talk_count = each(0, 2000)
+    refusal = "refused unknown-command\n"
+    (to_shopper, to_helper) = tasks.all(
+      () => send_and_wait("shopper", "{lines}focus 5\n"),
+      () => send_until("helper", "hello\n".repeat(talk_count), "focus 5\n"),
+    )
+
+    expect not to_shopper.contains("left")
+    all_to_helper = to_helper + receive_all("helper")
+    expect all_to_helper.count(refusal) == talk_count
+    expect all_to_helper.replace(refusal, "") == "{expected}focus 5\n"
+  })
+}
