@@ -77,7 +77,11 @@ There are none.
   drops both.
 - A helper who joins late is told the pointer, but not the directions that stand. So they may be sent
   `progress`, `arrived` or `delivered` for something that they never saw.
-- Whenever a helper goes, the shopper gets a new code. A helper who falls 4 MiB behind is dropped.
+- Whenever a helper goes, the shopper gets a new code.
+- A helper who reads as fast as the lines come gets every one, however long the burst. A helper is
+  dropped who falls both 4 MiB and a second behind, where each event counts for 64 bytes more than its
+  lines. At 4 MiB, the shopper's next line waits for the rest of that second, or until there's space.
+  While directions stand it's a tenth of a second, so that a withdrawal still comes at once.
 - After a shopper's line is refused, the relay forgets the page, and ignores lines about it until the
   next `page`. A shopper's line that can't be read at all ends the session.
 - A session may be silent for any time, but a first line or a half-sent line has 60 seconds in all.

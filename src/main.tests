@@ -261,6 +261,7 @@ test "a helper who stops reading is dropped, and doesn't hold the shopper up" wi
     _ = pair()
     long_page = "page Terms\n{"item text {"x".repeat(8000)}\n".repeat(125)}end\n"
     for number in 1..=5 { expect send("shopper", long_page) == "page {number}\n" }
+    wait(1s)
     expect send("shopper", long_page).starts_with("page 6\nleft\ninvite ")
   })
 }
@@ -1541,5 +1542,37 @@ test "a helper who keeps reading gets every line of any burst, even while they t
     all_to_helper = to_helper + receive_all("helper")
     expect all_to_helper.count(refusal) == talk_count
     expect all_to_helper.replace(refusal, "") == "{expected}focus 5\n"
+  })
+}
+
+// Sends more than a helper may fall behind by, and then `lines`. Returns all that the shopper is
+// sent up to `edited`, and how many milliseconds that took.
+fn flood(lines: Str) -> (Text, Int) {
+  start = checkpoint().at
+  reply = send_until("shopper", "{Burst.long_values.lines().0}{lines}relabel 1 b\n", "edited\n")
+  (reply, checkpoint().at - start)
+}
+
+// What a scene takes to drop a helper and invite the next, even with no wait.
+const drop_ms = 1
+
+test "a helper who doesn't read a burst costs the shopper a second at most" with scenarios {
+  with_server(() => {
+    pair_at_basket()
+    (reply, ms) = flood("")
+    expect reply == "left\ninvite {code_in(reply.trim_suffix("edited\n"))}\nedited\n"
+    (_, ms_with_no_helper) = flood("")
+    expect ms - ms_with_no_helper <= 1000 + drop_ms
+  })
+}
+
+test "a withdrawal comes at once, even behind a burst that the helper isn't reading"
+    with scenarios {
+  with_server(() => {
+    point_at_add_to_cart()
+    (reply, ms) = flood("speaking\nfocus 4\n")
+    expect reply.starts_with("left\n") and reply.ends_with("withdrawn 1 moved\nedited\n")
+    (_, ms_with_no_helper) = flood("")
+    expect ms - ms_with_no_helper <= 100 + drop_ms
   })
 }

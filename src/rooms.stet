@@ -11,15 +11,23 @@ const max_backlog = 4 << 20
 // Each text is charged for its place in the queue too, which is most of what a short one takes.
 fn memory_for(text: Str) -> Int { text.size + 64 }
 
+// How much of its backlog a helper's connection takes for one write. With a write for each line, it
+// couldn't keep up with the shopper's.
+const batch_size = 256 << 10
+
 const room_changed = tasks.Notify.new()
+
+data Letter { text: Text, sent_at: MonotonicTime }
 
 type Room {
   is_taken: Bool = false,
   // This stays short, since a helper's connection waits for it to empty before it reads on.
   from_helper: List<FromHelper> = [],
-  to_helper: Queue<Text> = Queue(),
+  to_helper: Queue<Letter> = Queue(),
   backlog: Int = 0,  // the memory for `to_helper`
 }
+
+fn Room.has_space_for(self, text: Str) -> Bool { @backlog + memory_for(text) <= max_backlog }
 
 pub type State { rooms: Table<Text, Room> = Table() }
   // A code that has been used never admits anyone again, for as long as its room lasts.
@@ -119,21 +127,33 @@ fn State.take_for_shopper(edit self, code: Str) -> List<FromHelper> {
 pub fn Invitation.send(self, text: Str) -> Bool {
   claim before State.post_to_helper(_, code, _) { code == @code }
 
+  letter = Letter { text, sent_at: Clock.monotonic() }
   shared_state.change(Rooms, (state, tx) => {
-    has_room = state.post_to_helper(@code, text)
+    has_room = state.post_to_helper(@code, letter)
     if has_room { tx.wake_all(changes(@code)) }
     has_room
   })
 }
 
-fn State.post_to_helper(edit self, code: Str, text: Str) -> Bool {
+fn State.post_to_helper(edit self, code: Str, letter: Letter) -> Bool {
   claim changes_only(code, old self, self)
 
   edit room = @rooms.at_to_edit(code)
-  if room.backlog + memory_for(text) > max_backlog { return false }
-  room.backlog += memory_for(text)
-  room.to_helper.push_back(text)
+  if not room.has_space_for(letter.text) { return false }
+  room.backlog += memory_for(letter.text)
+  room.to_helper.push_back(letter)
   true
+}
+
+// Waits until there's space to send this, or the helper is `max_lag` behind in time as well. So
+// only a backlog that built up faster than that can hold the shopper up, however the helper reads.
+pub fn Invitation.wait_for_space(self, text: Str, max_lag: Duration) {
+  oldest = shared_state.read(Rooms, state => state.rooms.at(@code).to_helper.first()?.sent_at)
+  lag = Clock.monotonic() - (oldest else return)
+  _ = changes(@code).wait_until(
+    max(max_lag - lag, 0s),
+    () => shared_state.read(Rooms, state => state.rooms.at(@code).has_space_for(text)),
+  )
 }
 
 // The helper's end of a room. However the connection ends, dropping it tells the shopper.
@@ -192,19 +212,30 @@ pub fn Seat.has_news(self) -> Bool {
   shared_state.read(Rooms, state => state.rooms.get(@code)?.backlog != 0)
 }
 
-pub fn Seat.receive(self) -> Text? {
-  claim last State.take_for_helper(code: @code) returned text and result == text
+// Returns the next texts, or an empty list if there are none.
+pub fn Seat.receive(self) -> List<Text> {
+  claim last State.take_for_helper(code: @code) returned texts and result == texts
 
-  shared_state.change(Rooms, (state, _) => state.take_for_helper(@code))
+  shared_state.change(Rooms, (state, tx) => {
+    texts = state.take_for_helper(@code)
+    if not texts.is_empty() { tx.wake_all(changes(@code)) }
+    texts
+  })
 }
 
-fn State.take_for_helper(edit self, code: Str) -> Text? {
+fn State.take_for_helper(edit self, code: Str) -> List<Text> {
   // A helper gets only what was sent to their own room, and nothing once that has closed.
-  claim result == (old @rooms).get(code)?.to_helper.first()
+  claim every at, text in result { (old @rooms).get(code)?.to_helper.get(at)?.text == text }
+  claim result.is_empty() == ((old @rooms).get(code)?.to_helper.first() is none)
   claim changes_only(code, old self, self)
 
-  edit room = try @rooms.get_to_edit(code)
-  text = try room.to_helper.pop_front()
-  room.backlog -= memory_for(text)
-  text
+  edit room = @rooms.get_to_edit(code) else return []
+  var texts = List<Text>(), size = 0
+  while size < batch_size and room.to_helper.pop_front() is some(letter) {
+    size += memory_for(letter.text)
+    room.backlog -= memory_for(letter.text)
+    texts.push(letter.text)
+  }
+
+  texts
 }

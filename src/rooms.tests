@@ -1,10 +1,13 @@
+import sim
+
 test "short lines fill a helper's backlog by the memory that they take" with Rooms = new() {
   invitation = invite()
   seat = join(invitation.code) else panic("the code is new")
   var sent_count = 0
   while invitation.send("focus 1\n") { sent_count += 1 }
   expect sent_count == (4 << 20) / 72
-  expect seat.receive() == "focus 1\n" and invitation.send("focus 2\n")
+  expect seat.receive() == List.filled((256 << 10).ceil_div(72), "focus 1\n")
+  expect invitation.send("focus 2\n")
 }
 
 test "a code is all of 16 random bytes" with Rooms = new() {
@@ -22,4 +25,22 @@ test "no digit of a code is fixed, or follows from one other digit" with Rooms =
       expect Set.of(codes.map(code => (code[first], code[second]))).size > 180
     }
   }
+}
+
+test "a helper who reads slowly can't make the shopper wait past the lag" with Rooms = new() {
+  sim.set_max_delay(0ms)
+  invitation = invite()
+  seat = join(invitation.code) else panic("the code is new")
+  text = "x".repeat(300_000)
+  start = Clock.monotonic()
+  _ = tasks.cancel_when(
+    () => loop {
+      if invitation.send(text) { continue }
+      invitation.wait_for_space(text, 1s)
+      if not invitation.send(text) { break }
+    },
+    () => while tasks.sleep(300ms) is :woke { _ = seat.receive() },
+  )
+
+  expect Clock.monotonic() - start == 1s
 }

@@ -554,6 +554,8 @@ spec fn Session.has_waiting(self) -> Bool {
     or (@guide.focus is not none and @guide.target is not none and @guide.standing is none)
 }
 
+pub fn Session.has_directions(self) -> Bool { @guide.standing is not none }
+
 fn Session.has_something_to_say(self) -> Bool { @guide.is_due() or not @remarks.held.is_empty() }
 
 // How long until `speak` has something to send, if nobody says anything first.

@@ -96,13 +96,24 @@ fn host_one_helper(edit connection: Connection, edit session: Session) -> Ending
 
     mail = session.take_mail()
     for_helper = mail.to_helper.map(wire.for_helper).join("")
-    is_keeping_up = for_helper.is_empty() or invitation.send(for_helper)
+    is_sent = for_helper.is_empty() or invitation.send(for_helper)
     connection.send(mail.to_shopper.map(wire.for_shopper).join(""))
-    if not is_keeping_up {
+    if is_sent { continue }
+
+    // A burst can fill the room before even the fastest helper has had time to read.
+    connection.flush()
+    invitation.wait_for_space(for_helper, max_lag(session))
+    if not invitation.send(for_helper) {
       session.hear_helper(:left)
       return :helper_gone
     }
   }
+}
+
+// How far behind in time a helper may be while their room is full. The shopper's next line waits
+// meanwhile, and if it spoils their directions, they have to be told at once.
+fn max_lag(session: Session) -> Duration {
+  if session.has_directions() { 100ms } else { 1s }
 }
 
 // Nothing is spoken while there's unread input, which may say that the shopper has moved on.
@@ -137,17 +148,22 @@ fn serve_helper(edit connection: Connection, code: Str) {
   claim before Connection.send(_, bytes) {
     bytes == "bye bad-code\n"
       or bytes == "bye ended\n"
-      or (last Seat.receive returned some(text) and bytes == text)
+      or (last Seat.receive returned texts and bytes == texts.join(""))
   }
 
   seat = rooms.join(code) else return connection.send("bye bad-code\n")
   changes = rooms.changes(code)
   loop {
-    // Taking one line at a time keeps a helper from flooding the shopper's connection.
     connection.flush()
-    if not changes.wait_until(forever, () => not seat.is_unanswered()) { fail EndReason.draining }
-    while seat.receive() is some(text) { connection.send(text) }
+    if not changes.wait_until(forever, () => seat.has_news() or not seat.is_unanswered()) {
+      fail EndReason.draining
+    }
+
+    connection.send(seat.receive().join(""))
     if not seat.is_open() { return connection.send("bye ended\n") }
+
+    // Taking one line at a time keeps a helper from flooding the shopper's connection.
+    if seat.is_unanswered() { continue }
 
     connection.mark_idle()
     line = connection.read_line_or(max_line_size, changes, () => seat.has_news()) else continue
