@@ -231,11 +231,17 @@ fn State.take_for_helper(edit self, code: Str) -> List<Text> {
 
   edit room = @rooms.get_to_edit(code) else return []
   var texts = List<Text>(), size = 0
-  while size < batch_size and room.to_helper.pop_front() is some(letter) {
+  while size < batch_size and room.to_helper.get(texts.size) is some(letter) {
     size += memory_for(letter.text)
-    room.backlog -= memory_for(letter.text)
     texts.push(letter.text)
   }
 
+  for _ in texts {
+    invariant room.is_taken == (old @rooms).at(code).is_taken
+
+    room.to_helper.pop_front()
+  }
+
+  room.backlog -= size
   texts
 }

@@ -88,6 +88,7 @@ spec fn reports_change(before: Session, after: Session) -> Bool {
 // A move ends the pointer just if it's to that item and there have been directions, withdrawn or
 // not. Both sides are then told.
 spec fn ends_on_arrival(before: Session, focus: Focus, after: Session) -> Bool {
+  opaque
   if before.guide.target == focus.item and before.guide.last_given is some(number) {
     arrival = Guidance.updated(:arrived(number))
     after.guide.target is none
@@ -95,6 +96,21 @@ spec fn ends_on_arrival(before: Session, focus: Focus, after: Session) -> Bool {
       and (not before.has_helper or after.mail.to_helper.last() == :guidance(arrival))
   } else {
     after.guide.target == before.guide.target
+  }
+}
+
+// That a pointer has had directions is known for just as long as it lasts.
+spec fn remembers_directions(before: Session, after: Session) -> Bool {
+  after.guide.last_given
+    == if after.guide.target == before.guide.target { before.guide.last_given } else { none }
+}
+
+spec fn remembers_private(before: Session, after: Session) -> Bool {
+  opaque
+  was = before.page() else return true
+  now = after.page() else return true
+  every item: Size {
+    if was.has_been_private(item) { now.has_been_private(item) or now.item(item) is none }
   }
 }
 
@@ -123,11 +139,7 @@ pub fn Session.hear_shopper(edit self, message: FromShopper, now: MonotonicTime)
       and not field.has_been_private)
 
   // Only a new page forgets that an item has been private.
-  claim if message is not :page(_) and (old self).page() is some(was) and @page() is some(page) {
-    every item: Size {
-      if was.has_been_private(item) { page.has_been_private(item) or page.item(item) is none }
-    }
-  }
+  claim message is :page(_) or remembers_private(old self, self)
 
   claim reports_change(old self, self)
   claim @speech_count() == (old self).speech_count()
@@ -135,6 +147,7 @@ pub fn Session.hear_shopper(edit self, message: FromShopper, now: MonotonicTime)
   // The shopper can end the pointing, but can't turn it to another item.
   claim @guide.target is none or @guide.target == old @guide.target
 
+  claim remembers_directions(old self, self)
   claim if message is :focus(focus) and (old self).fits(message) {
     ends_on_arrival(old self, focus, self)
   }
@@ -501,6 +514,7 @@ pub fn Session.hear_helper(edit self, message: FromHelper) {
     else => @guide.target == old @guide.target
   }
 
+  claim remembers_directions(old self, self)
   claim @pages_begun == old @pages_begun
 
   // A remark that's held when no other is has a signal of its own. Nothing else touches the pause.
@@ -600,7 +614,11 @@ pub fn Session.speak(edit self, now: MonotonicTime) {
         and guide.are_good(directions, page.kinds(), page.numbering)
         and page.item(directions.target) is some(target)
         and sentence == wording.sentence(directions.keys, target)
-        and (directions.keys.is_empty() or @guide.standing == directions)
+        and (if directions.keys.is_empty() {
+          @guide.target is none
+        } else {
+          @guide.standing == directions
+        })
       else => false
     }
   }
@@ -697,6 +715,7 @@ pub fn shopper_line_hides_speech(
   claim result
 
   var b = Session { ..a, speech }
+  prove if message is :change(change) { identical(a.counted_as(change), b.counted_as(change)) }
   a.hear_shopper(message, times.0)
   b.hear_shopper(message, times.1)
 
@@ -710,6 +729,7 @@ pub fn shopper_line_hides_speech(
   prove if message is :change(_) { differ_only_in_speech(a, b) } by {
     unfold Session.hear_shopper
     unfold Session.obey_shopper
+    unfold Session.counted_as
     unfold Session.edit_page
     unfold Page.apply
   }
@@ -718,6 +738,38 @@ pub fn shopper_line_hides_speech(
     unfold Session.hear_shopper
     unfold Session.obey_shopper
     unfold Session.move_to
+    unfold Session.set_focus
+    unfold Guide.move_to
+  }
+
+  prove if message is :page(_) { differ_only_in_speech(a, b) } by {
+    unfold Session.hear_shopper
+    unfold Session.obey_shopper
+    unfold Session.begin_page
+    unfold Session.change_view
+    unfold Guide.change_page
+  }
+
+  prove if message is :value(_, _) { differ_only_in_speech(a, b) } by {
+    unfold Session.hear_shopper
+    unfold Session.obey_shopper
+    unfold Session.set_value
+    unfold Page.set_value
+  }
+
+  prove if message is :end { differ_only_in_speech(a, b) } by {
+    unfold Session.hear_shopper
+    unfold Session.obey_shopper
+    unfold Session.show_page
+    unfold Session.change_view
+    unfold Guide.change_page
+  }
+
+  prove if message is :dismiss { differ_only_in_speech(a, b) } by {
+    unfold Session.hear_shopper
+    unfold Session.obey_shopper
+    unfold Session.point_at
+    unfold Guide.point_at
   }
 
   prove identical(a.mail.to_shopper, b.mail.to_shopper) by { cases message }
