@@ -64,8 +64,7 @@ pub spec fn is_told(before: Directions?, update: Update?, after: Directions?) ->
   match update {
     none => after == before
     some(:advanced(rest)) => before?.number == rest.number and after == rest
-    some(:arrived(number)) => (before is none or before?.number == number) and after is none
-    some(:withdrawn(number, _)) => before?.number == number and after is none
+    some(:arrived(number) | :withdrawn(number, _)) => before?.number == number and after is none
   }
 }
 
@@ -131,6 +130,7 @@ fn Guide.still_lead(self, directions: Directions) -> Bool {
 pub fn Guide.move_to(edit self, focus: Focus?) -> Update? {
   proved require focus is not some(place) or @numbering.has(place.item)
   claim is_told(old @standing, result, @standing)
+    or (result is some(:arrived(_)) and old @standing is none and @standing is none)
   claim @focus == focus
 
   // The pointer stays until the shopper has had directions and gets there, so wrong turns are
