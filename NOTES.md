@@ -84,8 +84,9 @@ There are none.
   While directions stand it's a tenth of a second, so that a withdrawal still comes at once.
 - After a shopper's line is refused, the relay forgets the page, and ignores lines about it until the
   next `page`. A shopper's line that can't be read at all ends the session.
-- A session may be silent for any time, but a first line or a half-sent line has 60 seconds in all.
-  Directions and remarks wait for the rest of a shopper's line.
+- A session may be silent for any time, but a line has 60 seconds from its first byte. A new connection
+  also has 60 seconds in which to begin its first line, so that one can take two minutes in all.
+- Directions and remarks wait for the rest of a shopper's line.
 - Control characters and direction marks in any text become spaces.
 - Directions name an item by its label, with one space between words. A label of over 80 bytes is cut
   to between 60 and 80, and a blank one is "unlabeled".

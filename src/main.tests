@@ -108,6 +108,21 @@ test "a silent session lasts, but a line that's left unfinished ends it" with sc
   })
 }
 
+test "a first line has a minute to begin, and another from its first byte" with scenarios {
+  with_server(() => {
+    expect receive("stranger") == ""
+    if each(false, true) {
+      wait(50s)
+      expect send("stranger", "sh") == ""
+    }
+
+    wait(59s)
+    expect receive("stranger") == ""
+    wait(1s)
+    expect receive("stranger") == "bye idle\n"
+  })
+}
+
 test "a line has a minute in all, even if it keeps trickling in" with scenarios {
   with_server(() => {
     _ = pair()
