@@ -1,26 +1,21 @@
 # Notes
 
-## Open questions
-There are none.
-
 ## Rules that must always hold
-1. If I press the keys I'm given, from where I said I was, I land on the item pointed at.
-2. When my moving or a new page makes my directions wrong, I'm told at once that they're withdrawn,
-   on a private field too.
-3. My helper can never press anything, or type into a field, not even through the keys I'm given.
-4. My helper never learns what's in a private field. Once an item has been private, they're sent no
+1. If I press the keys I'm given, from where I said I was, I land on the item pointed at. When my
+   moving, an edit or a new page makes them wrong, I'm told at once that they're withdrawn, on a private
+   field too.
+2. My helper can never press anything, or type into a field, not even through the keys I'm given.
+3. My helper never learns what's in a private field. Once an item has been private, they're sent no
    more of its values on that page. In a pause, which there always is while the relay knows that I'm on
    a private field, neither what my helper is sent nor when it's sent depends on my speech, except for
    the one thing that each `ready` lets out.
-5. Nothing from my helper talks over my speech, and the remarks that wait reach me in order, once.
-6. Only the one helper I invited sees my page, and only until I dismiss them.
-7. However the page is edited, the pointer is on the very item that my helper pointed at, or it's gone.
-8. The keys that I hold lead to that item on the page as edited, or I'm told at once that they're
-   withdrawn.
-9. A helper who follows the edits sees the same page as one who has just joined.
-10. Changing an item's kind never moves or drops my focus, or my helper's pointer.
-11. Once I've had directions to an item and reached it, I'm not sent there again unless my helper
-    points again.
+4. Nothing from my helper talks over my speech, and the remarks that wait reach me in order, once.
+5. Only the one helper I invited sees my page, and only until I dismiss them.
+6. However the page is edited, the pointer is on the very item that my helper pointed at, or it's gone.
+   A change of kind never moves or drops the pointer, or my focus.
+7. A helper who follows the edits sees the same page as one who has just joined.
+8. Once I've had directions to an item and reached it, I'm not sent there again unless my helper
+   points again.
 
 ## Other rules
 - The keys are those of NVDA's browse mode, where one arrow press moves by one item of the outline, and

@@ -356,7 +356,9 @@ fn Session.counted_as(self, change: Edit) -> Edit {
   change
 }
 
-// Rules 7 to 9 of NOTES.md.
+// What an accepted edit does. The pointer stays on its item unless that's removed (rule 6), and
+// directions stand just if they still lead there (rule 1). The helper is first sent an edit that
+// makes their page the new one (rule 7), and the shopper is last sent `edited`.
 spec fn is_edited(before: Session, change: Edit, after: Session) -> Bool {
   opaque
   :shown(was) = before.view else return false
@@ -698,7 +700,7 @@ fn Session.tell_helper(edit self, take message: ToHelper) {
   if @has_helper { @mail.to_helper.push(message) }
 }
 
-// The rest is rule 4, against timing. Each function takes two sessions that differ only in their
+// The rest is rule 3, against timing. Each function takes two sessions that differ only in their
 // speech through one step, by different clocks. Nothing calls them, since they're here to be
 // proved.
 spec fn differ_only_in_speech(a: Session, b: Session) -> Bool {
