@@ -1591,3 +1591,106 @@ test "a withdrawal comes at once, even behind a burst that the helper isn't read
     expect ms - ms_with_no_helper <= 100 + drop_ms
   })
 }
+
+test "an empty page can be edited, and its first item pointed at before there's a focus"
+    with scenarios {
+  with_server(() => {
+    pair_at_basket()
+    expect report("page\nend\n") == ("page 2\n", "no-page\npage 2\nend\n")
+    expect send("helper", "point 2 0\n") == "refused no-such-item\n"
+    expect report("insert end button Go\n") == ("edited\n", "insert 0 end button Go\n")
+    expect send_and_wait("helper", "point 2 0\n") == "pointing 0\n" and receive("shopper") == ""
+    arrival = "directions 1 2 0 0 - You are on Go, button.\narrived 1\n"
+    expect report("focus 0\n") == (arrival, "focus 0\n{arrival}")
+  })
+}
+
+test "an unfinished outline uses up a page's number, and the helper gets only the finished one"
+    with scenarios {
+  with_server(() => {
+    pair_at_basket()
+    expect report("page A\nitem text x\npage B\nitem field Town\nvalue 0 Ayr\nvalue 0 Ely\nend\n")
+      == ("page 3\n", "no-page\npage 3 B\nitem 0 field Town\nvalue 0 Ely\nend\n")
+    expect send("helper", "point 2 0\n") == "refused stale-page\n"
+  })
+}
+
+test "a shopper's line may have 8,192 bytes, not counting its ending" with scenarios {
+  with_server(() => {
+    pair_at_basket()
+    (line, ending) = ("value 1 {"x".repeat(8184)}", each("\n", "\r\n"))
+    expect report("{line}{ending}") == ("", "{line}\n")
+    expect report("{line}x{ending}") == ("bye too-long\n", "bye ended\n")
+  })
+}
+
+test "a helper's line may have 8,192 bytes, and a longer one ends only their connection"
+    with scenarios {
+  with_server(() => {
+    pair_at_basket()
+    line = "say {"x".repeat(8188)}"
+    expect send("helper", "{line}\n") == "refused remark-too-long\n"
+    expect send("helper", "{line}x\n") == "bye too-long\n"
+    reply = receive("shopper")
+    expect reply == "left\ninvite {code_in(reply)}\n"
+  })
+}
+
+test "bad UTF-8, extra spaces and leading zeros are let by, but an empty line isn't"
+    with scenarios {
+  with_server(() => {
+    pair_at_basket()
+    expect write_bytes("shopper", concat(["relabel 2 Caf", [0xe9], "\n"]), 1s).bytes() == "edited\n"
+    expect write_bytes("helper", "", 1s).bytes() == "relabel 2 Caf\u{fffd}\n"
+    expect report("  focus   002  \n") == ("", "focus 2\n")
+    expect send("helper", "\n") == "refused unknown-command\n"
+    expect report("\n") == ("bye bad-line\n", "bye ended\n")
+  })
+}
+
+test "a new helper is told the pointer but not the directions, and all the numbers carry on"
+    with scenarios {
+  with_server(() => {
+    point_at_add_to_cart()
+    expect send("helper", "say Hi\n") == "held 1\ndelivered 1\n"
+    close("helper")
+    code = code_in(receive_all("shopper"))
+    expect send("helper", "helper {code}\n").ends_with("\nend\nfocus 0\npointing 2\n")
+    expect report("focus 1\nfocus 2\n")
+      == ("joined\nprogress 1 1 f\narrived 1\n", "focus 1\nprogress 1 1 f\nfocus 2\narrived 1\n")
+    expect send("helper", "say Bye\n") == "held 2\ndelivered 2\n"
+  })
+}
+
+test "with no pointer, there's nothing to repeat, and only the helper hears of a cancel"
+    with scenarios {
+  with_server(() => {
+    pair_at_basket()
+    expect report("repeat\n") == ("", "")
+    expect report("cancel\n") == ("", "not-pointing\n")
+  })
+}
+
+test "leaving a field by Escape is progress, though the focus stays on its item" with scenarios {
+  with_server(() => {
+    pair_at_basket()
+    expect report("focus 1 typing\n") == ("", "focus 1\n")
+    expect_directions(
+      "1 4",
+      "directions 1 1 1 4 escape,k Press Escape, then K, to reach Help, link.\n",
+    )
+    expect report("focus 1\n") == ("progress 1 1 k\n", "progress 1 1 k\n")
+  })
+}
+
+test "pointing again after unpointing makes a new pointer, which has had no directions"
+    with scenarios {
+  with_server(() => {
+    point_at_add_to_cart()
+    expect report("speaking\nfocus 4\n") == ("withdrawn 1 moved\n", "focus 4\nwithdrawn 1 moved\n")
+    expect send("helper", "unpoint\npoint 1 2\n") == "not-pointing\npointing 2\n"
+    expect report("focus 2\n") == ("", "focus 2\n")
+    arrival = "directions 2 1 2 2 - You are on Add to cart, button.\narrived 2\n"
+    expect report("quiet\n") == (arrival, arrival)
+  })
+}
