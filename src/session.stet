@@ -3,6 +3,7 @@ import ./guide { Guide, Update }
 import ./messages { FromHelper, FromShopper, Guidance, Refusal, ToHelper, ToShopper }
 import ./numbering { Numbering }
 import ./page { Edit, Focus, Item, Kind, Page, PageError, follows, keeps_numbers }
+import ./pause { Pause }
 import ./phrase { Phrase }
 import ./remarks { Remarks }
 import ./speech { Speech }
@@ -13,15 +14,6 @@ pub data Mail { to_shopper: List<ToShopper> = [], to_helper: List<ToHelper> = []
 // A page is `dropped` once a line about it has been refused, since the relay's copy may then differ
 // from the real one, and keys worked out from it could land anywhere.
 type View = blank | loading(Page) | shown(Page) | dropped
-
-// Directions and remarks wait while the shopper is in a private field, or somewhere that the relay
-// can't see, since a helper who could time them would learn when each key was echoed. Neither an
-// edit nor losing the page ends a pause, since the shopper may still be typing.
-type Pause =
-  | off
-  | holding
-  | signaled  // It's holding, and the shopper has been sent `waiting`.
-  | ready     // The shopper has asked to hear one thing, and it has yet to be let out.
 
 pub type Session {
   has_helper: Bool = false,
@@ -68,8 +60,8 @@ pub fn Session.take_mail(edit self) -> Mail {
   }
 
   // The signal is added here so that it follows an event's other lines, whatever the event was.
-  if @pause is :holding and @has_something_to_say() {
-    @pause = :signaled
+  if @pause.needs_signal() and @has_something_to_say() {
+    @pause.note(:signal_sent)
     @tell_shopper(:waiting)
   }
 
@@ -190,7 +182,9 @@ pub fn Session.hear_shopper(edit self, message: FromShopper, now: MonotonicTime)
   claim @pause == match message {
     :focus(focus) if (old self).fits(message) and not (old self).is_private(focus.item) => :off
     :focus(_) | :away if old @pause is :off => :holding
-    :change(change) if (old self).begins_pause((old self).counted_as(change)) => :holding
+    :change(change)
+      if old @pause is :off and (old self).makes_focus_private((old self).counted_as(change)) =>
+        :holding
     :ready if old @pause is not :off => :ready
     :dismiss if old @pause is not :off => :holding
     else => old @pause
@@ -236,7 +230,6 @@ pub fn Session.hear_shopper(edit self, message: FromShopper, now: MonotonicTime)
   }
 
   @obey_shopper(message, now) catch e {
-    if message is :focus(_) and @pause is :off { @pause = :holding }
     @drop_page(match e {
       Refusal(refusal) => refusal
       PageError(error) => refusal_for(error)
@@ -282,8 +275,8 @@ spec fn Session.is_private(self, item: Size) -> Bool {
   @page() is some(page) and page.is_private(item)
 }
 
-spec fn Session.begins_pause(self, change: Edit) -> Bool {
-  @pause is :off and change is :rekind(item, :private_field) and @guide.focus?.item == item
+spec fn Session.makes_focus_private(self, change: Edit) -> Bool {
+  change is :rekind(item, :private_field) and @guide.focus?.item == item
 }
 
 table refusal_for(error: PageError) -> Refusal {
@@ -300,19 +293,14 @@ fn Session.obey_shopper(edit self, message: FromShopper, now: MonotonicTime) {
     :end => @show_page()
     :change(change) => @edit_page(@counted_as(change))
     :focus(focus) => @move_to(focus, now)
-    :away => @set_focus(none)
+    :away => @go_away()
     :rate(rate) => @speech.set_rate(rate)
     :speaking => @speech.reader_started()
     :quiet => @speech.reader_stopped()
-    :ready => if @pause is not :off { @pause = :ready }
+    :ready => @pause.note(:ready_asked)
     :repeat => @announce(@guide.withdraw(:repeated))
     :cancel => @point_at(none)
-    :dismiss => {
-      @lose_helper()
-      @point_at(none)
-      @remarks.discard()
-      @renew_pause()
-    }
+    :dismiss => @dismiss_helper()
   }
 }
 
@@ -390,7 +378,8 @@ fn Session.edit_page(edit self, change: Edit) {
     @view is :shown(page) and page.number == (old self).page()?.number
   }
 
-  spec pause = if (old self).begins_pause(change) { Pause.holding } else { old @pause }
+  spec begins_pause = old @pause is :off and (old self).makes_focus_private(change)
+  spec pause = if begins_pause { Pause.holding } else { old @pause }
   claim identical(self, Session { ..old self, view: @view, guide: @guide, mail: @mail, pause })
   claim @guide.target is none or @guide.target == old @guide.target
   claim if succeeds {
@@ -409,20 +398,15 @@ fn Session.edit_page(edit self, change: Edit) {
   item = page.apply(change)
   (focus_before, target_before) = (@guide.focus, @guide.target)
   update = @guide.edit_page(page.kinds(), page.numbering)
-  @pause = pause_after(change, @guide.focus, @pause)
+  if change is :rekind(_, :private_field) and @guide.focus?.item == item {
+    @pause.note(:focus_made_private)
+  }
+
   @tell_helper(:change(item, change))
   if @guide.focus != focus_before { @tell_helper(:away) }
   @announce(update)
   if @guide.target != target_before { @tell_helper(:pointing(none)) }
   @tell_shopper(:edited)
-}
-
-// An edit begins a pause if it makes the focused item private, and never ends one.
-fn pause_after(change: Edit, focus: Focus?, pause: Pause) -> Pause {
-  match change {
-    :rekind(item, :private_field) if focus?.item == item and pause is :off => :holding
-    else => pause
-  }
 }
 
 // Only the first refusal is sent, since the rest of a long outline may already be on its way.
@@ -446,50 +430,58 @@ fn Session.change_view(edit self, take next: View) {
 
 fn Session.move_to(edit self, focus: Focus, now: MonotonicTime) {
   claim succeeds == (old self).fits(:focus(focus))
-  claim if fails { identical(self, old self) } else { @guide.focus == focus }
+  claim if fails {
+    identical(self, Session { ..old self, pause: @pause })
+  } else {
+    @guide.focus == focus
+  }
+
   claim if succeeds { ends_on_arrival(old self, focus, self) }
   claim identical(@view, old @view)
     and (@guide.target is none or @guide.target == old @guide.target)
-  claim if succeeds {
-    @pause
-      == if not @is_private(focus.item) {
-        :off
-      } else if old @pause is :off {
-        :holding
-      } else {
-        old @pause
-      }
-  }
+  claim @pause
+    == if succeeds and not @is_private(focus.item) {
+      :off
+    } else if old @pause is :off {
+      :holding
+    } else {
+      old @pause
+    }
 
   claim reports_change(old self, self)
   claim @speech_count() == (old self).speech_count() and @value_count() == (old self).value_count()
 
+  @pause.note(:place_reported)
   :shown(page) = @view else fail Refusal.out_of_order
   item = page.item(focus.item) else fail Refusal.no_such_item
   if focus.item != @guide.focus?.item { @speech.read_item(wording.reading(item), now) }
+  is_safe = item.kind is not :private_field
   @set_focus(focus)
+  if is_safe { @pause.note(:place_seen_safe) }
+}
+
+fn Session.go_away(edit self) {
+  @pause.note(:place_reported)
+  @set_focus(none)
 }
 
 fn Session.set_focus(edit self, focus: Focus?) {
   proved require focus is not some(place) or @guide.numbering.has(place.item)
+  proved require @pause is not :off
 
   if focus?.item != @guide.focus?.item {
     @tell_helper(if focus is some(place) { :focus(place.item) } else { :away })
   }
 
-  update = @guide.move_to(focus)
-  is_safe =
-    focus is some(place) and @view is :shown(page) and page.item(place.item)?.kind != :private_field
-  if is_safe { @pause = :off } else if @pause is :off { @pause = :holding }
-  @announce(update)
+  @announce(@guide.move_to(focus))
 }
 
-// Puts any pause back as it began.
-fn Session.renew_pause(edit self) {
-  if @pause is not :off { @pause = :holding }
+fn Session.dismiss_helper(edit self) {
+  @lose_helper()
+  @point_at(none)
+  @remarks.discard()
+  @pause.note(:helper_dismissed)
 }
-
-fn Session.is_holding(self) -> Bool { @pause is :holding | :signaled }
 
 pub fn Session.hear_helper(edit self, message: FromHelper) {
   // Nothing that a helper sends changes the page, moves the focus or makes room in the speech.
@@ -543,8 +535,7 @@ fn Session.hold_remark(edit self, text: Phrase) {
     }))
   }
 
-  // The last signal was for directions, and this may be "Stop!".
-  if @remarks.held.size == 1 and @pause is :signaled { @pause = :holding }
+  if @remarks.held.size == 1 { @pause.note(:first_remark_held) }
   @tell_helper(:held(number))
 }
 
@@ -581,7 +572,7 @@ pub fn Session.time_until_speech(self, now: MonotonicTime) -> Duration {
     now + result == max(now, max(ends, @speech.relay_ends))
   }
 
-  if @is_holding() or not @has_something_to_say() { return forever }
+  if @pause.is_holding() or not @has_something_to_say() { return forever }
   from = @speech.has_room_from() else return forever
   if from <= now { 0s } else { from - now }
 }
@@ -634,8 +625,8 @@ pub fn Session.speak(edit self, now: MonotonicTime) {
           and (old @were_directions_last or not (old @guide).is_due()))
   }
 
-  if @is_holding() or not @has_something_to_say() or not @speech.has_room(now) { return }
-  @renew_pause()
+  if @pause.is_holding() or not @has_something_to_say() or not @speech.has_room(now) { return }
+  @pause.note(:speech_let_out)
 
   // Directions and remarks take turns. Otherwise a talkative helper could hold up a correction, or
   // one correction after another could shut out "Wait, stop!".
@@ -770,6 +761,7 @@ pub fn shopper_line_hides_speech(
   prove if message is :dismiss { differ_only_in_speech(a, b) } by {
     unfold Session.hear_shopper
     unfold Session.obey_shopper
+    unfold Session.dismiss_helper
     unfold Session.point_at
     unfold Guide.point_at
   }
