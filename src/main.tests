@@ -7,12 +7,33 @@ fn with_server(scenario: fn()) {
   scenarios.run(main, settings: ["--listen", "127.0.0.1:8090"], scenario)
 }
 
-// Sends text on the named connection, and returns what arrives within a fifth of a second.
+// A connection is known by its name, which is usually "shopper" or "helper". Use `send` and
+// `receive` for what has to come at once, and `exchange` for what both sides get from the shopper's
+// lines. Use `send_and_wait` or `receive_all` where the speech may hold something up, or to show
+// that nothing more comes.
+
+// Sends text, and returns what begins to arrive within a fifth of a second.
 fn send(connection: Str, text: Str) -> Text {
   write_bytes(connection, text, 200ms).bytes().utf8_lossy()
 }
 
 fn receive(connection: Str) -> Text { send(connection, "") }
+
+// Sends text, and returns all that arrives in that time, even after a gap.
+fn send_and_wait(connection: Str, text: Str, time: Duration = 5s) -> Text {
+  write_bytes_until(connection, text, time, _ => false).bytes().utf8_lossy()
+}
+
+fn receive_all(connection: Str) -> Text { send_and_wait(connection, "", 1m) }
+
+// Sends the shopper's lines, and returns all that the shopper and the helper get in five seconds.
+fn exchange(lines: Str) -> (Text, Text) { (send_and_wait("shopper", lines), receive("helper")) }
+
+// Sends text, and checks that the connection is closed with this goodbye.
+fn expect_goodbye(connection: Str, text: Str, goodbye: Str) {
+  reply = write_bytes(connection, text, 1s)
+  expect reply.bytes() == goodbye and reply.is_closed()
+}
 
 // Returns the code from a reply that ends with an invitation.
 fn code_in(reply: Str) -> Text {
@@ -29,12 +50,23 @@ fn pair(shopper: Str = "shopper", helper: Str = "helper") -> Text {
   code
 }
 
+// Dismisses the helper, and returns what the next one is sent on joining.
+fn replace_helper(next: Str) -> Text {
+  send(next, "helper {code_in(send("shopper", "dismiss\n"))}\n")
+}
+
+// Points at an item, and checks that both sides get these directions.
+fn expect_directions(page_and_item: Str, directions: Str) {
+  item = page_and_item.cut(' ').1 else panic("no item")
+  expect send_and_wait("helper", "point {page_and_item}\n") == "pointing {item}\n{directions}"
+  expect receive("shopper") == directions
+}
+
 test "a code admits one helper, and a wrong one admits nobody" with scenarios {
   with_server(() => {
     code = pair()
     for wrong in [code, "0".repeat(32)] {
-      reply = write_bytes("stranger-{wrong}", "helper {wrong}\n", 1s)
-      expect reply.bytes() == "bye bad-code\n" and reply.is_closed()
+      expect_goodbye("stranger-{wrong}", "helper {wrong}\n", "bye bad-code\n")
     }
 
     expect receive("shopper") == ""
@@ -69,8 +101,7 @@ test "dismissing ends the helper's connection, or cancels an unused code" with s
     _ = pair()
     reply = send("shopper", "dismiss\n")
     expect reply == "left\ninvite {code_in(reply)}\n"
-    goodbye = write_bytes("helper", "", 1s)
-    expect goodbye.bytes() == "bye ended\n" and goodbye.is_closed()
+    expect_goodbye("helper", "", "bye ended\n")
 
     expect send("shopper", "dismiss\n").starts_with("invite ")
     expect send("late", "helper {code_in(reply)}\n") == "bye bad-code\n"
@@ -271,11 +302,15 @@ test "a page that's too large is refused, and no part of it is shown" with scena
   })
 }
 
-test "a helper who stops reading is dropped, and doesn't hold the shopper up" with scenarios {
+test "a helper who stops reading is dropped, with no wait if they're a second behind already"
+    with scenarios {
   with_server(() => {
     _ = pair()
     long_page = "page Terms\n{"item text {"x".repeat(8000)}\n".repeat(125)}end\n"
     for number in 1..=5 { expect send("shopper", long_page) == "page {number}\n" }
+
+    // The next page won't fit in the room. Without this, the shopper would wait out the rest of the
+    // second that a helper has to catch up.
     wait(1s)
     expect send("shopper", long_page).starts_with("page 6\nleft\ninvite ")
   })
@@ -363,7 +398,7 @@ test "the shopper can have directions repeated, and either side can cancel them"
 
 // Waits for the next thing that the shopper is sent. Returns it, and the nearest second that it
 // took.
-fn listen() -> (Text, Int) {
+fn next_speech() -> (Text, Int) {
   start = checkpoint().at
   text = write_bytes("shopper", "", 1h).bytes().utf8_lossy()
   (text, (checkpoint().at - start + 500) / 1000)
@@ -376,7 +411,7 @@ test "a withdrawal comes at once, and the correction once the new item has been 
     expect send("shopper", "rate 30\nfocus 6\n") == "withdrawn 1 moved\n"
 
     // "We never keep it, text" is five words, at two seconds each.
-    (text, seconds) = listen()
+    (text, seconds) = next_speech()
     expect text.starts_with("directions 2 1 6 7 ") and seconds == 10
   })
 }
@@ -414,8 +449,8 @@ test "remarks come in order, each when the one before has been said" with scenar
     // A report of quiet may be about earlier speech, so it doesn't shorten the wait.
     expect send("shopper", "quiet\n") == ""
     wait(10s)
-    expect listen() == ("remark Nice\n", 5)
-    expect listen() == ("remark Bye\n", 5)
+    expect next_speech() == ("remark Nice\n", 5)
+    expect next_speech() == ("remark Bye\n", 5)
     expect receive("helper") == "delivered 2\ndelivered 3\n"
   })
 }
@@ -427,7 +462,7 @@ test "a remark's words take as long to say, whatever kind of space parts them" w
     space = each(" ", "\u{a0}", "\u{202f}", "\u{3000}")
     _ = send("helper", "say {["1", "2", "3", "4", "5", "6"].join(space)}\nsay Bye\n")
     expect receive("shopper").starts_with("remark 1")
-    expect listen() == ("remark Bye\n", 30)
+    expect next_speech() == ("remark Bye\n", 30)
   })
 }
 
@@ -438,9 +473,9 @@ test "directions and remarks take turns" with scenarios {
     _ = send("helper", "say One\nsay Two\npoint 1 7\n")
     expect send("shopper", "quiet\n") == to_pay_now
     expect send("shopper", "focus 1\n") == "withdrawn 1 moved\n"
-    expect listen().0 == "remark One\n"
-    expect listen().0.starts_with("directions 2 1 1 7 ")
-    expect listen().0 == "remark Two\n"
+    expect next_speech().0 == "remark One\n"
+    expect next_speech().0.starts_with("directions 2 1 1 7 ")
+    expect next_speech().0 == "remark Two\n"
   })
 }
 
@@ -482,11 +517,6 @@ type Turns = List<Turn> where it.size <= 16
 data Visit { name: Text, code: Text, helper: Text? = none, page_count: Int = 0, outline: Text = "" }
 
 fn begin_visit(name: Str) -> Visit { Visit { name, code: code_in(send(name, "shopper\n")) } }
-
-fn expect_goodbye(connection: Str, text: Str, goodbye: Str) {
-  reply = write_bytes(connection, text, 1s)
-  expect reply.bytes() == goodbye and reply.is_closed()
-}
 
 // `stranger` names a connection that hasn't been used yet.
 fn Visit.take_turn(edit self, turn: Turn, stranger: Str, edit spent: List<Text>) {
@@ -551,11 +581,6 @@ test "however helpers come and go, a page reaches just the one who's invited" (t
   })
 }
 
-// Sends text, and returns all that arrives in five seconds, pauses and all.
-fn send_and_wait(connection: Str, text: Str) -> Text {
-  write_bytes_until(connection, text, 5s, _ => false).bytes().utf8_lossy()
-}
-
 test "a helper who joins just as the code is canceled never sees the next page" with scenarios {
   with_server(() => {
     code = code_in(send("shopper", "shopper\nspeaking\n"))
@@ -606,11 +631,6 @@ test "a helper can't count the keys that are typed in a private field" with scen
       expect receive("helper") == ""
     }
   })
-}
-
-// Returns all that arrives in the next minute.
-fn receive_all(connection: Str) -> Text {
-  write_bytes_until(connection, "", 1m, _ => false).bytes().utf8_lossy()
 }
 
 test "remarks wait in a private field, whatever the speech, and come out afterwards"
@@ -931,28 +951,18 @@ fn pair_at_shop() {
   expect receive("helper").ends_with("item 6 text Thanks\nend\n")
 }
 
-// Sends the shopper's lines, and returns all that the shopper and the helper are then sent.
-fn report(lines: Str) -> (Text, Text) { (send_and_wait("shopper", lines), receive("helper")) }
-
-// Points at an item, and checks that both sides get these directions.
-fn expect_directions(page_and_item: Str, directions: Str) {
-  item = page_and_item.cut(' ').1 else panic("no item")
-  expect send_and_wait("helper", "point {page_and_item}\n") == "pointing {item}\n{directions}"
-  expect receive("shopper") == directions
-}
-
 fn point_at_add_glass() {
   pair_at_shop()
-  expect report("focus 0\n") == ("", "focus 0\n")
+  expect exchange("focus 0\n") == ("", "focus 0\n")
   expect_directions("1 3", "directions 1 1 0 3 f*2 Press F 2 times, to reach Add glass, button.\n")
 }
 
 test "a new label leaves the directions standing, and is used in the next ones" with scenarios {
   with_server(() => {
     point_at_add_glass()
-    expect report("relabel 3\n") == ("edited\n", "relabel 3\n")
-    expect report("relabel 3 Buy\rglass\t\n") == ("edited\n", "relabel 3 Buy glass\n")
-    expect report("repeat\n").0
+    expect exchange("relabel 3\n") == ("edited\n", "relabel 3\n")
+    expect exchange("relabel 3 Buy\rglass\t\n") == ("edited\n", "relabel 3 Buy glass\n")
+    expect exchange("repeat\n").0
       == "withdrawn 1 repeated\ndirections 2 1 0 3 f*2 Press F 2 times, to reach Buy glass, button.\n"
   })
 }
@@ -960,13 +970,13 @@ test "a new label leaves the directions standing, and is used in the next ones" 
 test "directions stand through edits that don't change where their keys land" with scenarios {
   with_server(() => {
     point_at_add_glass()
-    expect report("relabel 1 Sale ends in 8 minutes\ninsert 2 text New\nrelabel 3 Buy glass\n")
+    expect exchange("relabel 1 Sale ends in 8 minutes\ninsert 2 text New\nrelabel 3 Buy glass\n")
       == (
         "edited\n".repeat(3),
         "relabel 1 Sale ends in 8 minutes\ninsert 7 2 text New\nrelabel 3 Buy glass\n",
       )
-    expect report("focus 2\n").0 == "progress 1 2 f\n"
-    (withdrawal, directions) = report("repeat\n").0.cut_text("\ndirections 2 1 2 3 ")
+    expect exchange("focus 2\n").0 == "progress 1 2 f\n"
+    (withdrawal, directions) = exchange("repeat\n").0.cut_text("\ndirections 2 1 2 3 ")
     expect withdrawal == "withdrawn 1 repeated"
     expect directions?.ends_with("to reach Buy glass, button.\n") == true
   })
@@ -976,12 +986,12 @@ test "an item in the way withdraws the directions, and new ones go by it" with s
   with_server(() => {
     point_at_add_glass()
     directions = "directions 2 1 0 3 f*3 Press F 3 times, to reach Add glass, button.\n"
-    expect report("insert 2 button Add copper\n")
+    expect exchange("insert 2 button Add copper\n")
       == (
         "withdrawn 1 page-changed\nedited\n{directions}",
         "insert 7 2 button Add copper\nwithdrawn 1 page-changed\n{directions}",
       )
-    expect report("focus 7\n").0 == "progress 2 7 f*2\n"
+    expect exchange("focus 7\n").0 == "progress 2 7 f*2\n"
   })
 }
 
@@ -989,7 +999,7 @@ test "an item in the way withdraws the directions, and new ones go by it" with s
 fn show_buttons() {
   pair_at_shop()
   items = "item heading Top\n{"item button Buy\n".repeat(8)}{"item text Note\n".repeat(2)}"
-  expect report("page More\n{items}end\nfocus 0\n").0 == "page 2\n"
+  expect exchange("page More\n{items}end\nfocus 0\n").0 == "page 2\n"
 }
 
 test "directions stand if their keys get there by other stops" with scenarios {
@@ -999,18 +1009,18 @@ test "directions stand if their keys get there by other stops" with scenarios {
       "2 8",
       "directions 1 2 0 8 ctrl+end,shift+f Press Control End, then Shift F, to reach Buy, button.\n",
     )
-    expect report("insert end text Bye\n") == ("edited\n", "insert 11 end text Bye\n")
-    expect report("focus 11\n").0 == "progress 1 11 shift+f\n"
-    expect report("focus 8\n").0 == "arrived 1\n"
+    expect exchange("insert end text Bye\n") == ("edited\n", "insert 11 end text Bye\n")
+    expect exchange("focus 11\n").0 == "progress 1 11 shift+f\n"
+    expect exchange("focus 8\n").0 == "arrived 1\n"
   })
 }
 
 test "the pointer goes with its item, and doesn't come back with a lookalike" with scenarios {
   with_server(() => {
     point_at_add_glass()
-    expect report("remove 3\n")
+    expect exchange("remove 3\n")
       == ("withdrawn 1 gone\nedited\n", "remove 3\nwithdrawn 1 gone\nnot-pointing\n")
-    expect report("insert 4 button Add glass\n") == ("edited\n", "insert 7 4 button Add glass\n")
+    expect exchange("insert 4 button Add glass\n") == ("edited\n", "insert 7 4 button Add glass\n")
     expect send("helper", "point 1 3\n") == "refused no-such-item\n"
     expect_directions(
       "1 7",
@@ -1022,31 +1032,31 @@ test "the pointer goes with its item, and doesn't come back with a lookalike" wi
 test "when the focused item is removed, new directions wait for a focus" with scenarios {
   with_server(() => {
     point_at_add_glass()
-    expect report("remove 0\n")
+    expect exchange("remove 0\n")
       == ("withdrawn 1 page-changed\nedited\n", "remove 0\naway\nwithdrawn 1 page-changed\n")
-    expect report("focus 1\n").0.starts_with("directions 2 1 1 3 f*2 ")
+    expect exchange("focus 1\n").0.starts_with("directions 2 1 1 3 f*2 ")
   })
 }
 
 test "a helper is told that the pointer is gone, even if no directions stood" with scenarios {
   with_server(() => {
     pair_at_shop()
-    _ = report("speaking\nfocus 3\n")
+    _ = exchange("speaking\nfocus 3\n")
     expect send("helper", "point 1 3\n") == "pointing 3\n"
-    expect report("remove 3\nquiet\n") == ("edited\n", "remove 3\naway\nnot-pointing\n")
+    expect exchange("remove 3\nquiet\n") == ("edited\n", "remove 3\naway\nnot-pointing\n")
   })
 }
 
 test "a pause outlasts the removal of its private field" with scenarios {
   with_server(() => {
     pair_at_shop()
-    expect report("focus 4 typing\n") == ("", "focus 4\n")
+    expect exchange("focus 4 typing\n") == ("", "focus 4\n")
     expect send("helper", "point 1 5\n") == "pointing 5\n" and receive("shopper") == "waiting\n"
     expect send("helper", "say Stop\n") == "held 1\n" and receive("shopper") == "waiting\n"
-    expect report("remove 4\n") == ("edited\n", "remove 4\naway\n")
+    expect exchange("remove 4\n") == ("edited\n", "remove 4\naway\n")
     expect send("helper", "say Wait\n") == "held 2\n"
-    expect report("quiet\n") == ("", "")
-    expect report("focus 0\n").0
+    expect exchange("quiet\n") == ("", "")
+    expect exchange("focus 0\n").0
       == "directions 1 1 0 5 k Press K, to reach Basket, link.\nremark Stop\nremark Wait\n"
   })
 }
@@ -1071,11 +1081,11 @@ const edited_shop_for_helper = """
 test "a late helper gets the edited page in reading order, and nothing private" with scenarios {
   with_server(() => {
     pair_at_shop()
-    expect report("insert 0 link Skip\nremove 1\ninsert end field Email\nvalue 8 a@b.example\n").1
+    expect exchange("insert 0 link Skip\nremove 1\ninsert end field Email\nvalue 8 a@b.example\n").1
       == "insert 7 0 link Skip\nremove 1\ninsert 8 end field Email\nvalue 8 a@b.example\n"
-    expect report("insert end private PIN\nvalue 9 1234\nfocus 7\n").1
+    expect exchange("insert end private PIN\nvalue 9 1234\nfocus 7\n").1
       == "insert 9 end private PIN\nfocus 7\n"
-    (reply, goodbye) = report("dismiss\n")
+    (reply, goodbye) = exchange("dismiss\n")
     expect goodbye == "bye ended\n"
     expect send("second", "helper {code_in(reply)}\n") == "welcome\n{edited_shop_for_helper}"
   })
@@ -1086,10 +1096,10 @@ test "only the shopper edits, and only a complete page" with scenarios {
     pair_at_shop()
     expect send("helper", "remove 1\ninsert end text X\nrelabel 0 X\n")
       == "refused unknown-command\n".repeat(3)
-    expect report("remove 1\nremove 1\n")
+    expect exchange("remove 1\nremove 1\n")
       == ("edited\nrefused no-such-item\n", "remove 1\nno-page\n")
-    expect report("relabel 0 X\n") == ("", "")
-    expect report("page Next\ninsert end text X\n") == ("refused out-of-order\n", "")
+    expect exchange("relabel 0 X\n") == ("", "")
+    expect exchange("page Next\ninsert end text X\n") == ("refused out-of-order\n", "")
     expect send("shopper", "insert 0 picture X\n") == "bye bad-line\n"
   })
 }
@@ -1098,29 +1108,30 @@ test "a removed item is no such item, in any line" with scenarios {
   with_server(() => {
     pair_at_shop()
     line = each("focus 4", "value 4 1234", "insert 4 text X", "relabel 4 X")
-    expect report("remove 4\n{line}\n") == ("edited\nrefused no-such-item\n", "remove 4\nno-page\n")
+    expect exchange("remove 4\n{line}\n")
+      == ("edited\nrefused no-such-item\n", "remove 4\nno-page\n")
   })
 }
 
 test "the limits count only what's on the page now" with scenarios {
   with_server(() => {
     pair_at_shop()
-    expect report("page Links\n{"item link A\n".repeat(10_000)}end\n").0 == "page 2\n"
+    expect exchange("page Links\n{"item link A\n".repeat(10_000)}end\n").0 == "page 2\n"
     _ = receive_all("helper")
-    expect report("remove 0\ninsert end link X\n")
+    expect exchange("remove 0\ninsert end link X\n")
       == ("edited\nedited\n", "remove 0\ninsert 10000 end link X\n")
     pairs = List.filled_by(1000, item => "remove {item + 1}\ninsert end link X\n")
-    expect report(pairs.join("")).0 == "edited\n".repeat(2000)
+    expect exchange(pairs.join("")).0 == "edited\n".repeat(2000)
     (line, refusal) =
       each(("insert end link X", "page-too-large"), ("insert 0 link X", "no-such-item"))
-    expect report("{line}\n").0 == "refused {refusal}\n"
+    expect exchange("{line}\n").0 == "refused {refusal}\n"
   })
 }
 
 test "an edit can't redirect a point that crosses with it" with scenarios {
   with_server(() => {
     pair_at_shop()
-    _ = report("focus 0\n")
+    _ = exchange("focus 0\n")
     (_, to_shopper) = simulate(
       only: [],
       () => tasks.all(
@@ -1132,7 +1143,7 @@ test "an edit can't redirect a point that crosses with it" with scenarios {
     latest = to_shopper.lines().last_where(line => line.starts_with("directions"))
       else panic("no directions")
     expect latest.ends_with(" 1 0 3 f*3 Press F 3 times, to reach Add glass, button.")
-    expect report("focus 7\nfocus 2\nfocus 3\n").0.lines().map(line => line.cut(' ').0)
+    expect exchange("focus 7\nfocus 2\nfocus 3\n").0.lines().map(line => line.cut(' ').0)
       == ["progress", "progress", "arrived"]
   })
 }
@@ -1160,16 +1171,16 @@ fn pair_at_order_form() {
 
 fn point_at_apply() {
   pair_at_order_form()
-  expect report("focus 0\n") == ("", "focus 0\n")
+  expect exchange("focus 0\n") == ("", "focus 0\n")
   expect_directions("1 4", "directions 1 1 0 4 f*2 Press F 2 times, to reach Apply, button.\n")
 }
 
 test "directions stand through a change of kind that's out of their way" with scenarios {
   with_server(() => {
     point_at_apply()
-    expect report("rekind 5 button\n") == ("edited\n", "rekind 5 button\n")
-    expect report("focus 2\n").0 == "progress 1 2 f\n"
-    expect report("focus 4\n").0 == "arrived 1\n"
+    expect exchange("rekind 5 button\n") == ("edited\n", "rekind 5 button\n")
+    expect exchange("focus 2\n").0 == "progress 1 2 f\n"
+    expect exchange("focus 4\n").0 == "arrived 1\n"
   })
 }
 
@@ -1177,7 +1188,7 @@ test "an item that becomes a stop on the way withdraws the directions" with scen
   with_server(() => {
     point_at_apply()
     directions = "directions 2 1 0 4 f*3 Press F 3 times, to reach Apply, button.\n"
-    expect report("rekind 1 field\n")
+    expect exchange("rekind 1 field\n")
       == (
         "withdrawn 1 page-changed\nedited\n{directions}",
         "rekind 1 field\nwithdrawn 1 page-changed\n{directions}",
@@ -1189,16 +1200,16 @@ test "the pointer stays on an item whose kind changes, and later sentences name 
     with scenarios {
   with_server(() => {
     pair_at_order_form()
-    expect report("focus 4\n") == ("", "focus 4\n")
+    expect exchange("focus 4\n") == ("", "focus 4\n")
     expect_directions("1 5", "directions 1 1 4 5 down Press Down Arrow, to reach Pay now, text.\n")
-    expect report("rekind 5 button\n") == ("edited\n", "rekind 5 button\n")
+    expect exchange("rekind 5 button\n") == ("edited\n", "rekind 5 button\n")
 
     to_button = "directions 2 1 0 5 f*3 Press F 3 times, to reach Pay now, button.\n"
-    expect report("focus 0\n")
+    expect exchange("focus 0\n")
       == ("withdrawn 1 moved\n{to_button}", "focus 0\nwithdrawn 1 moved\n{to_button}")
 
     to_text = "directions 3 1 0 5 down*5 Press Down Arrow 5 times, to reach Pay now, text.\n"
-    expect report("rekind 5 text\n")
+    expect exchange("rekind 5 text\n")
       == (
         "withdrawn 2 page-changed\nedited\n{to_text}",
         "rekind 5 text\nwithdrawn 2 page-changed\n{to_text}",
@@ -1209,23 +1220,19 @@ test "the pointer stays on an item whose kind changes, and later sentences name 
 test "the focus stays on an item that becomes a field" with scenarios {
   with_server(() => {
     pair_at_order_form()
-    expect report("focus 1\n") == ("", "focus 1\n")
+    expect exchange("focus 1\n") == ("", "focus 1\n")
     expect_directions("1 6", "directions 1 1 1 6 k Press K, to reach Help, link.\n")
-    expect report("rekind 1 field\n") == ("edited\n", "rekind 1 field\n")
-    expect report("value 1 12 High Street\n") == ("", "value 1 12 High Street\n")
-    expect report("focus 6\n").0 == "arrived 1\n"
+    expect exchange("rekind 1 field\n") == ("edited\n", "rekind 1 field\n")
+    expect exchange("value 1 12 High Street\n") == ("", "value 1 12 High Street\n")
+    expect exchange("focus 6\n").0 == "arrived 1\n"
   })
-}
-
-// Dismisses the helper, and returns what the next one is sent on joining.
-fn replace_helper(next: Str) -> Text {
-  send(next, "helper {code_in(send("shopper", "dismiss\n"))}\n")
 }
 
 test "a late helper gets the new kinds, and a value only if its field stayed one" with scenarios {
   with_server(() => {
     pair_at_order_form()
-    expect report("value 2 Ann\nrekind 2 field\n") == ("edited\n", "value 2 Ann\nrekind 2 field\n")
+    expect exchange("value 2 Ann\nrekind 2 field\n")
+      == ("edited\n", "value 2 Ann\nrekind 2 field\n")
     expect replace_helper("second").contains("item 2 field Name\nvalue 2 Ann\nitem 3 ")
 
     edits = "rekind 2 text\nrekind 2 field\nrekind 5 heading-button\n"
@@ -1241,17 +1248,17 @@ test "only the shopper changes a kind, and only on a complete page" with scenari
   with_server(() => {
     pair_at_order_form()
     expect send("helper", "rekind 5 button\n") == "refused unknown-command\n"
-    expect report("rekind 2 text\nvalue 2 x\n")
+    expect exchange("rekind 2 text\nvalue 2 x\n")
       == ("edited\nrefused not-a-field\n", "rekind 2 text\nno-page\n")
-    expect report("rekind 0 text\n") == ("", "")
-    expect report("page Next\nitem text A\nrekind 0 link\n") == ("refused out-of-order\n", "")
+    expect exchange("rekind 0 text\n") == ("", "")
+    expect exchange("page Next\nitem text A\nrekind 0 link\n") == ("refused out-of-order\n", "")
   })
 }
 
 test "a removed item has no kind to change" with scenarios {
   with_server(() => {
     pair_at_order_form()
-    expect report("remove 3\nrekind 3 link\n")
+    expect exchange("remove 3\nrekind 3 link\n")
       == ("edited\nrefused no-such-item\n", "remove 3\nno-page\n")
   })
 }
@@ -1269,16 +1276,16 @@ test "a value that's lost to a change of kind stops counting toward the limit" w
     pair_at_order_form()
     text = "x".repeat(8000)
     fields = List.filled_by(131, item => "item field\nvalue {item} {text}\n")
-    expect report("page Full\n{fields.join("")}end\n").0 == "page 2\n"
-    expect report("rekind 0 text\ninsert end text {text}\n").0 == "edited\nedited\n"
-    expect report("insert end text {text}\n").0 == "refused page-too-large\n"
+    expect exchange("page Full\n{fields.join("")}end\n").0 == "page 2\n"
+    expect exchange("rekind 0 text\ninsert end text {text}\n").0 == "edited\nedited\n"
+    expect exchange("insert end text {text}\n").0 == "refused page-too-large\n"
   })
 }
 
 test "a field that becomes private loses its value, and no later helper gets one" with scenarios {
   with_server(() => {
     pair_at_order_form()
-    expect report("value 2 Ann\nrekind 2 private\nvalue 2 Annie\n")
+    expect exchange("value 2 Ann\nrekind 2 private\nvalue 2 Annie\n")
       == ("edited\n", "value 2 Ann\nrekind 2 private\n")
     expect replace_helper("second").contains("item 2 private Name\nitem 3 ")
     _ = send("shopper", "value 2 Annabel\nrekind 2 field\n")
@@ -1293,20 +1300,20 @@ test "a pause begins when the focused item becomes private" with scenarios {
   with_server(() => {
     pair_at_order_form()
     (item, mode) = each((2, " typing"), (2, ""), (1, ""))
-    expect report("focus {item}{mode}\nspeaking\nready\n") == ("", "focus {item}\n")
+    expect exchange("focus {item}{mode}\nspeaking\nready\n") == ("", "focus {item}\n")
     expect send("helper", "say One\nsay Two\n") == "held 1\nheld 2\n"
-    expect report("rekind {item} private\n") == ("edited\nwaiting\n", "rekind {item} private\n")
-    expect report("quiet\nspeaking\nquiet\n") == ("", "")
-    expect report("ready\n") == ("remark One\nwaiting\n", "delivered 1\n")
-    expect report("focus 0\n") == ("remark Two\n", "focus 0\ndelivered 2\n")
+    expect exchange("rekind {item} private\n") == ("edited\nwaiting\n", "rekind {item} private\n")
+    expect exchange("quiet\nspeaking\nquiet\n") == ("", "")
+    expect exchange("ready\n") == ("remark One\nwaiting\n", "delivered 1\n")
+    expect exchange("focus 0\n") == ("remark Two\n", "focus 0\ndelivered 2\n")
   })
 }
 
 test "no pause begins when another item becomes private" with scenarios {
   with_server(() => {
     pair_at_order_form()
-    _ = report(each("focus 1\n", "focus 1\nremove 1\n"))
-    expect report("rekind 2 private\n") == ("edited\n", "rekind 2 private\n")
+    _ = exchange(each("focus 1\n", "focus 1\nremove 1\n"))
+    expect exchange("rekind 2 private\n") == ("edited\n", "rekind 2 private\n")
     expect send("helper", "say Hello\n") == "held 1\ndelivered 1\n"
   })
 }
@@ -1314,21 +1321,21 @@ test "no pause begins when another item becomes private" with scenarios {
 test "a pause and its signal outlast a change to the field's kind" with scenarios {
   with_server(() => {
     pair_at_shop()
-    expect report("focus 4 typing\n") == ("", "focus 4\n")
+    expect exchange("focus 4 typing\n") == ("", "focus 4\n")
     expect send("helper", "say Stop\n") == "held 1\n" and receive("shopper") == "waiting\n"
     for kind in ["private", "field", "link", "private", "text"] {
       sent = if kind == "field" { "private" } else { kind }
-      expect report("rekind 4 {kind}\n") == ("edited\n", "rekind 4 {sent}\n")
+      expect exchange("rekind 4 {kind}\n") == ("edited\n", "rekind 4 {sent}\n")
     }
 
-    expect report("focus 4\n") == ("remark Stop\n", "delivered 1\n")
+    expect exchange("focus 4\n") == ("remark Stop\n", "delivered 1\n")
   })
 }
 
 test "an unused ready outlasts a change to the field's kind" with scenarios {
   with_server(() => {
     pair_at_shop()
-    expect report("focus 4\nready\nrekind 4 text\nrekind 4 private\n").0 == "edited\nedited\n"
+    expect exchange("focus 4\nready\nrekind 4 text\nrekind 4 private\n").0 == "edited\nedited\n"
     expect send("helper", "say Hello\n") == "held 1\ndelivered 1\n"
   })
 }
@@ -1355,9 +1362,9 @@ fn pair_at_basket() {
 test "showing a password doesn't show it to the helper" with scenarios {
   with_server(() => {
     pair_at_basket()
-    expect report("focus 3 typing\nrekind 3 field\nvalue 3 12345\n")
+    expect exchange("focus 3 typing\nrekind 3 field\nvalue 3 12345\n")
       == ("edited\n", "focus 3\nrekind 3 private\n")
-    expect report("focus 0\nfocus 3\n") == ("", "focus 0\nfocus 3\n")
+    expect exchange("focus 0\nfocus 3\n") == ("", "focus 0\nfocus 3\n")
     expect send("helper", "say Hi\n") == "held 1\n" and receive_all("shopper") == "waiting\n"
     outline = replace_helper("second")
     expect outline.contains("item 3 private PIN\n") and not outline.contains("value")
@@ -1368,22 +1375,22 @@ test "an item that has been private is never a plain field, but a new item or pa
     with scenarios {
   with_server(() => {
     pair_at_basket()
-    expect report("rekind 1 private\nrekind 1 text\nrekind 1 field\nvalue 1 Ann\n").1
+    expect exchange("rekind 1 private\nrekind 1 text\nrekind 1 field\nvalue 1 Ann\n").1
       == "rekind 1 private\nrekind 1 text\nrekind 1 private\n"
-    expect report("rekind 5 field\nvalue 5 x\n").1 == "rekind 5 field\nvalue 5 x\n"
-    expect report("remove 3\ninsert 4 field Code\nvalue 6 abc\n").1
+    expect exchange("rekind 5 field\nvalue 5 x\n").1 == "rekind 5 field\nvalue 5 x\n"
+    expect exchange("remove 3\ninsert 4 field Code\nvalue 6 abc\n").1
       == "remove 3\ninsert 6 4 field Code\nvalue 6 abc\n"
-    expect report(basket).0 == "page 2\n"
-    expect report("value 1 Ann\n") == ("", "value 1 Ann\n")
+    expect exchange(basket).0 == "page 2\n"
+    expect exchange("value 1 Ann\n") == ("", "value 1 Ann\n")
   })
 }
 
 test "a pause begins when the focused item, once private, is made a field" with scenarios {
   with_server(() => {
     pair_at_basket()
-    expect report("rekind 3 text\nfocus 3\n") == ("edited\n", "rekind 3 text\nfocus 3\n")
+    expect exchange("rekind 3 text\nfocus 3\n") == ("edited\n", "rekind 3 text\nfocus 3\n")
     expect send("helper", "say One\n") == "held 1\ndelivered 1\n"
-    expect report("rekind 3 field\n") == ("remark One\nedited\n", "rekind 3 private\n")
+    expect exchange("rekind 3 field\n") == ("remark One\nedited\n", "rekind 3 private\n")
     expect send("helper", "say Two\n") == "held 2\n" and receive_all("shopper") == "waiting\n"
   })
 }
@@ -1392,7 +1399,7 @@ const to_add_to_cart = "directions 1 1 0 2 f*2 Press F 2 times, to reach Add to 
 
 fn point_at_add_to_cart() {
   pair_at_basket()
-  expect report("focus 0\n") == ("", "focus 0\n")
+  expect exchange("focus 0\n") == ("", "focus 0\n")
   expect_directions("1 2", to_add_to_cart)
 }
 
@@ -1405,20 +1412,20 @@ test "a shopper who finds the item after a withdrawal isn't sent back to it" wit
       ("away", "withdrawn 1 moved\n"),
       ("remove 1", "withdrawn 1 page-changed\nedited\n"),
     )
-    expect report("speaking\n{line}\n").0 == reply
-    expect report("focus 2\n") == ("arrived 1\n", "focus 2\narrived 1\n")
-    expect report("focus 4\nquiet\n") == ("", "focus 4\n")
+    expect exchange("speaking\n{line}\n").0 == reply
+    expect exchange("focus 2\n") == ("arrived 1\n", "focus 2\narrived 1\n")
+    expect exchange("focus 4\nquiet\n") == ("", "focus 4\n")
   })
 }
 
 test "an arrival names the last directions given, and comes at once in a pause" with scenarios {
   with_server(() => {
     point_at_add_to_cart()
-    expect report("repeat\n").0.starts_with("withdrawn 1 repeated\ndirections 2 1 0 2 ")
-    expect report("focus 3\n").0 == "withdrawn 2 moved\nwaiting\n"
-    expect report("rekind 2 private\nfocus 2\n")
+    expect exchange("repeat\n").0.starts_with("withdrawn 1 repeated\ndirections 2 1 0 2 ")
+    expect exchange("focus 3\n").0 == "withdrawn 2 moved\nwaiting\n"
+    expect exchange("rekind 2 private\nfocus 2\n")
       == ("edited\narrived 2\n", "rekind 2 private\nfocus 2\narrived 2\n")
-    expect report("ready\nfocus 4\n") == ("", "focus 4\n")
+    expect exchange("ready\nfocus 4\n") == ("", "focus 4\n")
   })
 }
 
@@ -1426,40 +1433,40 @@ test "passing over an item changes nothing until there have been directions for 
     with scenarios {
   with_server(() => {
     pair_at_basket()
-    expect report("focus 0\nspeaking\n") == ("", "focus 0\n")
+    expect exchange("focus 0\nspeaking\n") == ("", "focus 0\n")
     expect send("helper", "point 1 2\n") == "pointing 2\n"
-    expect report("focus 2\nfocus 4\n").0 == ""
-    expect report("quiet\n").0
+    expect exchange("focus 2\nfocus 4\n").0 == ""
+    expect exchange("quiet\n").0
       == "directions 1 1 4 2 shift+f*2 Press Shift F 2 times, to reach Add to cart, button.\n"
-    expect report("speaking\n") == ("", "")
+    expect exchange("speaking\n") == ("", "")
     expect send("helper", "point 1 1\n") == "withdrawn 1 repointed\npointing 1\n"
-    expect report("focus 1\n") == ("withdrawn 1 repointed\n", "focus 1\n")
-    expect report("quiet\n").0 == "directions 2 1 1 1 - You are on Name, field.\narrived 2\n"
+    expect exchange("focus 1\n") == ("withdrawn 1 repointed\n", "focus 1\n")
+    expect exchange("quiet\n").0 == "directions 2 1 1 1 - You are on Name, field.\narrived 2\n"
   })
 }
 
 test "pointing at the same item again doesn't forget its directions" with scenarios {
   with_server(() => {
     point_at_add_to_cart()
-    expect report("speaking\nfocus 4\n").0 == "withdrawn 1 moved\n"
+    expect exchange("speaking\nfocus 4\n").0 == "withdrawn 1 moved\n"
     expect send("helper", "point 1 2\n") == "pointing 2\n"
-    expect report("focus 2\n").0 == "arrived 1\n"
+    expect exchange("focus 2\n").0 == "arrived 1\n"
   })
 }
 
 test "a helper can't count keys after the relay has lost the shopper's place" with scenarios {
   with_server(() => {
     pair_at_basket()
-    expect report("focus 0\nremove 1\nvalue 1 Ann\n").0 == "edited\nrefused no-such-item\n"
+    expect exchange("focus 0\nremove 1\nvalue 1 Ann\n").0 == "edited\nrefused no-such-item\n"
     expect send("helper", "say One\n") == "held 1\ndelivered 1\n"
-    expect report("focus 3 typing\n") == ("remark One\n", "")
+    expect exchange("focus 3 typing\n") == ("remark One\n", "")
     expect send("helper", "say Two\n") == "held 2\n" and receive("shopper") == "waiting\n"
     for _ in 0..7 {
-      expect (report("speaking\n"), report("quiet\n")) == (("", ""), ("", ""))
+      expect (exchange("speaking\n"), exchange("quiet\n")) == (("", ""), ("", ""))
     }
 
-    expect report(basket).0 == "page 2\n"
-    expect report("focus 0\n") == ("remark Two\n", "focus 0\ndelivered 2\n")
+    expect exchange(basket).0 == "page 2\n"
+    expect exchange("focus 0\n") == ("remark Two\n", "focus 0\ndelivered 2\n")
   })
 }
 
@@ -1468,7 +1475,7 @@ test "a focus that's refused begins a pause" with scenarios {
     pair_at_basket()
     (lines, refusal) =
       each(("focus 99\n", "no-such-item"), ("page Next\nfocus 0\n", "out-of-order"))
-    expect report(lines) == ("refused {refusal}\n", "no-page\n")
+    expect exchange(lines) == ("refused {refusal}\n", "no-page\n")
     expect send("helper", "say One\n") == "held 1\n" and receive_all("shopper") == "waiting\n"
   })
 }
@@ -1477,19 +1484,19 @@ test "away begins a pause, and doesn't end one" with scenarios {
   with_server(() => {
     pair_at_basket()
     lines = "focus {each(0, 3)}\naway\n"
-    expect report(lines) == ("", lines)
+    expect exchange(lines) == ("", lines)
     expect send("helper", "say One\nsay Two\n") == "held 1\nheld 2\n"
     expect receive_all("shopper") == "waiting\n"
-    expect report("ready\n") == ("remark One\nwaiting\n", "delivered 1\n")
-    expect report("away\n") == ("", "")
-    expect report("focus 0\n") == ("remark Two\n", "focus 0\ndelivered 2\n")
+    expect exchange("ready\n") == ("remark One\nwaiting\n", "delivered 1\n")
+    expect exchange("away\n") == ("", "")
+    expect exchange("focus 0\n") == ("remark Two\n", "focus 0\ndelivered 2\n")
   })
 }
 
 test "beginning a pause during one keeps an unused ready" with scenarios {
   with_server(() => {
     pair_at_basket()
-    _ = report("focus 3\nready\n{each("away", "focus 99", "focus 99\nfocus 0")}\n")
+    _ = exchange("focus 3\nready\n{each("away", "focus 99", "focus 99\nfocus 0")}\n")
     expect send_and_wait("helper", "say One\nsay Two\n") == "held 1\ndelivered 1\nheld 2\n"
   })
 }
@@ -1497,8 +1504,8 @@ test "beginning a pause during one keeps an unused ready" with scenarios {
 test "neither removing the focused item nor a new page begins a pause" with scenarios {
   with_server(() => {
     pair_at_basket()
-    expect report("focus 0\nremove 0\n") == ("edited\n", "focus 0\nremove 0\naway\n")
-    if each(false, true) { expect report(basket).0 == "page 2\n" }
+    expect exchange("focus 0\nremove 0\n") == ("edited\n", "focus 0\nremove 0\naway\n")
+    if each(false, true) { expect exchange(basket).0 == "page 2\n" }
     expect send("helper", "say Hi\n") == "held 1\ndelivered 1\n"
     expect receive_all("shopper") == "remark Hi\n"
   })
@@ -1507,9 +1514,9 @@ test "neither removing the focused item nor a new page begins a pause" with scen
 test "with away in place of each focus, a helper learns nothing from a keypad" with scenarios {
   with_server(() => {
     pair_at_basket()
-    expect report("focus 0\naway\n") == ("", "focus 0\naway\n")
+    expect exchange("focus 0\naway\n") == ("", "focus 0\naway\n")
     expect send("helper", "say One\n") == "held 1\n" and receive("shopper") == "waiting\n"
-    for _ in 0..4 { expect report("away\nspeaking\nquiet\n") == ("", "") }
+    for _ in 0..4 { expect exchange("away\nspeaking\nquiet\n") == ("", "") }
   })
 }
 
@@ -1596,12 +1603,12 @@ test "an empty page can be edited, and its first item pointed at before there's 
     with scenarios {
   with_server(() => {
     pair_at_basket()
-    expect report("page\nend\n") == ("page 2\n", "no-page\npage 2\nend\n")
+    expect exchange("page\nend\n") == ("page 2\n", "no-page\npage 2\nend\n")
     expect send("helper", "point 2 0\n") == "refused no-such-item\n"
-    expect report("insert end button Go\n") == ("edited\n", "insert 0 end button Go\n")
+    expect exchange("insert end button Go\n") == ("edited\n", "insert 0 end button Go\n")
     expect send_and_wait("helper", "point 2 0\n") == "pointing 0\n" and receive("shopper") == ""
     arrival = "directions 1 2 0 0 - You are on Go, button.\narrived 1\n"
-    expect report("focus 0\n") == (arrival, "focus 0\n{arrival}")
+    expect exchange("focus 0\n") == (arrival, "focus 0\n{arrival}")
   })
 }
 
@@ -1609,7 +1616,7 @@ test "an unfinished outline uses up a page's number, and the helper gets only th
     with scenarios {
   with_server(() => {
     pair_at_basket()
-    expect report("page A\nitem text x\npage B\nitem field Town\nvalue 0 Ayr\nvalue 0 Ely\nend\n")
+    expect exchange("page A\nitem text x\npage B\nitem field Town\nvalue 0 Ayr\nvalue 0 Ely\nend\n")
       == ("page 3\n", "no-page\npage 3 B\nitem 0 field Town\nvalue 0 Ely\nend\n")
     expect send("helper", "point 2 0\n") == "refused stale-page\n"
   })
@@ -1619,8 +1626,8 @@ test "a shopper's line may have 8,192 bytes, not counting its ending" with scena
   with_server(() => {
     pair_at_basket()
     (line, ending) = ("value 1 {"x".repeat(8184)}", each("\n", "\r\n"))
-    expect report("{line}{ending}") == ("", "{line}\n")
-    expect report("{line}x{ending}") == ("bye too-long\n", "bye ended\n")
+    expect exchange("{line}{ending}") == ("", "{line}\n")
+    expect exchange("{line}x{ending}") == ("bye too-long\n", "bye ended\n")
   })
 }
 
@@ -1642,9 +1649,9 @@ test "bad UTF-8, extra spaces and leading zeros are let by, but an empty line is
     pair_at_basket()
     expect write_bytes("shopper", concat(["relabel 2 Caf", [0xe9], "\n"]), 1s).bytes() == "edited\n"
     expect write_bytes("helper", "", 1s).bytes() == "relabel 2 Caf\u{fffd}\n"
-    expect report("  focus   002  \n") == ("", "focus 2\n")
+    expect exchange("  focus   002  \n") == ("", "focus 2\n")
     expect send("helper", "\n") == "refused unknown-command\n"
-    expect report("\n") == ("bye bad-line\n", "bye ended\n")
+    expect exchange("\n") == ("bye bad-line\n", "bye ended\n")
   })
 }
 
@@ -1656,7 +1663,7 @@ test "a new helper is told the pointer but not the directions, and all the numbe
     close("helper")
     code = code_in(receive_all("shopper"))
     expect send("helper", "helper {code}\n").ends_with("\nend\nfocus 0\npointing 2\n")
-    expect report("focus 1\nfocus 2\n")
+    expect exchange("focus 1\nfocus 2\n")
       == ("joined\nprogress 1 1 f\narrived 1\n", "focus 1\nprogress 1 1 f\nfocus 2\narrived 1\n")
     expect send("helper", "say Bye\n") == "held 2\ndelivered 2\n"
   })
@@ -1666,20 +1673,20 @@ test "with no pointer, there's nothing to repeat, and only the helper hears of a
     with scenarios {
   with_server(() => {
     pair_at_basket()
-    expect report("repeat\n") == ("", "")
-    expect report("cancel\n") == ("", "not-pointing\n")
+    expect exchange("repeat\n") == ("", "")
+    expect exchange("cancel\n") == ("", "not-pointing\n")
   })
 }
 
 test "leaving a field by Escape is progress, though the focus stays on its item" with scenarios {
   with_server(() => {
     pair_at_basket()
-    expect report("focus 1 typing\n") == ("", "focus 1\n")
+    expect exchange("focus 1 typing\n") == ("", "focus 1\n")
     expect_directions(
       "1 4",
       "directions 1 1 1 4 escape,k Press Escape, then K, to reach Help, link.\n",
     )
-    expect report("focus 1\n") == ("progress 1 1 k\n", "progress 1 1 k\n")
+    expect exchange("focus 1\n") == ("progress 1 1 k\n", "progress 1 1 k\n")
   })
 }
 
@@ -1687,10 +1694,11 @@ test "pointing again after unpointing makes a new pointer, which has had no dire
     with scenarios {
   with_server(() => {
     point_at_add_to_cart()
-    expect report("speaking\nfocus 4\n") == ("withdrawn 1 moved\n", "focus 4\nwithdrawn 1 moved\n")
+    expect exchange("speaking\nfocus 4\n")
+      == ("withdrawn 1 moved\n", "focus 4\nwithdrawn 1 moved\n")
     expect send("helper", "unpoint\npoint 1 2\n") == "not-pointing\npointing 2\n"
-    expect report("focus 2\n") == ("", "focus 2\n")
+    expect exchange("focus 2\n") == ("", "focus 2\n")
     arrival = "directions 2 1 2 2 - You are on Add to cart, button.\narrived 2\n"
-    expect report("quiet\n") == (arrival, arrival)
+    expect exchange("quiet\n") == (arrival, arrival)
   })
 }
