@@ -55,11 +55,43 @@ fn replace_helper(next: Str) -> Text {
   send(next, "helper {code_in(send("shopper", "dismiss\n"))}\n")
 }
 
-// Points at an item, and checks that both sides get these directions.
+// The stock page. Its items are numbered from 0, so Add to cart is 2, and 3 and 6 are private.
+const checkout = """
+  page Checkout
+  item heading Basket
+  item field Name
+  item button Add to cart
+  item private PIN
+  item link Help
+  item text Thanks
+  item private Card number
+  item button Pay now
+  end
+
+  """
+
+// Leaves a shopper who listens fast on the checkout page, with a helper and no focus yet.
+fn pair_at_checkout(shopper: Str = "shopper", helper: Str = "helper") {
+  _ = pair(shopper, helper)
+  expect send(shopper, "rate 2000\n{checkout}") == "page 1\n"
+  expect receive(helper).ends_with("item 7 button Pay now\nend\n")
+}
+
+// Points at an item, and checks that both sides get these directions at once.
 fn expect_directions(page_and_item: Str, directions: Str) {
   item = page_and_item.cut(' ').1 else panic("no item")
-  expect send_and_wait("helper", "point {page_and_item}\n") == "pointing {item}\n{directions}"
+  expect send("helper", "point {page_and_item}\n") == "pointing {item}\n{directions}"
   expect receive("shopper") == directions
+}
+
+const to_add_to_cart = "directions 1 1 0 2 f*2 Press F 2 times, to reach Add to cart, button.\n"
+
+// Leaves the shopper at the top of the checkout page, having heard `to_add_to_cart`.
+fn point_at_add_to_cart() {
+  pair_at_checkout()
+  expect exchange("focus 0\n") == ("", "focus 0\n")
+  expect_directions("1 2", to_add_to_cart)
+  expect exchange("") == ("", "")
 }
 
 test "a code admits one helper, and a wrong one admits nobody" with scenarios {
@@ -168,7 +200,7 @@ test "a line has a minute in all, even if it keeps trickling in" with scenarios 
 
 test "a half-sent line gets no more time for what the relay sends meanwhile" with scenarios {
   with_server(() => {
-    point_at_pay_now()
+    point_at_add_to_cart()
     (side, other, line) =
       each(("shopper", "helper", "unpoint\n"), ("helper", "shopper", "cancel\n"))
     expect send(side, "s") == ""
@@ -204,8 +236,9 @@ test "a shutdown doesn't wait for an idle session" with scenarios {
   })
 }
 
-const checkout = """
-  page Checkout
+// An outline that comes with values, one of them private.
+const filled_form = """
+  page Order
   item heading Your basket
   item heading-link Pears
   item text Two pounds
@@ -222,8 +255,8 @@ const checkout = """
 
   """
 
-const checkout_for_helper = """
-  page 1 Checkout
+const filled_form_for_helper = """
+  page 1 Order
   item 0 heading Your basket
   item 1 heading-link Pears
   item 2 text Two pounds
@@ -239,17 +272,11 @@ const checkout_for_helper = """
 
   """
 
-// Leaves a shopper at the top of the checkout page, with a helper who can see it.
-fn pair_at_checkout() {
-  _ = pair()
-  expect send("shopper", checkout) == "page 1\n"
-  expect receive("helper") == checkout_for_helper
-  wait(10s)  // for the screen reader to read the first item
-}
-
 test "the helper follows the page and the focus, but nothing in a private field" with scenarios {
   with_server(() => {
-    pair_at_checkout()
+    _ = pair()
+    expect send("shopper", filled_form) == "page 1\n"
+    expect receive("helper") == filled_form_for_helper
     expect send("shopper", "focus 3\nvalue 3 12\nvalue 3\nfocus 5\n") == ""
     expect receive("helper") == "focus 3\nvalue 3 12\nvalue 3\nfocus 5\n"
     expect send("shopper", "focus 5 typing\nvalue 5 4\nvalue 5 42\nfocus 5\n") == ""
@@ -262,14 +289,15 @@ test "the helper follows the page and the focus, but nothing in a private field"
 test "a helper who joins late is shown the page as it is" with scenarios {
   with_server(() => {
     code = code_in(send("shopper", "shopper\n"))
-    _ = send("shopper", checkout)
-    expect send("helper", "helper {code}\n") == "welcome\n{checkout_for_helper}"
+    _ = send("shopper", filled_form)
+    expect send("helper", "helper {code}\n") == "welcome\n{filled_form_for_helper}"
   })
 }
 
 test "a dismissed helper sees nothing more, nor does another shopper's" with scenarios {
   with_server(() => {
     pair_at_checkout()
+    expect exchange("focus 0\n") == ("", "focus 0\n")
     _ = pair("neighbor", "neighbor's helper")
     _ = send("shopper", "dismiss\npage My bank\nend\n")
     expect receive("helper") == "bye ended\n"
@@ -280,14 +308,15 @@ test "a dismissed helper sees nothing more, nor does another shopper's" with sce
 test "a line that doesn't fit the page drops the page, until the next one" with scenarios {
   with_server(() => {
     pair_at_checkout()
+    expect exchange("focus 0\n") == ("", "focus 0\n")
     (line, refusal) = each(
-      ("focus 9", "no-such-item"),
-      ("value 9 x", "no-such-item"),
-      ("value 2 x", "not-a-field"),
+      ("focus 8", "no-such-item"),
+      ("value 8 x", "no-such-item"),
+      ("value 5 x", "not-a-field"),
       ("item link Late", "out-of-order"),
       ("end", "out-of-order"),
     )
-    expect send("shopper", "{line}\nfocus 1\nvalue 5 4111\n") == "refused {refusal}\n"
+    expect send("shopper", "{line}\nfocus 1\nvalue 6 4111\n") == "refused {refusal}\n"
     expect receive("helper") == "no-page\n"
     expect send("shopper", "page Again\nend\n") == "page 2\n"
   })
@@ -316,42 +345,37 @@ test "a helper who stops reading is dropped, with no wait if they're a second be
   })
 }
 
-const to_pay_now = "directions 1 1 0 7 f*3 Press F 3 times, to reach Pay now, button.\n"
-
-// Leaves the shopper with directions to the Pay button, and time to have heard them.
-fn point_at_pay_now() {
-  pair_at_checkout()
-  expect send("helper", "point 1 7\n") == "pointing 7\n{to_pay_now}"
-  expect receive("shopper") == to_pay_now
-  wait(10s)
-}
-
 test "pointing becomes keystrokes, and both sides follow them to the end" with scenarios {
   with_server(() => {
-    point_at_pay_now()
-    expect send("shopper", "focus 3\n") == "progress 1 3 f*2\n"
-    expect send("shopper", "focus 5\nfocus 7\n") == "progress 1 5 f\narrived 1\n"
+    pair_at_checkout()
+    expect exchange("focus 1\n") == ("", "focus 1\n")
+    expect_directions(
+      "1 6",
+      "directions 1 1 1 6 f*3 Press F 3 times, to reach Card number, private field.\n",
+    )
+    expect send("shopper", "focus 2\n") == "progress 1 2 f*2\n"
+    expect send("shopper", "focus 3\nfocus 6\n") == "progress 1 3 f\narrived 1\n"
     expect receive("helper")
-      == "focus 3\nprogress 1 3 f*2\nfocus 5\nprogress 1 5 f\nfocus 7\narrived 1\n"
+      == "focus 2\nprogress 1 2 f*2\nfocus 3\nprogress 1 3 f\nfocus 6\narrived 1\n"
   })
 }
 
 test "a shopper who starts typing is told to leave the field first" with scenarios {
   with_server(() => {
-    point_at_pay_now()
-    expect send("shopper", "focus 5 typing\nquiet\n") == "withdrawn 1 moved\nwaiting\n"
+    point_at_add_to_cart()
+    expect send("shopper", "focus 3 typing\nquiet\n") == "withdrawn 1 moved\nwaiting\n"
     expect send("shopper", "ready\n")
-      == "directions 2 1 5 7 escape,f Press Escape, then F, to reach Pay now, button.\n"
+      == "directions 2 1 3 2 escape,shift+f Press Escape, then Shift F, to reach Add to cart, button.\n"
   })
 }
 
 test "a new page withdraws directions as it begins, and pointing at the old one is refused"
     with scenarios {
   with_server(() => {
-    point_at_pay_now()
+    point_at_add_to_cart()
     expect send("shopper", "page Basket\n") == "withdrawn 1 page-changed\n"
     expect receive("helper") == "withdrawn 1 page-changed\nno-page\n"
-    expect send("helper", "point 1 7\npoint 2 0\n") == "refused stale-page\n".repeat(2)
+    expect send("helper", "point 1 2\npoint 2 0\n") == "refused stale-page\n".repeat(2)
     expect send("shopper", "item button\nend\nfocus 0\nquiet\n") == "page 2\n"
     _ = receive("helper")
     expect send("helper", "point 1 0\npoint 2 1\npoint 2\n")
@@ -363,13 +387,13 @@ test "a new page withdraws directions as it begins, and pointing at the old one 
 
 test "a withdrawal waits neither for the speech nor for the rest of a line" with scenarios {
   with_server(() => {
-    point_at_pay_now()
+    point_at_add_to_cart()
     expect send("shopper", "speaking\n") == ""
     (lines, reply) = each(
-      ("focus 1\nfoc", "withdrawn 1 moved\n"),
+      ("focus 4\nfoc", "withdrawn 1 moved\n"),
       ("away\nfoc", "withdrawn 1 moved\n"),
       ("page Basket\nitem li", "withdrawn 1 page-changed\n"),
-      ("focus 9\nfoc", "refused no-such-item\nwithdrawn 1 page-changed\n"),
+      ("focus 8\nfoc", "refused no-such-item\nwithdrawn 1 page-changed\n"),
     )
     expect send("shopper", lines) == reply
   })
@@ -377,22 +401,22 @@ test "a withdrawal waits neither for the speech nor for the rest of a line" with
 
 test "pointing elsewhere withdraws the directions, even during speech" with scenarios {
   with_server(() => {
-    point_at_pay_now()
+    point_at_add_to_cart()
     expect send("shopper", "speaking\n") == ""
-    expect send("helper", "point 1 8\n") == "withdrawn 1 repointed\npointing 8\n"
+    expect send("helper", "point 1 4\n") == "withdrawn 1 repointed\npointing 4\n"
     expect receive("shopper") == "withdrawn 1 repointed\n"
   })
 }
 
 test "the shopper can have directions repeated, and either side can cancel them" with scenarios {
   with_server(() => {
-    point_at_pay_now()
+    point_at_add_to_cart()
     expect send("shopper", "repeat\n")
-      == "withdrawn 1 repeated\ndirections 2 1 0 7 f*3 Press F 3 times, to reach Pay now, button.\n"
+      == "withdrawn 1 repeated\ndirections 2 1 0 2 f*2 Press F 2 times, to reach Add to cart, button.\n"
     (side, line) = each(("shopper", "cancel\n"), ("helper", "unpoint\n"), ("shopper", "dismiss\n"))
     expect send(side, line).contains("withdrawn 2 canceled\n")
     wait(10s)
-    expect not send("shopper", "focus 1\nquiet\n").contains("directions")
+    expect not send("shopper", "focus 4\nquiet\n").contains("directions")
   })
 }
 
@@ -407,12 +431,12 @@ fn next_speech() -> (Text, Int) {
 test "a withdrawal comes at once, and the correction once the new item has been read"
     with scenarios {
   with_server(() => {
-    point_at_pay_now()
-    expect send("shopper", "rate 30\nfocus 6\n") == "withdrawn 1 moved\n"
+    point_at_add_to_cart()
+    expect send("shopper", "rate 30\nfocus 7\n") == "withdrawn 1 moved\n"
 
-    // "We never keep it, text" is five words, at two seconds each.
+    // "Pay now, button" is three words, at two seconds each.
     (text, seconds) = next_speech()
-    expect text.starts_with("directions 2 1 6 7 ") and seconds == 10
+    expect text.starts_with("directions 2 1 7 2 ") and seconds == 6
   })
 }
 
@@ -420,14 +444,15 @@ test "directions wait for the reader to stop, and start from where the shopper i
     with scenarios {
   with_server(() => {
     pair_at_checkout()
+    expect exchange("focus 0\n") == ("", "focus 0\n")
     expect send("shopper", "speaking\n") == ""
-    expect send("helper", "point 1 8\npoint 1 7\n") == "pointing 8\npointing 7\n"
-    expect send("shopper", "focus 3\n") == ""
+    expect send("helper", "point 1 4\npoint 1 7\n") == "pointing 4\npointing 7\n"
+    expect send("shopper", "focus 1\n") == ""
     wait(10m)
     expect send("shopper", "quiet\nfocus") == ""
-    expect send("shopper", " 5\n") == "waiting\n"
+    expect send("shopper", " 6\n") == "waiting\n"
     expect send("shopper", "ready\nquiet\n")
-      == "directions 1 1 5 7 f Press F, to reach Pay now, button.\n"
+      == "directions 1 1 6 7 f Press F, to reach Pay now, button.\n"
   })
 }
 
@@ -469,12 +494,13 @@ test "a remark's words take as long to say, whatever kind of space parts them" w
 test "directions and remarks take turns" with scenarios {
   with_server(() => {
     pair_at_checkout()
-    _ = send("shopper", "speaking\n")
-    _ = send("helper", "say One\nsay Two\npoint 1 7\n")
-    expect send("shopper", "quiet\n") == to_pay_now
-    expect send("shopper", "focus 1\n") == "withdrawn 1 moved\n"
+    expect exchange("focus 0\n") == ("", "focus 0\n")
+    _ = send("shopper", "rate 180\nspeaking\n")
+    _ = send("helper", "say One\nsay Two\npoint 1 2\n")
+    expect send("shopper", "quiet\n") == to_add_to_cart
+    expect send("shopper", "focus 4\n") == "withdrawn 1 moved\n"
     expect next_speech().0 == "remark One\n"
-    expect next_speech().0.starts_with("directions 2 1 1 7 ")
+    expect next_speech().0.starts_with("directions 2 1 4 2 ")
     expect next_speech().0 == "remark Two\n"
   })
 }
@@ -1340,28 +1366,9 @@ test "an unused ready outlasts a change to the field's kind" with scenarios {
   })
 }
 
-const basket = """
-  page Checkout
-  item heading Basket
-  item field Name
-  item button Add to cart
-  item private PIN
-  item link Help
-  item text Thanks
-  end
-
-  """
-
-// Leaves a shopper who listens fast on the basket's page, with a helper and no focus yet.
-fn pair_at_basket() {
-  _ = pair()
-  expect send("shopper", "rate 2000\n{basket}") == "page 1\n"
-  expect receive("helper").ends_with("item 5 text Thanks\nend\n")
-}
-
 test "showing a password doesn't show it to the helper" with scenarios {
   with_server(() => {
-    pair_at_basket()
+    pair_at_checkout()
     expect exchange("focus 3 typing\nrekind 3 field\nvalue 3 12345\n")
       == ("edited\n", "focus 3\nrekind 3 private\n")
     expect exchange("focus 0\nfocus 3\n") == ("", "focus 0\nfocus 3\n")
@@ -1374,33 +1381,25 @@ test "showing a password doesn't show it to the helper" with scenarios {
 test "an item that has been private is never a plain field, but a new item or page may be"
     with scenarios {
   with_server(() => {
-    pair_at_basket()
+    pair_at_checkout()
     expect exchange("rekind 1 private\nrekind 1 text\nrekind 1 field\nvalue 1 Ann\n").1
       == "rekind 1 private\nrekind 1 text\nrekind 1 private\n"
     expect exchange("rekind 5 field\nvalue 5 x\n").1 == "rekind 5 field\nvalue 5 x\n"
-    expect exchange("remove 3\ninsert 4 field Code\nvalue 6 abc\n").1
-      == "remove 3\ninsert 6 4 field Code\nvalue 6 abc\n"
-    expect exchange(basket).0 == "page 2\n"
+    expect exchange("remove 3\ninsert 4 field Code\nvalue 8 abc\n").1
+      == "remove 3\ninsert 8 4 field Code\nvalue 8 abc\n"
+    expect exchange(checkout).0 == "page 2\n"
     expect exchange("value 1 Ann\n") == ("", "value 1 Ann\n")
   })
 }
 
 test "a pause begins when the focused item, once private, is made a field" with scenarios {
   with_server(() => {
-    pair_at_basket()
+    pair_at_checkout()
     expect exchange("rekind 3 text\nfocus 3\n") == ("edited\n", "rekind 3 text\nfocus 3\n")
     expect send("helper", "say One\n") == "held 1\ndelivered 1\n"
     expect exchange("rekind 3 field\n") == ("remark One\nedited\n", "rekind 3 private\n")
     expect send("helper", "say Two\n") == "held 2\n" and receive_all("shopper") == "waiting\n"
   })
-}
-
-const to_add_to_cart = "directions 1 1 0 2 f*2 Press F 2 times, to reach Add to cart, button.\n"
-
-fn point_at_add_to_cart() {
-  pair_at_basket()
-  expect exchange("focus 0\n") == ("", "focus 0\n")
-  expect_directions("1 2", to_add_to_cart)
 }
 
 test "a shopper who finds the item after a withdrawal isn't sent back to it" with scenarios {
@@ -1432,7 +1431,7 @@ test "an arrival names the last directions given, and comes at once in a pause" 
 test "passing over an item changes nothing until there have been directions for this pointer"
     with scenarios {
   with_server(() => {
-    pair_at_basket()
+    pair_at_checkout()
     expect exchange("focus 0\nspeaking\n") == ("", "focus 0\n")
     expect send("helper", "point 1 2\n") == "pointing 2\n"
     expect exchange("focus 2\nfocus 4\n").0 == ""
@@ -1456,7 +1455,7 @@ test "pointing at the same item again doesn't forget its directions" with scenar
 
 test "a helper can't count keys after the relay has lost the shopper's place" with scenarios {
   with_server(() => {
-    pair_at_basket()
+    pair_at_checkout()
     expect exchange("focus 0\nremove 1\nvalue 1 Ann\n").0 == "edited\nrefused no-such-item\n"
     expect send("helper", "say One\n") == "held 1\ndelivered 1\n"
     expect exchange("focus 3 typing\n") == ("remark One\n", "")
@@ -1465,14 +1464,14 @@ test "a helper can't count keys after the relay has lost the shopper's place" wi
       expect (exchange("speaking\n"), exchange("quiet\n")) == (("", ""), ("", ""))
     }
 
-    expect exchange(basket).0 == "page 2\n"
+    expect exchange(checkout).0 == "page 2\n"
     expect exchange("focus 0\n") == ("remark Two\n", "focus 0\ndelivered 2\n")
   })
 }
 
 test "a focus that's refused begins a pause" with scenarios {
   with_server(() => {
-    pair_at_basket()
+    pair_at_checkout()
     (lines, refusal) =
       each(("focus 99\n", "no-such-item"), ("page Next\nfocus 0\n", "out-of-order"))
     expect exchange(lines) == ("refused {refusal}\n", "no-page\n")
@@ -1482,7 +1481,7 @@ test "a focus that's refused begins a pause" with scenarios {
 
 test "away begins a pause, and doesn't end one" with scenarios {
   with_server(() => {
-    pair_at_basket()
+    pair_at_checkout()
     lines = "focus {each(0, 3)}\naway\n"
     expect exchange(lines) == ("", lines)
     expect send("helper", "say One\nsay Two\n") == "held 1\nheld 2\n"
@@ -1495,7 +1494,7 @@ test "away begins a pause, and doesn't end one" with scenarios {
 
 test "beginning a pause during one keeps an unused ready" with scenarios {
   with_server(() => {
-    pair_at_basket()
+    pair_at_checkout()
     _ = exchange("focus 3\nready\n{each("away", "focus 99", "focus 99\nfocus 0")}\n")
     expect send_and_wait("helper", "say One\nsay Two\n") == "held 1\ndelivered 1\nheld 2\n"
   })
@@ -1503,9 +1502,9 @@ test "beginning a pause during one keeps an unused ready" with scenarios {
 
 test "neither removing the focused item nor a new page begins a pause" with scenarios {
   with_server(() => {
-    pair_at_basket()
+    pair_at_checkout()
     expect exchange("focus 0\nremove 0\n") == ("edited\n", "focus 0\nremove 0\naway\n")
-    if each(false, true) { expect exchange(basket).0 == "page 2\n" }
+    if each(false, true) { expect exchange(checkout).0 == "page 2\n" }
     expect send("helper", "say Hi\n") == "held 1\ndelivered 1\n"
     expect receive_all("shopper") == "remark Hi\n"
   })
@@ -1513,7 +1512,7 @@ test "neither removing the focused item nor a new page begins a pause" with scen
 
 test "with away in place of each focus, a helper learns nothing from a keypad" with scenarios {
   with_server(() => {
-    pair_at_basket()
+    pair_at_checkout()
     expect exchange("focus 0\naway\n") == ("", "focus 0\naway\n")
     expect send("helper", "say One\n") == "held 1\n" and receive("shopper") == "waiting\n"
     for _ in 0..4 { expect exchange("away\nspeaking\nquiet\n") == ("", "") }
@@ -1523,7 +1522,7 @@ test "with away in place of each focus, a helper learns nothing from a keypad" w
 // A scene can't read while it writes, so test/run.stet has the burst whose every line is answered.
 type Burst = moves | short_values | long_values | edits | pages
 
-// Lines for the basket's page that are more than a helper may fall behind by, and what the helper
+// Lines for the checkout page that are more than a helper may fall behind by, and what the helper
 // should be sent for them.
 fn Burst.lines(self) -> (Text, Text) {
   long = "x".repeat(8000)
@@ -1551,7 +1550,7 @@ test "a helper who keeps reading gets every line of any burst, even while they t
     with scenarios {
   set_time_limit(120s)
   with_server(() => {
-    pair_at_basket()
+    pair_at_checkout()
     (lines, expected) = each(Burst.all).lines()
     talk_count = each(0, 2000)
     refusal = "refused unknown-command\n"
@@ -1580,7 +1579,7 @@ const drop_ms = 1
 
 test "a helper who doesn't read a burst costs the shopper a second at most" with scenarios {
   with_server(() => {
-    pair_at_basket()
+    pair_at_checkout()
     (reply, ms) = flood("")
     expect reply == "left\ninvite {code_in(reply.trim_suffix("edited\n"))}\nedited\n"
     (_, ms_with_no_helper) = flood("")
@@ -1602,7 +1601,7 @@ test "a withdrawal comes at once, even behind a burst that the helper isn't read
 test "an empty page can be edited, and its first item pointed at before there's a focus"
     with scenarios {
   with_server(() => {
-    pair_at_basket()
+    pair_at_checkout()
     expect exchange("page\nend\n") == ("page 2\n", "no-page\npage 2\nend\n")
     expect send("helper", "point 2 0\n") == "refused no-such-item\n"
     expect exchange("insert end button Go\n") == ("edited\n", "insert 0 end button Go\n")
@@ -1615,7 +1614,7 @@ test "an empty page can be edited, and its first item pointed at before there's 
 test "an unfinished outline uses up a page's number, and the helper gets only the finished one"
     with scenarios {
   with_server(() => {
-    pair_at_basket()
+    pair_at_checkout()
     expect exchange("page A\nitem text x\npage B\nitem field Town\nvalue 0 Ayr\nvalue 0 Ely\nend\n")
       == ("page 3\n", "no-page\npage 3 B\nitem 0 field Town\nvalue 0 Ely\nend\n")
     expect send("helper", "point 2 0\n") == "refused stale-page\n"
@@ -1624,7 +1623,7 @@ test "an unfinished outline uses up a page's number, and the helper gets only th
 
 test "a shopper's line may have 8,192 bytes, not counting its ending" with scenarios {
   with_server(() => {
-    pair_at_basket()
+    pair_at_checkout()
     (line, ending) = ("value 1 {"x".repeat(8184)}", each("\n", "\r\n"))
     expect exchange("{line}{ending}") == ("", "{line}\n")
     expect exchange("{line}x{ending}") == ("bye too-long\n", "bye ended\n")
@@ -1634,7 +1633,7 @@ test "a shopper's line may have 8,192 bytes, not counting its ending" with scena
 test "a helper's line may have 8,192 bytes, and a longer one ends only their connection"
     with scenarios {
   with_server(() => {
-    pair_at_basket()
+    pair_at_checkout()
     line = "say {"x".repeat(8188)}"
     expect send("helper", "{line}\n") == "refused remark-too-long\n"
     expect send("helper", "{line}x\n") == "bye too-long\n"
@@ -1646,7 +1645,7 @@ test "a helper's line may have 8,192 bytes, and a longer one ends only their con
 test "bad UTF-8, extra spaces and leading zeros are let by, but an empty line isn't"
     with scenarios {
   with_server(() => {
-    pair_at_basket()
+    pair_at_checkout()
     expect write_bytes("shopper", concat(["relabel 2 Caf", [0xe9], "\n"]), 1s).bytes() == "edited\n"
     expect write_bytes("helper", "", 1s).bytes() == "relabel 2 Caf\u{fffd}\n"
     expect exchange("  focus   002  \n") == ("", "focus 2\n")
@@ -1672,7 +1671,7 @@ test "a new helper is told the pointer but not the directions, and all the numbe
 test "with no pointer, there's nothing to repeat, and only the helper hears of a cancel"
     with scenarios {
   with_server(() => {
-    pair_at_basket()
+    pair_at_checkout()
     expect exchange("repeat\n") == ("", "")
     expect exchange("cancel\n") == ("", "not-pointing\n")
   })
@@ -1680,7 +1679,7 @@ test "with no pointer, there's nothing to repeat, and only the helper hears of a
 
 test "leaving a field by Escape is progress, though the focus stays on its item" with scenarios {
   with_server(() => {
-    pair_at_basket()
+    pair_at_checkout()
     expect exchange("focus 1 typing\n") == ("", "focus 1\n")
     expect_directions(
       "1 4",
