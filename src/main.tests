@@ -625,29 +625,11 @@ test "a helper who joins just as the code is canceled never sees the next page" 
   })
 }
 
-const payment = """
-  page Checkout
-  item heading Your basket
-  item text Total
-  item private Card number
-  item private Security code
-  item button Pay now
-  end
-
-  """
-
-// Leaves a shopper who listens fast on the payment page, with a helper and no focus yet.
-fn pair_at_payment(shopper: Str = "shopper", helper: Str = "helper") {
-  _ = pair(shopper, helper)
-  expect send(shopper, "rate 2000\n{payment}") == "page 1\n"
-  expect receive(helper).ends_with("item 4 button Pay now\nend\n")
-}
-
 test "a helper can't count the keys that are typed in a private field" with scenarios {
   with_server(() => {
-    pair_at_payment()
+    pair_at_checkout()
     is_pointing = each(false, true)
-    _ = send("shopper", "focus 2 typing\n")
+    _ = send("shopper", "focus 3 typing\n")
     _ = receive("helper")
     for key in 0..each(4, 7, 16) {
       _ = send("shopper", "speaking\n")
@@ -662,24 +644,24 @@ test "a helper can't count the keys that are typed in a private field" with scen
 test "remarks wait in a private field, whatever the speech, and come out afterwards"
     with scenarios {
   with_server(() => {
-    pair_at_payment()
-    expect send("shopper", "focus 2 typing\n") == ""
-    expect send("helper", "say One\nsay Two\n") == "focus 2\nheld 1\nheld 2\n"
+    pair_at_checkout()
+    expect send("shopper", "focus 3 typing\n") == ""
+    expect send("helper", "say One\nsay Two\n") == "focus 3\nheld 1\nheld 2\n"
     expect receive("shopper") == "waiting\n"
     for _ in 0..7 {
       expect send("shopper", "speaking\n") + send("shopper", "quiet\n") == ""
     }
 
     expect receive_all("shopper") == "" and receive("helper") == ""
-    expect send("shopper", "focus 4\n") + receive_all("shopper") == "remark One\nremark Two\n"
+    expect send("shopper", "focus 7\n") + receive_all("shopper") == "remark One\nremark Two\n"
   })
 }
 
 test "ready lets out one thing when the speech has room, however often it's said" with scenarios {
   with_server(() => {
-    pair_at_payment()
-    expect send("shopper", "focus 2\n") == ""
-    expect send("helper", "say One\nsay Two\n") == "focus 2\nheld 1\nheld 2\n"
+    pair_at_checkout()
+    expect send("shopper", "focus 3\n") == ""
+    expect send("helper", "say One\nsay Two\n") == "focus 3\nheld 1\nheld 2\n"
     expect receive("shopper") == "waiting\n"
     for line in ["speaking", "ready", "ready"] { expect send("shopper", "{line}\n") == "" }
     expect send("shopper", "quiet\n") == "remark One\nwaiting\n"
@@ -690,65 +672,64 @@ test "ready lets out one thing when the speech has room, however often it's said
 
 test "ready is kept for the next thing to come" with scenarios {
   with_server(() => {
-    pair_at_payment()
-    expect send("shopper", "focus 2 typing\nready\n") == ""
-    directions = "directions 1 1 2 4 escape,ctrl+end "
+    pair_at_checkout()
+    expect send("shopper", "focus 3 typing\nready\n") == ""
+    directions = "directions 1 1 3 7 escape,ctrl+end "
       + "Press Escape, then Control End, to reach Pay now, button.\n"
-    expect send("helper", "point 1 4\n") == "focus 2\npointing 4\n{directions}"
+    expect send("helper", "point 1 7\n") == "focus 3\npointing 7\n{directions}"
     expect receive("shopper") == directions
     expect send("helper", "say Go on\n") == "held 1\n"
     expect receive_all("shopper") == "waiting\n"
   })
 }
 
-// Leaves the shopper at the top of the payment page, having just been sent directions to the item.
-fn point_from_top(item: Int) -> Text {
-  pair_at_payment()
-  expect send("shopper", "focus 0\n") == ""
-  _ = send("helper", "point 1 {item}\n")
-  receive("shopper")
-}
-
 test "a wrong turn into a private field is told at once, and its correction waits" with scenarios {
   with_server(() => {
+    pair_at_checkout()
+    expect exchange("focus 0\n") == ("", "focus 0\n")
     keys = "ctrl+end Press Control End, to reach Pay now, button.\n"
-    expect point_from_top(4) == "directions 1 1 0 4 {keys}"
-    expect send("shopper", "focus 2\n") == "withdrawn 1 moved\nwaiting\n"
+    expect_directions("1 7", "directions 1 1 0 7 {keys}")
+    expect send("shopper", "focus 3\n") == "withdrawn 1 moved\nwaiting\n"
     expect receive_all("shopper") == ""
-    expect send("shopper", "ready\n") == "directions 2 1 2 4 {keys}"
+    expect send("shopper", "ready\n") == "directions 2 1 3 7 {keys}"
     expect send("shopper", "page Next\n") == "withdrawn 2 page-changed\n"
   })
 }
 
 test "directions are followed through private fields as anywhere else" with scenarios {
   with_server(() => {
-    expect point_from_top(3)
-      == "directions 1 1 0 3 f*2 Press F 2 times, to reach Security code, private field.\n"
-    expect send("shopper", "focus 2\n") == "progress 1 2 f\n"
-    expect send("shopper", "focus 3\n") == "arrived 1\n"
+    pair_at_checkout()
+    expect exchange("focus 2\n") == ("", "focus 2\n")
+    expect_directions(
+      "1 6",
+      "directions 1 1 2 6 f*2 Press F 2 times, to reach Card number, private field.\n",
+    )
+    expect send("shopper", "focus 3\n") == "progress 1 3 f\n"
+    expect send("shopper", "focus 6\n") == "arrived 1\n"
     expect receive_all("shopper") == ""
   })
 }
 
 test "a pause outlasts another private field, a new page, a refusal and away" with scenarios {
   with_server(() => {
-    pair_at_payment()
-    expect send("shopper", "focus 2\n") == ""
+    pair_at_checkout()
+    expect send("shopper", "focus 3\n") == ""
     _ = send("helper", "say Stop\n")
     expect receive_all("shopper") == "waiting\n"
-    expect send("shopper", "focus 3\n") + receive_all("shopper") == ""
-    expect send("shopper", payment) + receive_all("shopper") == "page 2\n"
+    expect send("shopper", "focus 6\n") + receive_all("shopper") == ""
+    expect send("shopper", checkout) + receive_all("shopper") == "page 2\n"
     expect send("shopper", "focus 99\n") + receive_all("shopper") == "refused no-such-item\n"
-    expect send("shopper", "focus 4\n") + receive_all("shopper") == ""  // which is ignored
+    expect send("shopper", "focus 7\n") + receive_all("shopper") == ""  // which is ignored
     expect send("shopper", "away\n") + receive_all("shopper") == ""
-    expect send("shopper", "{payment}focus 4\n") + receive_all("shopper") == "page 3\nremark Stop\n"
+    expect send("shopper", "{checkout}focus 7\n") + receive_all("shopper")
+      == "page 3\nremark Stop\n"
   })
 }
 
 test "ready does nothing outside a pause, and lapses when one ends" with scenarios {
   with_server(() => {
-    pair_at_payment()
-    lines = each("focus 0\nready\nfocus 2\n", "focus 2\nready\nfocus 4\nfocus 2\n")
+    pair_at_checkout()
+    lines = each("focus 0\nready\nfocus 3\n", "focus 3\nready\nfocus 7\nfocus 3\n")
     expect send("shopper", lines) == ""
     _ = send("helper", "say Hello\n")
     expect receive_all("shopper") == "waiting\n"
@@ -757,8 +738,8 @@ test "ready does nothing outside a pause, and lapses when one ends" with scenari
 
 test "a pause outlasts a dismissal, which forgets an unused ready and the signal" with scenarios {
   with_server(() => {
-    pair_at_payment()
-    expect send("shopper", "focus 2\n") == ""
+    pair_at_checkout()
+    expect send("shopper", "focus 3\n") == ""
     _ = send("helper", "say Old\n")
     expect receive("shopper") == "waiting\n"
     reply = send("shopper", "{each("", "speaking\nready\n")}dismiss\nquiet\n")
@@ -771,9 +752,9 @@ test "a pause outlasts a dismissal, which forgets an unused ready and the signal
 
 test "waiting is sent at once, even during speech or a half-sent line" with scenarios {
   with_server(() => {
-    pair_at_payment()
-    expect send("shopper", "focus 2\nspeaking\n{each("", "qui")}") == ""
-    _ = send("helper", each("say Stop\n", "point 1 4\n"))
+    pair_at_checkout()
+    expect send("shopper", "focus 3\nspeaking\n{each("", "qui")}") == ""
+    _ = send("helper", each("say Stop\n", "point 1 7\n"))
     expect receive("shopper") == "waiting\n"
   })
 }
@@ -781,20 +762,20 @@ test "waiting is sent at once, even during speech or a half-sent line" with scen
 test "waiting is sent as a pause begins with something held, and again in the next pause"
     with scenarios {
   with_server(() => {
-    pair_at_payment()
+    pair_at_checkout()
     expect send("shopper", "speaking\n") == ""
     _ = send("helper", "say Stop\n")
-    expect send("shopper", "focus 2\n") == "waiting\n"
-    expect send("shopper", "focus 4\nfocus 3\nfoc") == "waiting\n"
+    expect send("shopper", "focus 3\n") == "waiting\n"
+    expect send("shopper", "focus 7\nfocus 6\nfoc") == "waiting\n"
   })
 }
 
 test "only the first remark sounds the signal again, even if the helper leaves and comes back"
     with scenarios {
   with_server(() => {
-    pair_at_payment()
-    expect send("shopper", "focus 2\n") == ""
-    _ = send("helper", "point 1 4\nunpoint\npoint 1 0\n")
+    pair_at_checkout()
+    expect send("shopper", "focus 3\n") == ""
+    _ = send("helper", "point 1 7\nunpoint\npoint 1 0\n")
     expect receive_all("shopper") == "waiting\n"
     _ = send("helper", "say {"x".repeat(501)}\n")
     expect receive_all("shopper") == ""
@@ -810,9 +791,9 @@ test "only the first remark sounds the signal again, even if the helper leaves a
 
 test "the first remark brings no signal while there's an unused ready" with scenarios {
   with_server(() => {
-    pair_at_payment()
-    expect send("shopper", "focus 2\n") == ""
-    _ = send("helper", "point 1 4\nunpoint\n")
+    pair_at_checkout()
+    expect send("shopper", "focus 3\n") == ""
+    _ = send("helper", "point 1 7\nunpoint\n")
     expect send("shopper", "speaking\nready\n") == "waiting\n"
     _ = send("helper", "say Stop\n")
     expect receive_all("shopper") == ""
@@ -840,7 +821,7 @@ test "README.md's example runs as shown" with scenarios {
   })
 }
 
-type PaymentItem = Int where 0 <= it <= 4
+type CheckoutItem = Int where 0 <= it <= 7
 type Report = speaking | quiet | slow_rate | fast_rate | half_line
 
 // Each way of coming to a place where the shopper may be typing a secret.
@@ -848,17 +829,17 @@ type Entrance = private_field | made_private | away | refused_focus | ignored_fo
 
 // All that can happen without the relay accepting a focus on an item that isn't private.
 type PrivateEvent =
-  | move(is_to_code: Bool, is_typing: Bool)
+  | move(is_to_card: Bool, is_typing: Bool)
   | go_away
   | reload
   | change_page
-  | change_kind(PaymentItem, Kind)
+  | change_kind(CheckoutItem, Kind)
   | misfit
   | repeat
   | cancel
   | change_helper(is_dismissed: Bool)
   | say
-  | point(PaymentItem)
+  | point(CheckoutItem)
   | unpoint
   | let_time_pass
 
@@ -875,15 +856,15 @@ data Payer {
 
 fn begin_paying(name: Str, has_directions: Bool, entrance: Entrance) -> Payer {
   payer = Payer { name, helper: "{name}'s helper" }
-  pair_at_payment(name, payer.helper)
-  _ = send(name, "focus 0\n")
-  if has_directions { _ = send(payer.helper, "point 1 3\n") }
+  pair_at_checkout(name, payer.helper)
+  _ = send(name, "focus 2\n")
+  if has_directions { _ = send(payer.helper, "point 1 6\n") }
   _ = send(name, match entrance {
-    :private_field => "focus 2\n"
-    :made_private => "rekind 2 button\nfocus 2\nrekind 2 private\n"
+    :private_field => "focus 3\n"
+    :made_private => "rekind 3 button\nfocus 3\nrekind 3 private\n"
     :away => "away\n"
     :refused_focus => "focus 99\n"
-    :ignored_focus => "value 99 x\nfocus 2\n"
+    :ignored_focus => "value 99 x\nfocus 3\n"
   })
 
   _ = receive(payer.helper)
@@ -907,18 +888,18 @@ fn Payer.report(edit self, report: Report) {
 // Returns what the helper is sent meanwhile.
 fn Payer.undergo(edit self, event: PrivateEvent) -> Text {
   match event {
-    :move(is_to_code, is_typing) => {
+    :move(is_to_card, is_typing) => {
       // The field is made private again first, since a focus on any other kind ends the pause.
-      item = if is_to_code { 3 } else { 2 }
+      item = if is_to_card { 6 } else { 3 }
       if @rekinded.has(item) { _ = @send("rekind {item} private\n") }
       _ = @send("focus {item}{if is_typing { " typing" } else { "" }}\n")
     }
     :go_away => _ = @send("away\n")
     :reload => {
       @page += 1
-      _ = @send(payment)
+      _ = @send(checkout)
     }
-    :change_page => _ = @send("insert 3 field Name\nrelabel 1 Sum\nremove 2\n")
+    :change_page => _ = @send("insert 6 field Town\nrelabel 5 Sum\nremove 3\n")
     :change_kind(item, kind) => {
       @rekinded.add(item)
       _ = @send("rekind {item} {kind.word}\n")
