@@ -938,73 +938,44 @@ test "in a pause, a helper is sent the same lines at the same points whatever th
   })
 }
 
-const shop = """
-  page Shop
-  item heading Kettles
-  item text Sale ends in 9 minutes
-  item button Add steel
-  item button Add glass
-  item private Gift code
-  item link Basket
-  item text Thanks
-  end
-
-  """
-
-// Leaves a shopper who listens fast on the shop's page, with a helper and no focus yet.
-fn pair_at_shop() {
-  _ = pair()
-  expect send("shopper", "rate 2000\n{shop}") == "page 1\n"
-  expect receive("helper").ends_with("item 6 text Thanks\nend\n")
-}
-
-fn point_at_add_glass() {
-  pair_at_shop()
-  expect exchange("focus 0\n") == ("", "focus 0\n")
-  expect_directions("1 3", "directions 1 1 0 3 f*2 Press F 2 times, to reach Add glass, button.\n")
-}
-
 test "a new label leaves the directions standing, and is used in the next ones" with scenarios {
   with_server(() => {
-    point_at_add_glass()
-    expect exchange("relabel 3\n") == ("edited\n", "relabel 3\n")
-    expect exchange("relabel 3 Buy\rglass\t\n") == ("edited\n", "relabel 3 Buy glass\n")
+    point_at_add_to_cart()
+    expect exchange("relabel 2\n") == ("edited\n", "relabel 2\n")
+    expect exchange("relabel 2 Buy\rnow\t\n") == ("edited\n", "relabel 2 Buy now\n")
     expect exchange("repeat\n").0
-      == "withdrawn 1 repeated\ndirections 2 1 0 3 f*2 Press F 2 times, to reach Buy glass, button.\n"
+      == "withdrawn 1 repeated\ndirections 2 1 0 2 f*2 Press F 2 times, to reach Buy now, button.\n"
   })
 }
 
 test "directions stand through edits that don't change where their keys land" with scenarios {
   with_server(() => {
-    point_at_add_glass()
-    expect exchange("relabel 1 Sale ends in 8 minutes\ninsert 2 text New\nrelabel 3 Buy glass\n")
-      == (
-        "edited\n".repeat(3),
-        "relabel 1 Sale ends in 8 minutes\ninsert 7 2 text New\nrelabel 3 Buy glass\n",
-      )
-    expect exchange("focus 2\n").0 == "progress 1 2 f\n"
-    (withdrawal, directions) = exchange("repeat\n").0.cut_text("\ndirections 2 1 2 3 ")
+    point_at_add_to_cart()
+    expect exchange("relabel 1 Full name\ninsert 1 text New\nrelabel 2 Buy now\n")
+      == ("edited\n".repeat(3), "relabel 1 Full name\ninsert 8 1 text New\nrelabel 2 Buy now\n")
+    expect exchange("focus 1\n").0 == "progress 1 1 f\n"
+    (withdrawal, directions) = exchange("repeat\n").0.cut_text("\ndirections 2 1 1 2 ")
     expect withdrawal == "withdrawn 1 repeated"
-    expect directions?.ends_with("to reach Buy glass, button.\n") == true
+    expect directions?.ends_with("to reach Buy now, button.\n") == true
   })
 }
 
 test "an item in the way withdraws the directions, and new ones go by it" with scenarios {
   with_server(() => {
-    point_at_add_glass()
-    directions = "directions 2 1 0 3 f*3 Press F 3 times, to reach Add glass, button.\n"
-    expect exchange("insert 2 button Add copper\n")
+    point_at_add_to_cart()
+    directions = "directions 2 1 0 2 f*3 Press F 3 times, to reach Add to cart, button.\n"
+    expect exchange("insert 1 button Save\n")
       == (
         "withdrawn 1 page-changed\nedited\n{directions}",
-        "insert 7 2 button Add copper\nwithdrawn 1 page-changed\n{directions}",
+        "insert 8 1 button Save\nwithdrawn 1 page-changed\n{directions}",
       )
-    expect exchange("focus 7\n").0 == "progress 2 7 f*2\n"
+    expect exchange("focus 8\n").0 == "progress 2 8 f*2\n"
   })
 }
 
 // Shows a second page of a heading, eight buttons and two texts, with the focus at its top.
 fn show_buttons() {
-  pair_at_shop()
+  pair_at_checkout()
   items = "item heading Top\n{"item button Buy\n".repeat(8)}{"item text Note\n".repeat(2)}"
   expect exchange("page More\n{items}end\nfocus 0\n").0 == "page 2\n"
 }
@@ -1024,83 +995,85 @@ test "directions stand if their keys get there by other stops" with scenarios {
 
 test "the pointer goes with its item, and doesn't come back with a lookalike" with scenarios {
   with_server(() => {
-    point_at_add_glass()
-    expect exchange("remove 3\n")
-      == ("withdrawn 1 gone\nedited\n", "remove 3\nwithdrawn 1 gone\nnot-pointing\n")
-    expect exchange("insert 4 button Add glass\n") == ("edited\n", "insert 7 4 button Add glass\n")
-    expect send("helper", "point 1 3\n") == "refused no-such-item\n"
+    point_at_add_to_cart()
+    expect exchange("remove 2\n")
+      == ("withdrawn 1 gone\nedited\n", "remove 2\nwithdrawn 1 gone\nnot-pointing\n")
+    expect exchange("insert 3 button Add to cart\n")
+      == ("edited\n", "insert 8 3 button Add to cart\n")
+    expect send("helper", "point 1 2\n") == "refused no-such-item\n"
     expect_directions(
-      "1 7",
-      "directions 2 1 0 7 f*2 Press F 2 times, to reach Add glass, button.\n",
+      "1 8",
+      "directions 2 1 0 8 f*2 Press F 2 times, to reach Add to cart, button.\n",
     )
   })
 }
 
 test "when the focused item is removed, new directions wait for a focus" with scenarios {
   with_server(() => {
-    point_at_add_glass()
+    point_at_add_to_cart()
     expect exchange("remove 0\n")
       == ("withdrawn 1 page-changed\nedited\n", "remove 0\naway\nwithdrawn 1 page-changed\n")
-    expect exchange("focus 1\n").0.starts_with("directions 2 1 1 3 f*2 ")
+    expect exchange("focus 1\n").0.starts_with("directions 2 1 1 2 f ")
   })
 }
 
 test "a helper is told that the pointer is gone, even if no directions stood" with scenarios {
   with_server(() => {
-    pair_at_shop()
-    _ = exchange("speaking\nfocus 3\n")
-    expect send("helper", "point 1 3\n") == "pointing 3\n"
-    expect exchange("remove 3\nquiet\n") == ("edited\n", "remove 3\naway\nnot-pointing\n")
+    pair_at_checkout()
+    _ = exchange("speaking\nfocus 2\n")
+    expect send("helper", "point 1 2\n") == "pointing 2\n"
+    expect exchange("remove 2\nquiet\n") == ("edited\n", "remove 2\naway\nnot-pointing\n")
   })
 }
 
 test "a pause outlasts the removal of its private field" with scenarios {
   with_server(() => {
-    pair_at_shop()
-    expect exchange("focus 4 typing\n") == ("", "focus 4\n")
-    expect send("helper", "point 1 5\n") == "pointing 5\n" and receive("shopper") == "waiting\n"
+    pair_at_checkout()
+    expect exchange("focus 3 typing\n") == ("", "focus 3\n")
+    expect send("helper", "point 1 4\n") == "pointing 4\n" and receive("shopper") == "waiting\n"
     expect send("helper", "say Stop\n") == "held 1\n" and receive("shopper") == "waiting\n"
-    expect exchange("remove 4\n") == ("edited\n", "remove 4\naway\n")
+    expect exchange("remove 3\n") == ("edited\n", "remove 3\naway\n")
     expect send("helper", "say Wait\n") == "held 2\n"
     expect exchange("quiet\n") == ("", "")
     expect exchange("focus 0\n").0
-      == "directions 1 1 0 5 k Press K, to reach Basket, link.\nremark Stop\nremark Wait\n"
+      == "directions 1 1 0 4 k Press K, to reach Help, link.\nremark Stop\nremark Wait\n"
   })
 }
 
-const edited_shop_for_helper = """
-  page 1 Shop
-  item 7 link Skip
-  item 0 heading Kettles
-  item 2 button Add steel
-  item 3 button Add glass
-  item 4 private Gift code
-  item 5 link Basket
-  item 6 text Thanks
-  item 8 field Email
-  value 8 a@b.example
-  item 9 private PIN
+const edited_checkout_for_helper = """
+  page 1 Checkout
+  item 8 link Skip
+  item 0 heading Basket
+  item 2 button Add to cart
+  item 3 private PIN
+  item 4 link Help
+  item 5 text Thanks
+  item 6 private Card number
+  item 7 button Pay now
+  item 9 field Email
+  value 9 a@b.example
+  item 10 private Gift code
   end
-  focus 7
+  focus 8
 
   """
 
 test "a late helper gets the edited page in reading order, and nothing private" with scenarios {
   with_server(() => {
-    pair_at_shop()
-    expect exchange("insert 0 link Skip\nremove 1\ninsert end field Email\nvalue 8 a@b.example\n").1
-      == "insert 7 0 link Skip\nremove 1\ninsert 8 end field Email\nvalue 8 a@b.example\n"
-    expect exchange("insert end private PIN\nvalue 9 1234\nfocus 7\n").1
-      == "insert 9 end private PIN\nfocus 7\n"
+    pair_at_checkout()
+    expect exchange("insert 0 link Skip\nremove 1\ninsert end field Email\nvalue 9 a@b.example\n").1
+      == "insert 8 0 link Skip\nremove 1\ninsert 9 end field Email\nvalue 9 a@b.example\n"
+    expect exchange("insert end private Gift code\nvalue 10 1234\nfocus 8\n").1
+      == "insert 10 end private Gift code\nfocus 8\n"
     (reply, goodbye) = exchange("dismiss\n")
     expect goodbye == "bye ended\n"
-    expect send("second", "helper {code_in(reply)}\n") == "welcome\n{edited_shop_for_helper}"
+    expect send("second", "helper {code_in(reply)}\n") == "welcome\n{edited_checkout_for_helper}"
   })
 }
 
 test "only the shopper edits, and only a complete page" with scenarios {
   with_server(() => {
-    pair_at_shop()
+    pair_at_checkout()
     expect send("helper", "remove 1\ninsert end text X\nrelabel 0 X\n")
       == "refused unknown-command\n".repeat(3)
     expect exchange("remove 1\nremove 1\n")
@@ -1113,16 +1086,16 @@ test "only the shopper edits, and only a complete page" with scenarios {
 
 test "a removed item is no such item, in any line" with scenarios {
   with_server(() => {
-    pair_at_shop()
-    line = each("focus 4", "value 4 1234", "insert 4 text X", "relabel 4 X")
-    expect exchange("remove 4\n{line}\n")
-      == ("edited\nrefused no-such-item\n", "remove 4\nno-page\n")
+    pair_at_checkout()
+    line = each("focus 3", "value 3 1234", "insert 3 text X", "relabel 3 X")
+    expect exchange("remove 3\n{line}\n")
+      == ("edited\nrefused no-such-item\n", "remove 3\nno-page\n")
   })
 }
 
 test "the limits count only what's on the page now" with scenarios {
   with_server(() => {
-    pair_at_shop()
+    pair_at_checkout()
     expect exchange("page Links\n{"item link A\n".repeat(10_000)}end\n").0 == "page 2\n"
     _ = receive_all("helper")
     expect exchange("remove 0\ninsert end link X\n")
@@ -1137,20 +1110,20 @@ test "the limits count only what's on the page now" with scenarios {
 
 test "an edit can't redirect a point that crosses with it" with scenarios {
   with_server(() => {
-    pair_at_shop()
-    _ = exchange("focus 0\n")
+    pair_at_checkout()
+    _ = exchange("insert 1 text Sale\nfocus 0\n")
     (_, to_shopper) = simulate(
       only: [],
       () => tasks.all(
-        () => send_and_wait("helper", "point 1 3\n"),
-        () => send_and_wait("shopper", "insert 2 button Add copper\nremove 1\n"),
+        () => send_and_wait("helper", "point 1 2\n"),
+        () => send_and_wait("shopper", "insert 1 button Save\nremove 8\n"),
       ),
     )
 
     latest = to_shopper.lines().last_where(line => line.starts_with("directions"))
       else panic("no directions")
-    expect latest.ends_with(" 1 0 3 f*3 Press F 3 times, to reach Add glass, button.")
-    expect exchange("focus 7\nfocus 2\nfocus 3\n").0.lines().map(line => line.cut(' ').0)
+    expect latest.ends_with(" 1 0 2 f*3 Press F 3 times, to reach Add to cart, button.")
+    expect exchange("focus 9\nfocus 1\nfocus 2\n").0.lines().map(line => line.cut(' ').0)
       == ["progress", "progress", "arrived"]
   })
 }
@@ -1327,22 +1300,22 @@ test "no pause begins when another item becomes private" with scenarios {
 
 test "a pause and its signal outlast a change to the field's kind" with scenarios {
   with_server(() => {
-    pair_at_shop()
-    expect exchange("focus 4 typing\n") == ("", "focus 4\n")
+    pair_at_checkout()
+    expect exchange("focus 3 typing\n") == ("", "focus 3\n")
     expect send("helper", "say Stop\n") == "held 1\n" and receive("shopper") == "waiting\n"
     for kind in ["private", "field", "link", "private", "text"] {
       sent = if kind == "field" { "private" } else { kind }
-      expect exchange("rekind 4 {kind}\n") == ("edited\n", "rekind 4 {sent}\n")
+      expect exchange("rekind 3 {kind}\n") == ("edited\n", "rekind 3 {sent}\n")
     }
 
-    expect exchange("focus 4\n") == ("remark Stop\n", "delivered 1\n")
+    expect exchange("focus 3\n") == ("remark Stop\n", "delivered 1\n")
   })
 }
 
 test "an unused ready outlasts a change to the field's kind" with scenarios {
   with_server(() => {
-    pair_at_shop()
-    expect exchange("focus 4\nready\nrekind 4 text\nrekind 4 private\n").0 == "edited\nedited\n"
+    pair_at_checkout()
+    expect exchange("focus 3\nready\nrekind 3 text\nrekind 3 private\n").0 == "edited\nedited\n"
     expect send("helper", "say Hello\n") == "held 1\ndelivered 1\n"
   })
 }
