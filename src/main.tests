@@ -1128,50 +1128,24 @@ test "an edit can't redirect a point that crosses with it" with scenarios {
   })
 }
 
-const order_form = """
-  page Checkout
-  item heading Basket
-  item text Address
-  item field Name
-  item text Terms
-  item button Apply
-  item text Pay now
-  item link Help
-  item text Thanks
-  end
-
-  """
-
-// Leaves a shopper who listens fast on the order form, with a helper and no focus yet.
-fn pair_at_order_form() {
-  _ = pair()
-  expect send("shopper", "rate 2000\n{order_form}") == "page 1\n"
-  expect receive("helper").ends_with("item 7 text Thanks\nend\n")
-}
-
-fn point_at_apply() {
-  pair_at_order_form()
-  expect exchange("focus 0\n") == ("", "focus 0\n")
-  expect_directions("1 4", "directions 1 1 0 4 f*2 Press F 2 times, to reach Apply, button.\n")
-}
-
 test "directions stand through a change of kind that's out of their way" with scenarios {
   with_server(() => {
-    point_at_apply()
+    point_at_add_to_cart()
     expect exchange("rekind 5 button\n") == ("edited\n", "rekind 5 button\n")
-    expect exchange("focus 2\n").0 == "progress 1 2 f\n"
-    expect exchange("focus 4\n").0 == "arrived 1\n"
+    expect exchange("focus 1\n").0 == "progress 1 1 f\n"
+    expect exchange("focus 2\n").0 == "arrived 1\n"
   })
 }
 
 test "an item that becomes a stop on the way withdraws the directions" with scenarios {
   with_server(() => {
-    point_at_apply()
-    directions = "directions 2 1 0 4 f*3 Press F 3 times, to reach Apply, button.\n"
-    expect exchange("rekind 1 field\n")
+    point_at_add_to_cart()
+    expect exchange("insert 1 text Address\n").0 == "edited\n"
+    directions = "directions 2 1 0 2 f*3 Press F 3 times, to reach Add to cart, button.\n"
+    expect exchange("rekind 8 field\n")
       == (
         "withdrawn 1 page-changed\nedited\n{directions}",
-        "rekind 1 field\nwithdrawn 1 page-changed\n{directions}",
+        "rekind 8 field\nwithdrawn 1 page-changed\n{directions}",
       )
   })
 }
@@ -1179,16 +1153,16 @@ test "an item that becomes a stop on the way withdraws the directions" with scen
 test "the pointer stays on an item whose kind changes, and later sentences name the new kind"
     with scenarios {
   with_server(() => {
-    pair_at_order_form()
+    pair_at_checkout()
     expect exchange("focus 4\n") == ("", "focus 4\n")
-    expect_directions("1 5", "directions 1 1 4 5 down Press Down Arrow, to reach Pay now, text.\n")
+    expect_directions("1 5", "directions 1 1 4 5 down Press Down Arrow, to reach Thanks, text.\n")
     expect exchange("rekind 5 button\n") == ("edited\n", "rekind 5 button\n")
 
-    to_button = "directions 2 1 0 5 f*3 Press F 3 times, to reach Pay now, button.\n"
+    to_button = "directions 2 1 0 5 f*4 Press F 4 times, to reach Thanks, button.\n"
     expect exchange("focus 0\n")
       == ("withdrawn 1 moved\n{to_button}", "focus 0\nwithdrawn 1 moved\n{to_button}")
 
-    to_text = "directions 3 1 0 5 down*5 Press Down Arrow 5 times, to reach Pay now, text.\n"
+    to_text = "directions 3 1 0 5 down*5 Press Down Arrow 5 times, to reach Thanks, text.\n"
     expect exchange("rekind 5 text\n")
       == (
         "withdrawn 2 page-changed\nedited\n{to_text}",
@@ -1199,37 +1173,37 @@ test "the pointer stays on an item whose kind changes, and later sentences name 
 
 test "the focus stays on an item that becomes a field" with scenarios {
   with_server(() => {
-    pair_at_order_form()
-    expect exchange("focus 1\n") == ("", "focus 1\n")
-    expect_directions("1 6", "directions 1 1 1 6 k Press K, to reach Help, link.\n")
-    expect exchange("rekind 1 field\n") == ("edited\n", "rekind 1 field\n")
-    expect exchange("value 1 12 High Street\n") == ("", "value 1 12 High Street\n")
-    expect exchange("focus 6\n").0 == "arrived 1\n"
+    pair_at_checkout()
+    expect exchange("focus 5\n") == ("", "focus 5\n")
+    expect_directions("1 4", "directions 1 1 5 4 shift+k Press Shift K, to reach Help, link.\n")
+    expect exchange("rekind 5 field\n") == ("edited\n", "rekind 5 field\n")
+    expect exchange("value 5 12 High Street\n") == ("", "value 5 12 High Street\n")
+    expect exchange("focus 4\n").0 == "arrived 1\n"
   })
 }
 
 test "a late helper gets the new kinds, and a value only if its field stayed one" with scenarios {
   with_server(() => {
-    pair_at_order_form()
-    expect exchange("value 2 Ann\nrekind 2 field\n")
-      == ("edited\n", "value 2 Ann\nrekind 2 field\n")
-    expect replace_helper("second").contains("item 2 field Name\nvalue 2 Ann\nitem 3 ")
+    pair_at_checkout()
+    expect exchange("value 1 Ann\nrekind 1 field\n")
+      == ("edited\n", "value 1 Ann\nrekind 1 field\n")
+    expect replace_helper("second").contains("item 1 field Name\nvalue 1 Ann\nitem 2 ")
 
-    edits = "rekind 2 text\nrekind 2 field\nrekind 5 heading-button\n"
+    edits = "rekind 1 text\nrekind 1 field\nrekind 5 heading-button\n"
     expect send("shopper", edits) == "joined\n{"edited\n".repeat(3)}"
     expect receive("second") == edits
     outline = replace_helper("third")
-    expect outline.contains("item 2 field Name\n") and not outline.contains("value")
-    expect outline.contains("item 5 heading-button Pay now\n")
+    expect outline.contains("item 1 field Name\n") and not outline.contains("value")
+    expect outline.contains("item 5 heading-button Thanks\n")
   })
 }
 
 test "only the shopper changes a kind, and only on a complete page" with scenarios {
   with_server(() => {
-    pair_at_order_form()
+    pair_at_checkout()
     expect send("helper", "rekind 5 button\n") == "refused unknown-command\n"
-    expect exchange("rekind 2 text\nvalue 2 x\n")
-      == ("edited\nrefused not-a-field\n", "rekind 2 text\nno-page\n")
+    expect exchange("rekind 1 text\nvalue 1 x\n")
+      == ("edited\nrefused not-a-field\n", "rekind 1 text\nno-page\n")
     expect exchange("rekind 0 text\n") == ("", "")
     expect exchange("page Next\nitem text A\nrekind 0 link\n") == ("refused out-of-order\n", "")
   })
@@ -1237,15 +1211,15 @@ test "only the shopper changes a kind, and only on a complete page" with scenari
 
 test "a removed item has no kind to change" with scenarios {
   with_server(() => {
-    pair_at_order_form()
-    expect exchange("remove 3\nrekind 3 link\n")
-      == ("edited\nrefused no-such-item\n", "remove 3\nno-page\n")
+    pair_at_checkout()
+    expect exchange("remove 5\nrekind 5 link\n")
+      == ("edited\nrefused no-such-item\n", "remove 5\nno-page\n")
   })
 }
 
 test "a kind that's missing, unknown or followed by more is a bad line" with scenarios {
   with_server(() => {
-    pair_at_order_form()
+    pair_at_checkout()
     line = each("rekind 5", "rekind 5 picture", "rekind 5 button Pay")
     expect send("shopper", "{line}\n") == "bye bad-line\n"
   })
@@ -1253,7 +1227,7 @@ test "a kind that's missing, unknown or followed by more is a bad line" with sce
 
 test "a value that's lost to a change of kind stops counting toward the limit" with scenarios {
   with_server(() => {
-    pair_at_order_form()
+    pair_at_checkout()
     text = "x".repeat(8000)
     fields = List.filled_by(131, item => "item field\nvalue {item} {text}\n")
     expect exchange("page Full\n{fields.join("")}end\n").0 == "page 2\n"
@@ -1264,22 +1238,22 @@ test "a value that's lost to a change of kind stops counting toward the limit" w
 
 test "a field that becomes private loses its value, and no later helper gets one" with scenarios {
   with_server(() => {
-    pair_at_order_form()
-    expect exchange("value 2 Ann\nrekind 2 private\nvalue 2 Annie\n")
-      == ("edited\n", "value 2 Ann\nrekind 2 private\n")
-    expect replace_helper("second").contains("item 2 private Name\nitem 3 ")
-    _ = send("shopper", "value 2 Annabel\nrekind 2 field\n")
-    expect receive("second") == "rekind 2 private\n"
-    expect replace_helper("third").contains("item 2 private Name\nitem 3 ")
-    _ = send("shopper", "value 2 Bo\n")
+    pair_at_checkout()
+    expect exchange("value 1 Ann\nrekind 1 private\nvalue 1 Annie\n")
+      == ("edited\n", "value 1 Ann\nrekind 1 private\n")
+    expect replace_helper("second").contains("item 1 private Name\nitem 2 ")
+    _ = send("shopper", "value 1 Annabel\nrekind 1 field\n")
+    expect receive("second") == "rekind 1 private\n"
+    expect replace_helper("third").contains("item 1 private Name\nitem 2 ")
+    _ = send("shopper", "value 1 Bo\n")
     expect receive("third") == ""
   })
 }
 
 test "a pause begins when the focused item becomes private" with scenarios {
   with_server(() => {
-    pair_at_order_form()
-    (item, mode) = each((2, " typing"), (2, ""), (1, ""))
+    pair_at_checkout()
+    (item, mode) = each((1, " typing"), (1, ""), (5, ""))
     expect exchange("focus {item}{mode}\nspeaking\nready\n") == ("", "focus {item}\n")
     expect send("helper", "say One\nsay Two\n") == "held 1\nheld 2\n"
     expect exchange("rekind {item} private\n") == ("edited\nwaiting\n", "rekind {item} private\n")
@@ -1291,9 +1265,9 @@ test "a pause begins when the focused item becomes private" with scenarios {
 
 test "no pause begins when another item becomes private" with scenarios {
   with_server(() => {
-    pair_at_order_form()
-    _ = exchange(each("focus 1\n", "focus 1\nremove 1\n"))
-    expect exchange("rekind 2 private\n") == ("edited\n", "rekind 2 private\n")
+    pair_at_checkout()
+    _ = exchange(each("focus 5\n", "focus 5\nremove 5\n"))
+    expect exchange("rekind 1 private\n") == ("edited\n", "rekind 1 private\n")
     expect send("helper", "say Hello\n") == "held 1\ndelivered 1\n"
   })
 }
