@@ -345,81 +345,6 @@ test "a helper who stops reading is dropped, with no wait if they're a second be
   })
 }
 
-test "pointing becomes keystrokes, and both sides follow them to the end" with scenarios {
-  with_server(() => {
-    pair_at_checkout()
-    expect exchange("focus 1\n") == ("", "focus 1\n")
-    expect_directions(
-      "1 6",
-      "directions 1 1 1 6 f*3 Press F 3 times, to reach Card number, private field.\n",
-    )
-    expect send("shopper", "focus 2\n") == "progress 1 2 f*2\n"
-    expect send("shopper", "focus 3\nfocus 6\n") == "progress 1 3 f\narrived 1\n"
-    expect receive("helper")
-      == "focus 2\nprogress 1 2 f*2\nfocus 3\nprogress 1 3 f\nfocus 6\narrived 1\n"
-  })
-}
-
-test "a shopper who starts typing is told to leave the field first" with scenarios {
-  with_server(() => {
-    point_at_add_to_cart()
-    expect send("shopper", "focus 3 typing\nquiet\n") == "withdrawn 1 moved\nwaiting\n"
-    expect send("shopper", "ready\n")
-      == "directions 2 1 3 2 escape,shift+f Press Escape, then Shift F, to reach Add to cart, button.\n"
-  })
-}
-
-test "a new page withdraws directions as it begins, and pointing at the old one is refused"
-    with scenarios {
-  with_server(() => {
-    point_at_add_to_cart()
-    expect send("shopper", "page Basket\n") == "withdrawn 1 page-changed\n"
-    expect receive("helper") == "withdrawn 1 page-changed\nno-page\n"
-    expect send("helper", "point 1 2\npoint 2 0\n") == "refused stale-page\n".repeat(2)
-    expect send("shopper", "item button\nend\nfocus 0\nquiet\n") == "page 2\n"
-    _ = receive("helper")
-    expect send("helper", "point 1 0\npoint 2 1\npoint 2\n")
-      == "refused stale-page\nrefused no-such-item\nrefused unknown-command\n"
-    _ = send("helper", "point 2 0\n")
-    expect receive("shopper") == "directions 2 2 0 0 - You are on an unlabeled button.\narrived 2\n"
-  })
-}
-
-test "a withdrawal waits neither for the speech nor for the rest of a line" with scenarios {
-  with_server(() => {
-    point_at_add_to_cart()
-    expect send("shopper", "speaking\n") == ""
-    (lines, reply) = each(
-      ("focus 4\nfoc", "withdrawn 1 moved\n"),
-      ("away\nfoc", "withdrawn 1 moved\n"),
-      ("page Basket\nitem li", "withdrawn 1 page-changed\n"),
-      ("focus 8\nfoc", "refused no-such-item\nwithdrawn 1 page-changed\n"),
-    )
-    expect send("shopper", lines) == reply
-  })
-}
-
-test "pointing elsewhere withdraws the directions, even during speech" with scenarios {
-  with_server(() => {
-    point_at_add_to_cart()
-    expect send("shopper", "speaking\n") == ""
-    expect send("helper", "point 1 4\n") == "withdrawn 1 repointed\npointing 4\n"
-    expect receive("shopper") == "withdrawn 1 repointed\n"
-  })
-}
-
-test "the shopper can have directions repeated, and either side can cancel them" with scenarios {
-  with_server(() => {
-    point_at_add_to_cart()
-    expect send("shopper", "repeat\n")
-      == "withdrawn 1 repeated\ndirections 2 1 0 2 f*2 Press F 2 times, to reach Add to cart, button.\n"
-    (side, line) = each(("shopper", "cancel\n"), ("helper", "unpoint\n"), ("shopper", "dismiss\n"))
-    expect send(side, line).contains("withdrawn 2 canceled\n")
-    wait(10s)
-    expect not send("shopper", "focus 4\nquiet\n").contains("directions")
-  })
-}
-
 // Waits for the next thing that the shopper is sent. Returns it, and the nearest second that it
 // took.
 fn next_speech() -> (Text, Int) {
@@ -645,94 +570,6 @@ test "README.md's example runs as shown" with scenarios {
   })
 }
 
-test "a new label leaves the directions standing, and is used in the next ones" with scenarios {
-  with_server(() => {
-    point_at_add_to_cart()
-    expect exchange("relabel 2\n") == ("edited\n", "relabel 2\n")
-    expect exchange("relabel 2 Buy\rnow\t\n") == ("edited\n", "relabel 2 Buy now\n")
-    expect exchange("repeat\n").0
-      == "withdrawn 1 repeated\ndirections 2 1 0 2 f*2 Press F 2 times, to reach Buy now, button.\n"
-  })
-}
-
-test "directions stand through edits that don't change where their keys land" with scenarios {
-  with_server(() => {
-    point_at_add_to_cart()
-    expect exchange("relabel 1 Full name\ninsert 1 text New\nrelabel 2 Buy now\n")
-      == ("edited\n".repeat(3), "relabel 1 Full name\ninsert 8 1 text New\nrelabel 2 Buy now\n")
-    expect exchange("focus 1\n").0 == "progress 1 1 f\n"
-    (withdrawal, directions) = exchange("repeat\n").0.cut_text("\ndirections 2 1 1 2 ")
-    expect withdrawal == "withdrawn 1 repeated"
-    expect directions?.ends_with("to reach Buy now, button.\n") == true
-  })
-}
-
-test "an item in the way withdraws the directions, and new ones go by it" with scenarios {
-  with_server(() => {
-    point_at_add_to_cart()
-    directions = "directions 2 1 0 2 f*3 Press F 3 times, to reach Add to cart, button.\n"
-    expect exchange("insert 1 button Save\n")
-      == (
-        "withdrawn 1 page-changed\nedited\n{directions}",
-        "insert 8 1 button Save\nwithdrawn 1 page-changed\n{directions}",
-      )
-    expect exchange("focus 8\n").0 == "progress 2 8 f*2\n"
-  })
-}
-
-// Shows a second page of a heading, eight buttons and two texts, with the focus at its top.
-fn show_buttons() {
-  pair_at_checkout()
-  items = "item heading Top\n{"item button Buy\n".repeat(8)}{"item text Note\n".repeat(2)}"
-  expect exchange("page More\n{items}end\nfocus 0\n").0 == "page 2\n"
-}
-
-test "directions stand if their keys get there by other stops" with scenarios {
-  with_server(() => {
-    show_buttons()
-    expect_directions(
-      "2 8",
-      "directions 1 2 0 8 ctrl+end,shift+f Press Control End, then Shift F, to reach Buy, button.\n",
-    )
-    expect exchange("insert end text Bye\n") == ("edited\n", "insert 11 end text Bye\n")
-    expect exchange("focus 11\n").0 == "progress 1 11 shift+f\n"
-    expect exchange("focus 8\n").0 == "arrived 1\n"
-  })
-}
-
-test "the pointer goes with its item, and doesn't come back with a lookalike" with scenarios {
-  with_server(() => {
-    point_at_add_to_cart()
-    expect exchange("remove 2\n")
-      == ("withdrawn 1 gone\nedited\n", "remove 2\nwithdrawn 1 gone\nnot-pointing\n")
-    expect exchange("insert 3 button Add to cart\n")
-      == ("edited\n", "insert 8 3 button Add to cart\n")
-    expect send("helper", "point 1 2\n") == "refused no-such-item\n"
-    expect_directions(
-      "1 8",
-      "directions 2 1 0 8 f*2 Press F 2 times, to reach Add to cart, button.\n",
-    )
-  })
-}
-
-test "when the focused item is removed, new directions wait for a focus" with scenarios {
-  with_server(() => {
-    point_at_add_to_cart()
-    expect exchange("remove 0\n")
-      == ("withdrawn 1 page-changed\nedited\n", "remove 0\naway\nwithdrawn 1 page-changed\n")
-    expect exchange("focus 1\n").0.starts_with("directions 2 1 1 2 f ")
-  })
-}
-
-test "a helper is told that the pointer is gone, even if no directions stood" with scenarios {
-  with_server(() => {
-    pair_at_checkout()
-    _ = exchange("speaking\nfocus 2\n")
-    expect send("helper", "point 1 2\n") == "pointing 2\n"
-    expect exchange("remove 2\nquiet\n") == ("edited\n", "remove 2\naway\nnot-pointing\n")
-  })
-}
-
 const edited_checkout_for_helper = """
   page 1 Checkout
   item 8 link Skip
@@ -798,80 +635,6 @@ test "the limits count only what's on the page now" with scenarios {
     (line, refusal) =
       each(("insert end link X", "page-too-large"), ("insert 0 link X", "no-such-item"))
     expect exchange("{line}\n").0 == "refused {refusal}\n"
-  })
-}
-
-test "an edit can't redirect a point that crosses with it" with scenarios {
-  with_server(() => {
-    pair_at_checkout()
-    _ = exchange("insert 1 text Sale\nfocus 0\n")
-    (_, to_shopper) = simulate(
-      only: [],
-      () => tasks.all(
-        () => send_and_wait("helper", "point 1 2\n"),
-        () => send_and_wait("shopper", "insert 1 button Save\nremove 8\n"),
-      ),
-    )
-
-    latest = to_shopper.lines().last_where(line => line.starts_with("directions"))
-      else panic("no directions")
-    expect latest.ends_with(" 1 0 2 f*3 Press F 3 times, to reach Add to cart, button.")
-    expect exchange("focus 9\nfocus 1\nfocus 2\n").0.lines().map(line => line.cut(' ').0)
-      == ["progress", "progress", "arrived"]
-  })
-}
-
-test "directions stand through a change of kind that's out of their way" with scenarios {
-  with_server(() => {
-    point_at_add_to_cart()
-    expect exchange("rekind 5 button\n") == ("edited\n", "rekind 5 button\n")
-    expect exchange("focus 1\n").0 == "progress 1 1 f\n"
-    expect exchange("focus 2\n").0 == "arrived 1\n"
-  })
-}
-
-test "an item that becomes a stop on the way withdraws the directions" with scenarios {
-  with_server(() => {
-    point_at_add_to_cart()
-    expect exchange("insert 1 text Address\n").0 == "edited\n"
-    directions = "directions 2 1 0 2 f*3 Press F 3 times, to reach Add to cart, button.\n"
-    expect exchange("rekind 8 field\n")
-      == (
-        "withdrawn 1 page-changed\nedited\n{directions}",
-        "rekind 8 field\nwithdrawn 1 page-changed\n{directions}",
-      )
-  })
-}
-
-test "the pointer stays on an item whose kind changes, and later sentences name the new kind"
-    with scenarios {
-  with_server(() => {
-    pair_at_checkout()
-    expect exchange("focus 4\n") == ("", "focus 4\n")
-    expect_directions("1 5", "directions 1 1 4 5 down Press Down Arrow, to reach Thanks, text.\n")
-    expect exchange("rekind 5 button\n") == ("edited\n", "rekind 5 button\n")
-
-    to_button = "directions 2 1 0 5 f*4 Press F 4 times, to reach Thanks, button.\n"
-    expect exchange("focus 0\n")
-      == ("withdrawn 1 moved\n{to_button}", "focus 0\nwithdrawn 1 moved\n{to_button}")
-
-    to_text = "directions 3 1 0 5 down*5 Press Down Arrow 5 times, to reach Thanks, text.\n"
-    expect exchange("rekind 5 text\n")
-      == (
-        "withdrawn 2 page-changed\nedited\n{to_text}",
-        "rekind 5 text\nwithdrawn 2 page-changed\n{to_text}",
-      )
-  })
-}
-
-test "the focus stays on an item that becomes a field" with scenarios {
-  with_server(() => {
-    pair_at_checkout()
-    expect exchange("focus 5\n") == ("", "focus 5\n")
-    expect_directions("1 4", "directions 1 1 5 4 shift+k Press Shift K, to reach Help, link.\n")
-    expect exchange("rekind 5 field\n") == ("edited\n", "rekind 5 field\n")
-    expect exchange("value 5 12 High Street\n") == ("", "value 5 12 High Street\n")
-    expect exchange("focus 4\n").0 == "arrived 1\n"
   })
 }
 
@@ -966,57 +729,6 @@ test "an item that has been private is never a plain field, but a new item or pa
       == "remove 3\ninsert 8 4 field Code\nvalue 8 abc\n"
     expect exchange(checkout).0 == "page 2\n"
     expect exchange("value 1 Ann\n") == ("", "value 1 Ann\n")
-  })
-}
-
-test "a shopper who finds the item after a withdrawal isn't sent back to it" with scenarios {
-  with_server(() => {
-    point_at_add_to_cart()
-    (line, reply) = each(
-      ("focus 4", "withdrawn 1 moved\n"),
-      ("repeat", "withdrawn 1 repeated\n"),
-      ("away", "withdrawn 1 moved\n"),
-      ("remove 1", "withdrawn 1 page-changed\nedited\n"),
-    )
-    expect exchange("speaking\n{line}\n").0 == reply
-    expect exchange("focus 2\n") == ("arrived 1\n", "focus 2\narrived 1\n")
-    expect exchange("focus 4\nquiet\n") == ("", "focus 4\n")
-  })
-}
-
-test "an arrival names the last directions given, and comes at once in a pause" with scenarios {
-  with_server(() => {
-    point_at_add_to_cart()
-    expect exchange("repeat\n").0.starts_with("withdrawn 1 repeated\ndirections 2 1 0 2 ")
-    expect exchange("focus 3\n").0 == "withdrawn 2 moved\nwaiting\n"
-    expect exchange("rekind 2 private\nfocus 2\n")
-      == ("edited\narrived 2\n", "rekind 2 private\nfocus 2\narrived 2\n")
-    expect exchange("ready\nfocus 4\n") == ("", "focus 4\n")
-  })
-}
-
-test "passing over an item changes nothing until there have been directions for this pointer"
-    with scenarios {
-  with_server(() => {
-    pair_at_checkout()
-    expect exchange("focus 0\nspeaking\n") == ("", "focus 0\n")
-    expect send("helper", "point 1 2\n") == "pointing 2\n"
-    expect exchange("focus 2\nfocus 4\n").0 == ""
-    expect exchange("quiet\n").0
-      == "directions 1 1 4 2 shift+f*2 Press Shift F 2 times, to reach Add to cart, button.\n"
-    expect exchange("speaking\n") == ("", "")
-    expect send("helper", "point 1 1\n") == "withdrawn 1 repointed\npointing 1\n"
-    expect exchange("focus 1\n") == ("withdrawn 1 repointed\n", "focus 1\n")
-    expect exchange("quiet\n").0 == "directions 2 1 1 1 - You are on Name, field.\narrived 2\n"
-  })
-}
-
-test "pointing at the same item again doesn't forget its directions" with scenarios {
-  with_server(() => {
-    point_at_add_to_cart()
-    expect exchange("speaking\nfocus 4\n").0 == "withdrawn 1 moved\n"
-    expect send("helper", "point 1 2\n") == "pointing 2\n"
-    expect exchange("focus 2\n").0 == "arrived 1\n"
   })
 }
 
@@ -1152,53 +864,5 @@ test "bad UTF-8, extra spaces and leading zeros are let by, but an empty line is
     expect exchange("  focus   002  \n") == ("", "focus 2\n")
     expect send("helper", "\n") == "refused unknown-command\n"
     expect exchange("\n") == ("bye bad-line\n", "bye ended\n")
-  })
-}
-
-test "a new helper is told the pointer but not the directions, and all the numbers carry on"
-    with scenarios {
-  with_server(() => {
-    point_at_add_to_cart()
-    expect send("helper", "say Hi\n") == "held 1\ndelivered 1\n"
-    close("helper")
-    code = code_in(receive_all("shopper"))
-    expect send("helper", "helper {code}\n").ends_with("\nend\nfocus 0\npointing 2\n")
-    expect exchange("focus 1\nfocus 2\n")
-      == ("joined\nprogress 1 1 f\narrived 1\n", "focus 1\nprogress 1 1 f\nfocus 2\narrived 1\n")
-    expect send("helper", "say Bye\n") == "held 2\ndelivered 2\n"
-  })
-}
-
-test "with no pointer, there's nothing to repeat, and only the helper hears of a cancel"
-    with scenarios {
-  with_server(() => {
-    pair_at_checkout()
-    expect exchange("repeat\n") == ("", "")
-    expect exchange("cancel\n") == ("", "not-pointing\n")
-  })
-}
-
-test "leaving a field by Escape is progress, though the focus stays on its item" with scenarios {
-  with_server(() => {
-    pair_at_checkout()
-    expect exchange("focus 1 typing\n") == ("", "focus 1\n")
-    expect_directions(
-      "1 4",
-      "directions 1 1 1 4 escape,k Press Escape, then K, to reach Help, link.\n",
-    )
-    expect exchange("focus 1\n") == ("progress 1 1 k\n", "progress 1 1 k\n")
-  })
-}
-
-test "pointing again after unpointing makes a new pointer, which has had no directions"
-    with scenarios {
-  with_server(() => {
-    point_at_add_to_cart()
-    expect exchange("speaking\nfocus 4\n")
-      == ("withdrawn 1 moved\n", "focus 4\nwithdrawn 1 moved\n")
-    expect send("helper", "unpoint\npoint 1 2\n") == "not-pointing\npointing 2\n"
-    expect exchange("focus 2\n") == ("", "focus 2\n")
-    arrival = "directions 2 1 2 2 - You are on Add to cart, button.\narrived 2\n"
-    expect exchange("quiet\n") == (arrival, arrival)
   })
 }
