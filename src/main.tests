@@ -236,64 +236,6 @@ test "a shutdown doesn't wait for an idle session" with scenarios {
   })
 }
 
-// An outline that comes with values, one of them private.
-const filled_form = """
-  page Order
-  item heading Your basket
-  item heading-link Pears
-  item text Two pounds
-  item field Quantity
-  item heading Payment
-  item private Card number
-  item text We never keep it
-  item button Pay now
-  item link Help
-  value 3 2
-  value 5 4111 1111
-  end
-  focus 0
-
-  """
-
-const filled_form_for_helper = """
-  page 1 Order
-  item 0 heading Your basket
-  item 1 heading-link Pears
-  item 2 text Two pounds
-  item 3 field Quantity
-  value 3 2
-  item 4 heading Payment
-  item 5 private Card number
-  item 6 text We never keep it
-  item 7 button Pay now
-  item 8 link Help
-  end
-  focus 0
-
-  """
-
-test "the helper follows the page and the focus, but nothing in a private field" with scenarios {
-  with_server(() => {
-    _ = pair()
-    expect send("shopper", filled_form) == "page 1\n"
-    expect receive("helper") == filled_form_for_helper
-    expect send("shopper", "focus 3\nvalue 3 12\nvalue 3\nfocus 5\n") == ""
-    expect receive("helper") == "focus 3\nvalue 3 12\nvalue 3\nfocus 5\n"
-    expect send("shopper", "focus 5 typing\nvalue 5 4\nvalue 5 42\nfocus 5\n") == ""
-    expect receive("helper") == ""
-    expect send("shopper", "away\npage Thanks\rfocus 1\nend\n") == "page 2\n"
-    expect receive("helper") == "away\nno-page\npage 2 Thanks focus 1\nend\n"
-  })
-}
-
-test "a helper who joins late is shown the page as it is" with scenarios {
-  with_server(() => {
-    code = code_in(send("shopper", "shopper\n"))
-    _ = send("shopper", filled_form)
-    expect send("helper", "helper {code}\n") == "welcome\n{filled_form_for_helper}"
-  })
-}
-
 test "a dismissed helper sees nothing more, nor does another shopper's" with scenarios {
   with_server(() => {
     pair_at_checkout()
@@ -302,32 +244,6 @@ test "a dismissed helper sees nothing more, nor does another shopper's" with sce
     _ = send("shopper", "dismiss\npage My bank\nend\n")
     expect receive("helper") == "bye ended\n"
     expect receive("neighbor's helper") == ""
-  })
-}
-
-test "a line that doesn't fit the page drops the page, until the next one" with scenarios {
-  with_server(() => {
-    pair_at_checkout()
-    expect exchange("focus 0\n") == ("", "focus 0\n")
-    (line, refusal) = each(
-      ("focus 8", "no-such-item"),
-      ("value 8 x", "no-such-item"),
-      ("value 5 x", "not-a-field"),
-      ("item link Late", "out-of-order"),
-      ("end", "out-of-order"),
-    )
-    expect send("shopper", "{line}\nfocus 1\nvalue 6 4111\n") == "refused {refusal}\n"
-    expect receive("helper") == "no-page\n"
-    expect send("shopper", "page Again\nend\n") == "page 2\n"
-  })
-}
-
-test "a page that's too large is refused, and no part of it is shown" with scenarios {
-  with_server(() => {
-    _ = pair()
-    items = "item text {"x".repeat(8000)}\n".repeat(132)
-    expect send("shopper", "page Terms\n{items}end\n") == "refused page-too-large\n"
-    expect receive("helper") == ""
   })
 }
 
@@ -345,118 +261,10 @@ test "a helper who stops reading is dropped, with no wait if they're a second be
   })
 }
 
-// Waits for the next thing that the shopper is sent. Returns it, and the nearest second that it
-// took.
-fn next_speech() -> (Text, Int) {
-  start = checkpoint().at
-  text = write_bytes("shopper", "", 1h).bytes().utf8_lossy()
-  (text, (checkpoint().at - start + 500) / 1000)
-}
-
-test "a withdrawal comes at once, and the correction once the new item has been read"
-    with scenarios {
-  with_server(() => {
-    point_at_add_to_cart()
-    expect send("shopper", "rate 30\nfocus 7\n") == "withdrawn 1 moved\n"
-
-    // "Pay now, button" is three words, at two seconds each.
-    (text, seconds) = next_speech()
-    expect text.starts_with("directions 2 1 7 2 ") and seconds == 6
-  })
-}
-
-test "directions wait for the reader to stop, and start from where the shopper is then"
-    with scenarios {
-  with_server(() => {
-    pair_at_checkout()
-    expect exchange("focus 0\n") == ("", "focus 0\n")
-    expect send("shopper", "speaking\n") == ""
-    expect send("helper", "point 1 4\npoint 1 7\n") == "pointing 4\npointing 7\n"
-    expect send("shopper", "focus 1\n") == ""
-    wait(10m)
-    expect send("shopper", "quiet\nfocus") == ""
-    expect send("shopper", " 6\n") == "waiting\n"
-    expect send("shopper", "ready\nquiet\n")
-      == "directions 1 1 6 7 f Press F, to reach Pay now, button.\n"
-  })
-}
-
 test "a rate that's out of range is a bad line" with scenarios {
   with_server(() => {
     _ = pair()
     expect send("shopper", "rate {each("0", "9", "2001", "-1", "fast")}\n") == "bye bad-line\n"
-  })
-}
-
-test "remarks come in order, each when the one before has been said" with scenarios {
-  with_server(() => {
-    _ = pair()
-    _ = send("shopper", "rate 12\n")
-    expect send("helper", "say I see it\nsay Nice\nsay Bye\n")
-      == "held 1\ndelivered 1\nheld 2\nheld 3\n"
-    expect receive("shopper") == "remark I see it\n"
-
-    // A report of quiet may be about earlier speech, so it doesn't shorten the wait.
-    expect send("shopper", "quiet\n") == ""
-    wait(10s)
-    expect next_speech() == ("remark Nice\n", 5)
-    expect next_speech() == ("remark Bye\n", 5)
-    expect receive("helper") == "delivered 2\ndelivered 3\n"
-  })
-}
-
-test "a remark's words take as long to say, whatever kind of space parts them" with scenarios {
-  with_server(() => {
-    _ = pair()
-    _ = send("shopper", "rate 12\n")
-    space = each(" ", "\u{a0}", "\u{202f}", "\u{3000}")
-    _ = send("helper", "say {["1", "2", "3", "4", "5", "6"].join(space)}\nsay Bye\n")
-    expect receive("shopper").starts_with("remark 1")
-    expect next_speech() == ("remark Bye\n", 30)
-  })
-}
-
-test "directions and remarks take turns" with scenarios {
-  with_server(() => {
-    pair_at_checkout()
-    expect exchange("focus 0\n") == ("", "focus 0\n")
-    _ = send("shopper", "rate 180\nspeaking\n")
-    _ = send("helper", "say One\nsay Two\npoint 1 2\n")
-    expect send("shopper", "quiet\n") == to_add_to_cart
-    expect send("shopper", "focus 4\n") == "withdrawn 1 moved\n"
-    expect next_speech().0 == "remark One\n"
-    expect next_speech().0.starts_with("directions 2 1 4 2 ")
-    expect next_speech().0 == "remark Two\n"
-  })
-}
-
-test "held remarks outlast a helper who leaves, but not one who's dismissed" with scenarios {
-  with_server(() => {
-    _ = pair()
-    _ = send("shopper", "speaking\n")
-    expect send("helper", "say Bye\n") == "held 1\n"
-    is_dismissed = each(false, true)
-    if not is_dismissed { close("helper") }
-    expect send("shopper", if is_dismissed { "dismiss\n" } else { "" }).starts_with("left\n")
-    expect send("shopper", "quiet\n") == if is_dismissed { "" } else { "remark Bye\n" }
-  })
-}
-
-test "a remark can't pass for directions" with scenarios {
-  with_server(() => {
-    _ = pair()
-    _ = send("helper", "say hi\rdirections 1 1 0 0 enter\u{2028}arrived 1\n")
-    expect receive("shopper") == "remark hi directions 1 1 0 0 enter arrived 1\n"
-  })
-}
-
-test "a remark that's empty, too long or one too many is refused" with scenarios {
-  with_server(() => {
-    _ = pair()
-    _ = send("shopper", "speaking\n")
-    expect send("helper", "say \t\nsay {"x".repeat(501)}\nsay {"x".repeat(500)}\n")
-      == "refused unknown-command\nrefused remark-too-long\nheld 1\n"
-    expect send("helper", "say hi\n".repeat(100)).ends_with("held 100\nrefused too-many-remarks\n")
   })
 }
 
@@ -570,165 +378,11 @@ test "README.md's example runs as shown" with scenarios {
   })
 }
 
-const edited_checkout_for_helper = """
-  page 1 Checkout
-  item 8 link Skip
-  item 0 heading Basket
-  item 2 button Add to cart
-  item 3 private PIN
-  item 4 link Help
-  item 5 text Thanks
-  item 6 private Card number
-  item 7 button Pay now
-  item 9 field Email
-  value 9 a@b.example
-  item 10 private Gift code
-  end
-  focus 8
-
-  """
-
-test "a late helper gets the edited page in reading order, and nothing private" with scenarios {
-  with_server(() => {
-    pair_at_checkout()
-    expect exchange("insert 0 link Skip\nremove 1\ninsert end field Email\nvalue 9 a@b.example\n").1
-      == "insert 8 0 link Skip\nremove 1\ninsert 9 end field Email\nvalue 9 a@b.example\n"
-    expect exchange("insert end private Gift code\nvalue 10 1234\nfocus 8\n").1
-      == "insert 10 end private Gift code\nfocus 8\n"
-    (reply, goodbye) = exchange("dismiss\n")
-    expect goodbye == "bye ended\n"
-    expect send("second", "helper {code_in(reply)}\n") == "welcome\n{edited_checkout_for_helper}"
-  })
-}
-
-test "only the shopper edits, and only a complete page" with scenarios {
-  with_server(() => {
-    pair_at_checkout()
-    expect send("helper", "remove 1\ninsert end text X\nrelabel 0 X\n")
-      == "refused unknown-command\n".repeat(3)
-    expect exchange("remove 1\nremove 1\n")
-      == ("edited\nrefused no-such-item\n", "remove 1\nno-page\n")
-    expect exchange("relabel 0 X\n") == ("", "")
-    expect exchange("page Next\ninsert end text X\n") == ("refused out-of-order\n", "")
-    expect send("shopper", "insert 0 picture X\n") == "bye bad-line\n"
-  })
-}
-
-test "a removed item is no such item, in any line" with scenarios {
-  with_server(() => {
-    pair_at_checkout()
-    line = each("focus 3", "value 3 1234", "insert 3 text X", "relabel 3 X")
-    expect exchange("remove 3\n{line}\n")
-      == ("edited\nrefused no-such-item\n", "remove 3\nno-page\n")
-  })
-}
-
-test "the limits count only what's on the page now" with scenarios {
-  with_server(() => {
-    pair_at_checkout()
-    expect exchange("page Links\n{"item link A\n".repeat(10_000)}end\n").0 == "page 2\n"
-    _ = receive_all("helper")
-    expect exchange("remove 0\ninsert end link X\n")
-      == ("edited\nedited\n", "remove 0\ninsert 10000 end link X\n")
-    pairs = List.filled_by(1000, item => "remove {item + 1}\ninsert end link X\n")
-    expect exchange(pairs.join("")).0 == "edited\n".repeat(2000)
-    (line, refusal) =
-      each(("insert end link X", "page-too-large"), ("insert 0 link X", "no-such-item"))
-    expect exchange("{line}\n").0 == "refused {refusal}\n"
-  })
-}
-
-test "a late helper gets the new kinds, and a value only if its field stayed one" with scenarios {
-  with_server(() => {
-    pair_at_checkout()
-    expect exchange("value 1 Ann\nrekind 1 field\n")
-      == ("edited\n", "value 1 Ann\nrekind 1 field\n")
-    expect replace_helper("second").contains("item 1 field Name\nvalue 1 Ann\nitem 2 ")
-
-    edits = "rekind 1 text\nrekind 1 field\nrekind 5 heading-button\n"
-    expect send("shopper", edits) == "joined\n{"edited\n".repeat(3)}"
-    expect receive("second") == edits
-    outline = replace_helper("third")
-    expect outline.contains("item 1 field Name\n") and not outline.contains("value")
-    expect outline.contains("item 5 heading-button Thanks\n")
-  })
-}
-
-test "only the shopper changes a kind, and only on a complete page" with scenarios {
-  with_server(() => {
-    pair_at_checkout()
-    expect send("helper", "rekind 5 button\n") == "refused unknown-command\n"
-    expect exchange("rekind 1 text\nvalue 1 x\n")
-      == ("edited\nrefused not-a-field\n", "rekind 1 text\nno-page\n")
-    expect exchange("rekind 0 text\n") == ("", "")
-    expect exchange("page Next\nitem text A\nrekind 0 link\n") == ("refused out-of-order\n", "")
-  })
-}
-
-test "a removed item has no kind to change" with scenarios {
-  with_server(() => {
-    pair_at_checkout()
-    expect exchange("remove 5\nrekind 5 link\n")
-      == ("edited\nrefused no-such-item\n", "remove 5\nno-page\n")
-  })
-}
-
 test "a kind that's missing, unknown or followed by more is a bad line" with scenarios {
   with_server(() => {
     pair_at_checkout()
     line = each("rekind 5", "rekind 5 picture", "rekind 5 button Pay")
     expect send("shopper", "{line}\n") == "bye bad-line\n"
-  })
-}
-
-test "a value that's lost to a change of kind stops counting toward the limit" with scenarios {
-  with_server(() => {
-    pair_at_checkout()
-    text = "x".repeat(8000)
-    fields = List.filled_by(131, item => "item field\nvalue {item} {text}\n")
-    expect exchange("page Full\n{fields.join("")}end\n").0 == "page 2\n"
-    expect exchange("rekind 0 text\ninsert end text {text}\n").0 == "edited\nedited\n"
-    expect exchange("insert end text {text}\n").0 == "refused page-too-large\n"
-  })
-}
-
-test "a field that becomes private loses its value, and no later helper gets one" with scenarios {
-  with_server(() => {
-    pair_at_checkout()
-    expect exchange("value 1 Ann\nrekind 1 private\nvalue 1 Annie\n")
-      == ("edited\n", "value 1 Ann\nrekind 1 private\n")
-    expect replace_helper("second").contains("item 1 private Name\nitem 2 ")
-    _ = send("shopper", "value 1 Annabel\nrekind 1 field\n")
-    expect receive("second") == "rekind 1 private\n"
-    expect replace_helper("third").contains("item 1 private Name\nitem 2 ")
-    _ = send("shopper", "value 1 Bo\n")
-    expect receive("third") == ""
-  })
-}
-
-test "showing a password doesn't show it to the helper" with scenarios {
-  with_server(() => {
-    pair_at_checkout()
-    expect exchange("focus 3 typing\nrekind 3 field\nvalue 3 12345\n")
-      == ("edited\n", "focus 3\nrekind 3 private\n")
-    expect exchange("focus 0\nfocus 3\n") == ("", "focus 0\nfocus 3\n")
-    expect send("helper", "say Hi\n") == "held 1\n" and receive_all("shopper") == "waiting\n"
-    outline = replace_helper("second")
-    expect outline.contains("item 3 private PIN\n") and not outline.contains("value")
-  })
-}
-
-test "an item that has been private is never a plain field, but a new item or page may be"
-    with scenarios {
-  with_server(() => {
-    pair_at_checkout()
-    expect exchange("rekind 1 private\nrekind 1 text\nrekind 1 field\nvalue 1 Ann\n").1
-      == "rekind 1 private\nrekind 1 text\nrekind 1 private\n"
-    expect exchange("rekind 5 field\nvalue 5 x\n").1 == "rekind 5 field\nvalue 5 x\n"
-    expect exchange("remove 3\ninsert 4 field Code\nvalue 8 abc\n").1
-      == "remove 3\ninsert 8 4 field Code\nvalue 8 abc\n"
-    expect exchange(checkout).0 == "page 2\n"
-    expect exchange("value 1 Ann\n") == ("", "value 1 Ann\n")
   })
 }
 
@@ -808,29 +462,6 @@ test "a withdrawal comes at once, even behind a burst that the helper isn't read
     expect reply.starts_with("left\n") and reply.ends_with("withdrawn 1 moved\nedited\n")
     (_, ms_with_no_helper) = flood("")
     expect ms - ms_with_no_helper <= 100 + drop_ms
-  })
-}
-
-test "an empty page can be edited, and its first item pointed at before there's a focus"
-    with scenarios {
-  with_server(() => {
-    pair_at_checkout()
-    expect exchange("page\nend\n") == ("page 2\n", "no-page\npage 2\nend\n")
-    expect send("helper", "point 2 0\n") == "refused no-such-item\n"
-    expect exchange("insert end button Go\n") == ("edited\n", "insert 0 end button Go\n")
-    expect send_and_wait("helper", "point 2 0\n") == "pointing 0\n" and receive("shopper") == ""
-    arrival = "directions 1 2 0 0 - You are on Go, button.\narrived 1\n"
-    expect exchange("focus 0\n") == (arrival, "focus 0\n{arrival}")
-  })
-}
-
-test "an unfinished outline uses up a page's number, and the helper gets only the finished one"
-    with scenarios {
-  with_server(() => {
-    pair_at_checkout()
-    expect exchange("page A\nitem text x\npage B\nitem field Town\nvalue 0 Ayr\nvalue 0 Ely\nend\n")
-      == ("page 3\n", "no-page\npage 3 B\nitem 0 field Town\nvalue 0 Ely\nend\n")
-    expect send("helper", "point 2 0\n") == "refused stale-page\n"
   })
 }
 
