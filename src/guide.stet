@@ -21,33 +21,37 @@ pub type Update =
   | arrived(number: Int)
   | withdrawn(number: Int, reason: Reason)
 
+// What the helper is pointing at.
+pub data Pointer {
+  item: Size,
+  last_given: Int? = none,  // the number of its last directions, even if they've been withdrawn
+}
+
 pub type Guide {
   pub readonly kinds: List<Kind> = [],
   pub readonly numbering: Numbering = Numbering.new(),
   pub readonly focus: Focus? = none,
-  pub readonly target: Size? = none,
+  pub readonly pointer: Pointer? = none,
   pub readonly standing: Directions? = none,  // given, and not yet finished or withdrawn
-  // The number of the last directions for this pointer, even if they've been withdrawn.
-  pub readonly last_given: Int? = none,
   given_count: Int = 0,
 }
   claim @numbering.numbers.size == @kinds.size
   claim if @focus is some(focus) { @numbering.has(focus.item) }
-  claim if @target is some(target) { @numbering.has(target) }
+  claim if @target() is some(target) { @numbering.has(target) }
   // Directions that stand lead from the reported focus to the item pointed at, on the present page.
   claim if @standing is some(directions) {
     @focus == directions.from
-      and @target == directions.target
+      and @target() == directions.target
       and directions.from.item != directions.target
       and are_good(directions, @kinds, @numbering)
-      and @last_given == directions.number
+      and @last_given() == directions.number
   }
   // A pointer that has had directions doesn't outlast the shopper's reaching it, so they can't be
   // sent there again.
-  claim if @last_given is not none { @target is some(target) and @focus?.item != target }
+  claim if @last_given() is not none { @target() is some(target) and @focus?.item != target }
   // Its directions are remembered for just as long as it lasts.
   claim every method except [give] {
-    @last_given == if @target == old @target { old @last_given } else { none }
+    @last_given() == if @target() == (old self).target() { (old self).last_given() } else { none }
   }
 
 // Both ends are on this page, and the keys lead from one to the other.
@@ -70,17 +74,20 @@ pub spec fn is_told(before: Directions?, update: Update?, after: Directions?) ->
 
 pub fn Guide.new() -> Guide { Guide {} }
 
+pub fn Guide.target(self) -> Size? { @pointer?.item }
+
+pub spec fn Guide.last_given(self) -> Int? { @pointer?.last_given }
+
 // A new page numbers its items afresh, so neither the focus nor the pointer carries over.
 pub fn Guide.change_page(edit self, take kinds: List<Kind>, take numbering: Numbering) -> Update? {
   require numbering.numbers.size == kinds.size
   claim is_told(old @standing, result, @standing)
   claim @kinds == old kinds and @numbering == old numbering
-  claim @standing is none and @focus is none and @target is none
+  claim @standing is none and @focus is none and @target() is none
 
   update = @withdraw(:page_changed)
   @focus = none
-  @target = none
-  @last_given = none
+  @pointer = none
   @kinds = kinds
   @numbering = numbering
   update
@@ -93,12 +100,16 @@ pub fn Guide.edit_page(edit self, take kinds: List<Kind>, take numbering: Number
   claim @kinds == old kinds and @numbering == old numbering
   claim @focus
     == if old @focus is some(focus) and @numbering.has(focus.item) { old @focus } else { none }
-  claim @target
-    == if old @target is some(target) and @numbering.has(target) { old @target } else { none }
+  claim @target()
+    == if (old self).target() is some(target) and @numbering.has(target) {
+      (old self).target()
+    } else {
+      none
+    }
 
   // Directions stand just if their keys would still get there.
   claim result == match old @standing {
-    some(held) if @target is none => :withdrawn(held.number, :gone)
+    some(held) if @target() is none => :withdrawn(held.number, :gone)
     some(held) if not are_good(held, @kinds, @numbering) => :withdrawn(held.number, :page_changed)
     else => none
   }
@@ -107,13 +118,10 @@ pub fn Guide.edit_page(edit self, take kinds: List<Kind>, take numbering: Number
   @kinds = kinds
   @numbering = numbering
   if @focus is some(focus) and not @numbering.has(focus.item) { @focus = none }
-  if @target is some(target) and not @numbering.has(target) {
-    @target = none
-    @last_given = none
-  }
+  if @pointer is some(pointer) and not @numbering.has(pointer.item) { @pointer = none }
 
   directions = try standing
-  if @target is none { return :withdrawn(directions.number, :gone) }
+  if @pointer is none { return :withdrawn(directions.number, :gone) }
   if @focus is none or not @still_lead(directions) {
     return :withdrawn(directions.number, :page_changed)
   }
@@ -135,17 +143,19 @@ pub fn Guide.move_to(edit self, focus: Focus?) -> Update? {
 
   // The pointer stays until the shopper has had directions and gets there, so wrong turns are
   // corrected.
-  claim if old @last_given is some(number) and focus?.item == old @target {
-    result == :arrived(number) and @target is none
+  claim if (old self).last_given() is some(number) and focus?.item == (old self).target() {
+    result == :arrived(number) and @target() is none
   } else {
-    result is not some(:arrived(_)) and @target == old @target
+    result is not some(:arrived(_)) and @target() == (old self).target()
   }
 
   if focus == @focus { return none }
   standing = @standing.take()
   @focus = focus
-  if focus?.item == @target and @last_given.take() is some(number) {
-    @target = none
+  if @pointer is some(pointer)
+      and focus?.item == pointer.item
+      and pointer.last_given is some(number) {
+    @pointer = none
     return :arrived(number)
   }
 
@@ -176,12 +186,11 @@ fn Guide.locate(self, focus: Focus) -> Focus { Focus { ..focus, item: @position(
 pub fn Guide.point_at(edit self, target: Size?) -> Update? {
   proved require target is not some(item) or @numbering.has(item)
   claim is_told(old @standing, result, @standing)
-  claim @target == target
+  claim @target() == target
 
-  if target == @target { return none }
+  if target == @target() { return none }
   update = @withdraw(if target is none { :canceled } else { :repointed })
-  @target = target
-  @last_given = none
+  @pointer = target.map(item => Pointer { item })
   update
 }
 
@@ -193,20 +202,20 @@ pub fn Guide.withdraw(edit self, reason: Reason) -> Update? {
 }
 
 pub fn Guide.is_due(self) -> Bool {
-  @focus is not none and @target is not none and @standing is none
+  @focus is not none and @pointer is not none and @standing is none
 }
 
 // Directions are worked out only as they're spoken, so they can't go stale while they wait. They
 // have no keys if the shopper is there already, and then they don't stand.
 pub fn Guide.give(edit self) -> Directions {
   require @is_due()
-  claim result.from == @focus and result.target == old @target
+  claim result.from == @focus and result.target == (old self).target()
   claim are_good(result, @kinds, @numbering)
   claim if result.keys.is_empty() { @standing is none } else { @standing == result }
-  claim @last_given == if @target is none { none } else { result.number }
+  claim @last_given() == if @target() is none { none } else { result.number }
 
   from = @focus else panic("directions are due only with a focus")
-  target = @target else panic("directions are due only with a target")
+  target = @target() else panic("directions are due only with a target")
   @given_count += 1
   directions = Directions {
     number: @given_count,
@@ -216,10 +225,10 @@ pub fn Guide.give(edit self) -> Directions {
   }
 
   if from.item == target {
-    @target = none
+    @pointer = none
   } else {
     @standing = directions
-    @last_given = directions.number
+    @pointer = Pointer { item: target, last_given: directions.number }
   }
 
   directions

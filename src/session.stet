@@ -81,20 +81,20 @@ spec fn reports_change(before: Session, after: Session) -> Bool {
 // not. Both sides are then told.
 spec fn ends_on_arrival(before: Session, focus: Focus, after: Session) -> Bool {
   opaque
-  if before.guide.target == focus.item and before.guide.last_given is some(number) {
+  if before.guide.target() == focus.item and before.guide.last_given() is some(number) {
     arrival = Guidance.updated(:arrived(number))
-    after.guide.target is none
+    after.guide.target() is none
       and after.mail.to_shopper == before.mail.to_shopper + [:guidance(arrival)]
       and (not before.has_helper or after.mail.to_helper.last() == :guidance(arrival))
   } else {
-    after.guide.target == before.guide.target
+    after.guide.target() == before.guide.target()
   }
 }
 
 // That a pointer has had directions is known for just as long as it lasts.
 spec fn remembers_directions(before: Session, after: Session) -> Bool {
-  after.guide.last_given
-    == if after.guide.target == before.guide.target { before.guide.last_given } else { none }
+  after.guide.last_given()
+    == if after.guide.target() == before.guide.target() { before.guide.last_given() } else { none }
 }
 
 spec fn remembers_private(before: Session, after: Session) -> Bool {
@@ -137,7 +137,7 @@ pub fn Session.hear_shopper(edit self, message: FromShopper, now: MonotonicTime)
   claim @speech_count() == (old self).speech_count()
 
   // The shopper can end the pointing, but can't turn it to another item.
-  claim @guide.target is none or @guide.target == old @guide.target
+  claim @guide.target() is none or @guide.target() == (old @guide).target()
 
   claim remembers_directions(old self, self)
   claim if message is :focus(focus) and (old self).fits(message) {
@@ -154,7 +154,7 @@ pub fn Session.hear_shopper(edit self, message: FromShopper, now: MonotonicTime)
 
   // Dismissing gets rid of the helper, and of all that they left waiting.
   claim if message is :dismiss {
-    not @has_helper and @remarks.held.is_empty() and @guide.target is none
+    not @has_helper and @remarks.held.is_empty() and @guide.target() is none
   } else {
     @has_helper == old @has_helper and @remarks.held == old @remarks.held
   }
@@ -356,11 +356,11 @@ spec fn is_edited(before: Session, change: Edit, after: Session) -> Bool {
     :remove(named) | :relabel(named, _) | :rekind(named, _) => named
   }
 
-  is_target_gone = change is :remove(_) and before.guide.target == item
+  is_target_gone = change is :remove(_) and before.guide.target() == item
   still_lead =
     before.guide.standing is some(held) and guide.are_good(held, now.kinds(), now.numbering)
   keeps_numbers(was, item, change, now)
-    and after.guide.target == (if is_target_gone { none } else { before.guide.target })
+    and after.guide.target() == (if is_target_gone { none } else { before.guide.target() })
     and after.guide.standing == (if still_lead { before.guide.standing } else { none })
     and follows(was, item, change, now)
     and (not before.has_helper
@@ -381,7 +381,7 @@ fn Session.edit_page(edit self, change: Edit) {
   spec begins_pause = old @pause is :off and (old self).makes_focus_private(change)
   spec pause = if begins_pause { Pause.holding } else { old @pause }
   claim identical(self, Session { ..old self, view: @view, guide: @guide, mail: @mail, pause })
-  claim @guide.target is none or @guide.target == old @guide.target
+  claim @guide.target() is none or @guide.target() == (old @guide).target()
   claim if succeeds {
     @guide.focus
       == if change is :remove(item) and old @guide.focus?.item == item {
@@ -396,7 +396,7 @@ fn Session.edit_page(edit self, change: Edit) {
 
   if edit @view is not :shown(page) { fail Refusal.out_of_order }
   item = page.apply(change)
-  (focus_before, target_before) = (@guide.focus, @guide.target)
+  (focus_before, target_before) = (@guide.focus, @guide.target())
   update = @guide.edit_page(page.kinds(), page.numbering)
   if change is :rekind(_, :private_field) and @guide.focus?.item == item {
     @pause.note(:focus_made_private)
@@ -405,7 +405,7 @@ fn Session.edit_page(edit self, change: Edit) {
   @tell_helper(:change(item, change))
   if @guide.focus != focus_before { @tell_helper(:away) }
   @announce(update)
-  if @guide.target != target_before { @tell_helper(:pointing(none)) }
+  if @guide.target() != target_before { @tell_helper(:pointing(none)) }
   @tell_shopper(:edited)
 }
 
@@ -438,7 +438,7 @@ fn Session.move_to(edit self, focus: Focus, now: MonotonicTime) {
 
   claim if succeeds { ends_on_arrival(old self, focus, self) }
   claim identical(@view, old @view)
-    and (@guide.target is none or @guide.target == old @guide.target)
+    and (@guide.target() is none or @guide.target() == (old @guide).target())
   claim @pause
     == if succeeds and not @is_private(focus.item) {
       :off
@@ -503,9 +503,9 @@ pub fn Session.hear_helper(edit self, message: FromHelper) {
   claim match message {
     :point(number, item)
       if @view is :shown(page) and page.number == number and page.item(item) is not none =>
-        @guide.target == item
-    :unpoint => @guide.target is none
-    else => @guide.target == old @guide.target
+        @guide.target() == item
+    :unpoint => @guide.target() is none
+    else => @guide.target() == (old @guide).target()
   }
 
   claim remembers_directions(old self, self)
@@ -558,7 +558,7 @@ fn Session.point_at(edit self, target: Size?) {
 
 spec fn Session.has_waiting(self) -> Bool {
   not @remarks.held.is_empty()
-    or (@guide.focus is not none and @guide.target is not none and @guide.standing is none)
+    or (@guide.focus is not none and @guide.target() is not none and @guide.standing is none)
 }
 
 pub fn Session.has_directions(self) -> Bool { @guide.standing is not none }
@@ -603,12 +603,12 @@ pub fn Session.speak(edit self, now: MonotonicTime) {
         and number == page.number
         and @speech.relay_ends == now + @speech.time_to_say(sentence)
         and @guide.focus == directions.from
-        and old @guide.target == directions.target
+        and (old @guide).target() == directions.target
         and guide.are_good(directions, page.kinds(), page.numbering)
         and page.item(directions.target) is some(target)
         and sentence == wording.sentence(directions.keys, target)
         and (if directions.keys.is_empty() {
-          @guide.target is none
+          @guide.target() is none
         } else {
           @guide.standing == directions
         })
@@ -676,7 +676,7 @@ fn Session.welcome_helper(edit self) {
   @tell_helper(:welcome)
   if @view is :shown(page) { @tell_helper(:page(page)) }
   if @guide.focus is some(focus) { @tell_helper(:focus(focus.item)) }
-  if @guide.target is some(item) { @tell_helper(:pointing(item)) }
+  if @guide.target() is some(item) { @tell_helper(:pointing(item)) }
 }
 
 fn Session.lose_helper(edit self) {
