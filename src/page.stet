@@ -153,6 +153,22 @@ pub spec fn Page.would_expose(self, change: Edit) -> Bool {
   change is :rekind(item, :field) and @has_been_private(item)
 }
 
+// A page that unmasks a private field, as "Show password" does, hasn't made it any less secret.
+pub fn Page.counted_as(self, change: Edit) -> Edit {
+  // Every other edit is taken at its word.
+  claim if @would_expose(change) {
+    change is :rekind(item, _) and result == :rekind(item, :private_field)
+  } else {
+    result == change
+  }
+
+  if change is :rekind(item, :field) and @has_been_private(item) {
+    return :rekind(item, :private_field)
+  }
+
+  change
+}
+
 // Returns the number of the item that was inserted, removed or changed.
 pub fn Page.apply(edit self, change: Edit) -> Size fails PageError {
   proved require not @would_expose(change)

@@ -182,9 +182,7 @@ pub fn Session.hear_shopper(edit self, message: FromShopper, now: MonotonicTime)
   claim @pause == match message {
     :focus(focus) if (old self).fits(message) and not (old self).is_private(focus.item) => :off
     :focus(_) | :away if old @pause is :off => :holding
-    :change(change)
-      if old @pause is :off and (old self).makes_focus_private((old self).counted_as(change)) =>
-        :holding
+    :change(change) if old @pause is :off and (old self).makes_focus_private(change) => :holding
     :ready if old @pause is not :off => :ready
     :dismiss if old @pause is not :off => :holding
     else => old @pause
@@ -213,7 +211,7 @@ pub fn Session.hear_shopper(edit self, message: FromShopper, now: MonotonicTime)
   }
 
   claim if message is :change(change) and (old self).fits(message) {
-    is_edited(old self, (old self).counted_as(change), self)
+    is_edited(old self, change, self)
   }
 
   // An outline numbers its items from 0, and after that only an edit changes the numbers.
@@ -276,7 +274,9 @@ spec fn Session.is_private(self, item: Size) -> Bool {
 }
 
 spec fn Session.makes_focus_private(self, change: Edit) -> Bool {
-  change is :rekind(item, :private_field) and @guide.focus?.item == item
+  @view is :shown(page)
+    and page.counted_as(change) is :rekind(item, :private_field)
+    and @guide.focus?.item == item
 }
 
 table refusal_for(error: PageError) -> Refusal {
@@ -291,7 +291,7 @@ fn Session.obey_shopper(edit self, message: FromShopper, now: MonotonicTime) {
     :item(kind, label) => @add_item(kind, label)
     :value(item, text) => @set_value(item, text)
     :end => @show_page()
-    :change(change) => @edit_page(@counted_as(change))
+    :change(change) => @edit_page(change)
     :focus(focus) => @move_to(focus, now)
     :away => @go_away()
     :rate(rate) => @speech.set_rate(rate)
@@ -328,29 +328,14 @@ fn Session.show_page(edit self) {
   @change_view(:shown(page))
 }
 
-// A page that unmasks a private field, as "Show password" does, hasn't made it any less secret.
-fn Session.counted_as(self, change: Edit) -> Edit {
-  // Every other edit is taken at its word.
-  claim if @view is :shown(page) and page.would_expose(change) {
-    change is :rekind(item, _) and result == :rekind(item, :private_field)
-  } else {
-    result == change
-  }
-
-  if change is :rekind(item, :field) and @view is :shown(page) and page.has_been_private(item) {
-    return :rekind(item, :private_field)
-  }
-
-  change
-}
-
 // What an accepted edit does. The pointer stays on its item unless that's removed (rule 6), and
 // directions stand just if they still lead there (rule 1). The helper is first sent an edit that
 // makes their page the new one (rule 7), and the shopper is last sent `edited`.
-spec fn is_edited(before: Session, change: Edit, after: Session) -> Bool {
+spec fn is_edited(before: Session, asked: Edit, after: Session) -> Bool {
   opaque
   :shown(was) = before.view else return false
   :shown(now) = after.view else return false
+  change = was.counted_as(asked)
   item = match change {
     :insert(_, _, _) => was.numbering.used_count
     :remove(named) | :relabel(named, _) | :rekind(named, _) => named
@@ -369,22 +354,21 @@ spec fn is_edited(before: Session, change: Edit, after: Session) -> Bool {
     and after.mail.to_shopper.last() == :edited
 }
 
-fn Session.edit_page(edit self, change: Edit) {
-  proved require @view is not :shown(page) or not page.would_expose(change)
-  claim succeeds == (old @view is :shown(page) and page.allows(change))
+fn Session.edit_page(edit self, asked: Edit) {
+  claim succeeds == (old @view is :shown(page) and page.allows(asked))
   claim if fails { identical(self, old self) }
-  claim if succeeds { is_edited(old self, change, self) }
+  claim if succeeds { is_edited(old self, asked, self) }
   claim if succeeds {
     @view is :shown(page) and page.number == (old self).page()?.number
   }
 
-  spec begins_pause = old @pause is :off and (old self).makes_focus_private(change)
+  spec begins_pause = old @pause is :off and (old self).makes_focus_private(asked)
   spec pause = if begins_pause { Pause.holding } else { old @pause }
   claim identical(self, Session { ..old self, view: @view, guide: @guide, mail: @mail, pause })
   claim @guide.target() is none or @guide.target() == (old @guide).target()
   claim if succeeds {
     @guide.focus
-      == if change is :remove(item) and old @guide.focus?.item == item {
+      == if asked is :remove(item) and old @guide.focus?.item == item {
         none
       } else {
         old @guide.focus
@@ -395,6 +379,7 @@ fn Session.edit_page(edit self, change: Edit) {
   claim @speech_count() == (old self).speech_count() and @value_count() == (old self).value_count()
 
   if edit @view is not :shown(page) { fail Refusal.out_of_order }
+  change = page.counted_as(asked)
   item = page.apply(change)
   (focus_before, target_before) = (@guide.focus, @guide.target())
   update = @guide.edit_page(page.kinds(), page.numbering)
@@ -708,7 +693,6 @@ pub fn shopper_line_hides_speech(
   claim result
 
   var b = Session { ..a, speech }
-  prove if message is :change(change) { identical(a.counted_as(change), b.counted_as(change)) }
   a.hear_shopper(message, times.0)
   b.hear_shopper(message, times.1)
 
@@ -722,8 +706,8 @@ pub fn shopper_line_hides_speech(
   prove if message is :change(_) { differ_only_in_speech(a, b) } by {
     unfold Session.hear_shopper
     unfold Session.obey_shopper
-    unfold Session.counted_as
     unfold Session.edit_page
+    unfold Page.counted_as
     unfold Page.apply
   }
 
