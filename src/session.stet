@@ -1,4 +1,6 @@
 // The rules of one shopper's session. The shopper's connection owns it, and nothing here waits.
+part session/specs, session/timing
+
 import ./guide { Guide, Update }
 import ./messages { FromHelper, FromShopper, Guidance, Refusal, ToHelper, ToShopper }
 import ./numbering { Numbering }
@@ -41,10 +43,6 @@ pub type Session {
   // What's queued for the shopper stays queued, in order, until it's taken to be sent.
   claim every method except [take_mail] { is_start(old @mail.to_shopper, @mail.to_shopper) }
 
-spec fn is_start(start: [ToShopper], whole: [ToShopper]) -> Bool {
-  start.size <= whole.size and identical(whole[..start.size], start)
-}
-
 pub fn Session.new() -> Session { Session {} }
 
 // Returns what there is to send since the last call.
@@ -66,53 +64,6 @@ pub fn Session.take_mail(edit self) -> Mail {
   }
 
   replace(edit @mail, Mail {})
-}
-
-// If the directions that stood before have advanced or ended, the shopper's new mail says just how.
-spec fn reports_change(before: Session, after: Session) -> Bool {
-  after.guide.standing == before.guide.standing or any at, message in after.mail.to_shopper {
-    at >= before.mail.to_shopper.size
-      and message is :guidance(:updated(update))
-      and guide.is_told(before.guide.standing, update, after.guide.standing)
-  }
-}
-
-// A move ends the pointer just if it's to that item and there have been directions, withdrawn or
-// not. Both sides are then told.
-spec fn ends_on_arrival(before: Session, focus: Focus, after: Session) -> Bool {
-  opaque
-  if before.guide.target() == focus.item and before.guide.last_given() is some(number) {
-    arrival = Guidance.updated(:arrived(number))
-    after.guide.target() is none
-      and after.mail.to_shopper == before.mail.to_shopper + [:guidance(arrival)]
-      and (not before.has_helper or after.mail.to_helper.last() == :guidance(arrival))
-  } else {
-    after.guide.target() == before.guide.target()
-  }
-}
-
-// That a pointer has had directions is known for just as long as it lasts.
-spec fn remembers_directions(before: Session, after: Session) -> Bool {
-  after.guide.last_given()
-    == if after.guide.target() == before.guide.target() { before.guide.last_given() } else { none }
-}
-
-spec fn remembers_private(before: Session, after: Session) -> Bool {
-  opaque
-  was = before.page() else return true
-  now = after.page() else return true
-  every item: Size {
-    if was.has_been_private(item) { now.has_been_private(item) or now.item(item) is none }
-  }
-}
-
-// How many of the messages in the shopper's mail are to be spoken.
-spec fn Session.speech_count(self) -> Int {
-  @mail.to_shopper.count(message => message is :remark(_) | :guidance(:given(_, _, _)))
-}
-
-spec fn Session.value_count(self) -> Int {
-  @mail.to_helper.count(message => message is :value(_, _))
 }
 
 pub fn Session.hear_shopper(edit self, message: FromShopper, now: MonotonicTime) {
@@ -235,50 +186,6 @@ pub fn Session.hear_shopper(edit self, message: FromShopper, now: MonotonicTime)
   }
 }
 
-spec fn Session.page(self) -> Page? {
-  match @view {
-    :loading(page) | :shown(page) => page
-    :blank | :dropped => none
-  }
-}
-
-spec fn Session.kinds(self) -> [Kind] {
-  if @page() is some(page) { page.items.map(item => item.kind) } else { [] }
-}
-
-// Whether the line makes sense of the page so far, and keeps it within README.md's limits.
-spec fn Session.fits(self, message: FromShopper) -> Bool {
-  match message {
-    :item(_, label) => @view is :loading(page)
-      and page.items.size < 10_000
-      and page.text_size + label.size <= 1 << 20
-    :value(item, text) => @page() is some(page)
-      and page.item(item) is some(field)
-      and (field.kind is :private_field
-        or (field.kind is :field and page.text_size - field.value.size + text.size <= 1 << 20))
-    :end => @view is :loading(_)
-    :change(change) => @view is :shown(page) and page.allows(change)
-    :focus(focus) => @view is :shown(page) and page.item(focus.item) is not none
-    else => true
-  }
-}
-
-// The item that this report moves the focus to, if it's on the page and the focus was elsewhere.
-spec fn Session.new_item(self, focus: Focus) -> Item? {
-  :shown(page) = @view else return none
-  if focus.item == @guide.focus?.item { none } else { page.item(focus.item) }
-}
-
-spec fn Session.is_private(self, item: Size) -> Bool {
-  @page() is some(page) and page.is_private(item)
-}
-
-spec fn Session.makes_focus_private(self, change: Edit) -> Bool {
-  @view is :shown(page)
-    and page.counted_as(change) is :rekind(item, :private_field)
-    and @guide.focus?.item == item
-}
-
 table refusal_for(error: PageError) -> Refusal {
   :too_large    => :page_too_large
   :no_such_item => :no_such_item
@@ -326,32 +233,6 @@ fn Session.show_page(edit self) {
   @tell_shopper(:page_accepted(page.number))
   @tell_helper(:page(page))
   @change_view(:shown(page))
-}
-
-// What an accepted edit does. The pointer stays on its item unless that's removed (rule 6), and
-// directions stand just if they still lead there (rule 1). The helper is first sent an edit that
-// makes their page the new one (rule 7), and the shopper is last sent `edited`.
-spec fn is_edited(before: Session, asked: Edit, after: Session) -> Bool {
-  opaque
-  :shown(was) = before.view else return false
-  :shown(now) = after.view else return false
-  change = was.counted_as(asked)
-  item = match change {
-    :insert(_, _, _) => was.numbering.used_count
-    :remove(named) | :relabel(named, _) | :rekind(named, _) => named
-  }
-
-  is_target_gone = change is :remove(_) and before.guide.target() == item
-  still_lead =
-    before.guide.standing is some(held) and guide.are_good(held, now.kinds(), now.numbering)
-  keeps_numbers(was, item, change, now)
-    and after.guide.target() == (if is_target_gone { none } else { before.guide.target() })
-    and after.guide.standing == (if still_lead { before.guide.standing } else { none })
-    and follows(was, item, change, now)
-    and (not before.has_helper
-      or after.mail.to_helper.get(before.mail.to_helper.size) == :change(item, change))
-    and after.mail.to_shopper.size > before.mail.to_shopper.size
-    and after.mail.to_shopper.last() == :edited
 }
 
 fn Session.edit_page(edit self, asked: Edit) {
@@ -541,11 +422,6 @@ fn Session.point_at(edit self, target: Size?) {
   @tell_helper(:pointing(target))
 }
 
-spec fn Session.has_waiting(self) -> Bool {
-  not @remarks.held.is_empty()
-    or (@guide.focus is not none and @guide.target() is not none and @guide.standing is none)
-}
-
 pub fn Session.has_directions(self) -> Bool { @guide.standing is not none }
 
 fn Session.has_something_to_say(self) -> Bool { @guide.is_due() or not @remarks.held.is_empty() }
@@ -674,114 +550,4 @@ fn Session.tell_shopper(edit self, take message: ToShopper) { @mail.to_shopper.p
 
 fn Session.tell_helper(edit self, take message: ToHelper) {
   if @has_helper { @mail.to_helper.push(message) }
-}
-
-// The rest is rule 3, against timing. Each function takes two sessions that differ only in their
-// speech through one step, by different clocks. Nothing calls them, since they're here to be
-// proved.
-spec fn differ_only_in_speech(a: Session, b: Session) -> Bool {
-  identical(a, Session { ..b, speech: a.speech })
-}
-
-// What comes of a shopper's line never depends on the speech.
-pub fn shopper_line_hides_speech(
-  take a: Session,
-  speech: Speech,
-  message: FromShopper,
-  times: (MonotonicTime, MonotonicTime),
-) -> ProofOnly<Bool> {
-  claim result
-
-  var b = Session { ..a, speech }
-  a.hear_shopper(message, times.0)
-  b.hear_shopper(message, times.1)
-
-  // The claims of these calls don't give their mail exactly, so the proof has to read their code.
-  prove if message is :item(_, _) { differ_only_in_speech(a, b) } by {
-    unfold Session.hear_shopper
-    unfold Session.obey_shopper
-    unfold Session.add_item
-  }
-
-  prove if message is :change(_) { differ_only_in_speech(a, b) } by {
-    unfold Session.hear_shopper
-    unfold Session.obey_shopper
-    unfold Session.edit_page
-    unfold Page.counted_as
-    unfold Page.apply
-  }
-
-  prove if message is :focus(_) { differ_only_in_speech(a, b) } by {
-    unfold Session.hear_shopper
-    unfold Session.obey_shopper
-    unfold Session.move_to
-    unfold Session.set_focus
-    unfold Guide.move_to
-  }
-
-  prove if message is :page(_) { differ_only_in_speech(a, b) } by {
-    unfold Session.hear_shopper
-    unfold Session.obey_shopper
-    unfold Session.begin_page
-    unfold Session.change_view
-    unfold Guide.change_page
-  }
-
-  prove if message is :value(_, _) { differ_only_in_speech(a, b) } by {
-    unfold Session.hear_shopper
-    unfold Session.obey_shopper
-    unfold Session.set_value
-    unfold Page.set_value
-  }
-
-  prove if message is :end { differ_only_in_speech(a, b) } by {
-    unfold Session.hear_shopper
-    unfold Session.obey_shopper
-    unfold Session.show_page
-    unfold Session.change_view
-    unfold Guide.change_page
-  }
-
-  prove if message is :dismiss { differ_only_in_speech(a, b) } by {
-    unfold Session.hear_shopper
-    unfold Session.obey_shopper
-    unfold Session.dismiss_helper
-    unfold Session.point_at
-    unfold Guide.point_at
-  }
-
-  prove identical(a.mail.to_shopper, b.mail.to_shopper) by { cases message }
-  prove identical(a.mail.to_helper, b.mail.to_helper) by { cases message }
-  proof_only(differ_only_in_speech(a, b))
-}
-
-// Nor does what comes of a helper's.
-pub fn helper_line_hides_speech(
-  take a: Session,
-  speech: Speech,
-  message: FromHelper,
-) -> ProofOnly<Bool> {
-  claim result
-
-  var b = Session { ..a, speech }
-  a.hear_helper(message)
-  b.hear_helper(message)
-  proof_only(differ_only_in_speech(a, b))
-}
-
-// Nor does what's then sent, in a pause with no unused `ready`.
-pub fn sending_hides_speech(
-  take a: Session,
-  speech: Speech,
-  times: (MonotonicTime, MonotonicTime),
-) -> ProofOnly<Bool> {
-  claim result
-
-  spec is_on_private = a.guide.focus is some(focus) and a.is_private(focus.item)
-  spec is_hidden = (is_on_private or a.pause is not :off) and a.pause is not :ready
-  var b = Session { ..a, speech }
-  a.speak(times.0)
-  b.speak(times.1)
-  (mail_a, mail_b) = (a.take_mail(), b.take_mail())
-  proof_only(if is_hidden { identical(mail_a, mail_b) and differ_only_in_speech(a, b) })
 }
