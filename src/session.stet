@@ -31,17 +31,17 @@ pub type Session {
   pause: Pause = :off,
   mail: Mail = Mail {},
 }
-  // Routes are worked out on the page that the shopper last sent, and on no other.
+  // Rule 1: routes are worked out on the page that the shopper last sent, and on no other.
   claim if @view is :shown(page) {
     @guide.kinds == page.kinds() and @guide.numbering == page.numbering
   } else {
     @guide.kinds.is_empty()
   }
-  // There's a pause whenever the focus is on a private field, however that came about.
+  // Rule 3: there's a pause whenever the focus is on a private field, however that came about.
   claim if @guide.focus is some(focus) and @view is :shown(page) and page.is_private(focus.item) {
     @pause is not :off
   }
-  // Nothing is addressed to a helper who has gone, or kept for one who has yet to come.
+  // Rule 5: nothing is addressed to a helper who has gone, or kept for one who has yet to come.
   claim @has_helper or @mail.to_helper.is_empty()
   // What's queued for the shopper stays queued, in order, until it's taken to be sent.
   claim every method except [take_mail] { is_start(old @mail.to_shopper, @mail.to_shopper) }

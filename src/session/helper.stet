@@ -2,13 +2,23 @@
 part of session
 
 pub fn Session.hear_helper(edit self, message: FromHelper) {
-  // Nothing that a helper sends changes the page, moves the focus or makes room in the speech.
-  claim identical(@view, old @view) and @guide.focus == old @guide.focus and @speech == old @speech
+  // Rule 1: directions never lapse untold.
   claim reports_change(old self, self)
-  claim @speech_count() == (old self).speech_count()
-  claim @has_helper == (message is :joined or (old @has_helper and message is not :left))
 
-  // What the helper says joins the end of the held remarks, and nothing else changes them.
+  // Rule 2: nothing that a helper sends changes the page or moves the focus.
+  claim identical(@view, old @view) and @pages_begun == old @pages_begun
+  claim @guide.focus == old @guide.focus
+
+  // Rule 3: a remark that's held when no other is has a signal of its own. Nothing else touches the
+  // pause.
+  claim @pause == match old @pause {
+    :signaled if (old @remarks.held).is_empty() and not @remarks.held.is_empty() => :holding
+    else => old @pause
+  }
+
+  // Rule 4: no line makes room in the speech, or lets any out by itself. What the helper says joins
+  // the end of the held remarks, and nothing else changes them.
+  claim @speech == old @speech and @speech_count() == (old self).speech_count()
   claim if message is :say(text) and text.size <= 500 and (old @remarks.held).size < 100 {
     @remarks.held.last() is some(remark)
       and remark.text == text
@@ -17,7 +27,10 @@ pub fn Session.hear_helper(edit self, message: FromHelper) {
     @remarks.held == old @remarks.held
   }
 
-  // Pointing counts just if it names an item of the page that's shown now.
+  // Rule 5: there's a helper from when they join until they leave.
+  claim @has_helper == (message is :joined or (old @has_helper and message is not :left))
+
+  // Rule 6: pointing counts just if it names an item of the page that's shown now.
   claim match message {
     :point(number, item)
       if @view is :shown(page) and page.number == number and page.item(item) is not none =>
@@ -26,14 +39,8 @@ pub fn Session.hear_helper(edit self, message: FromHelper) {
     else => @guide.target() == (old @guide).target()
   }
 
+  // Rule 8: only a new pointer forgets that there have been directions.
   claim remembers_directions(old self, self)
-  claim @pages_begun == old @pages_begun
-
-  // A remark that's held when no other is has a signal of its own. Nothing else touches the pause.
-  claim @pause == match old @pause {
-    :signaled if (old @remarks.held).is_empty() and not @remarks.held.is_empty() => :holding
-    else => old @pause
-  }
 
   match message {
     :joined => @welcome_helper()

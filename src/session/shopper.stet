@@ -2,115 +2,45 @@
 part of session
 
 pub fn Session.hear_shopper(edit self, message: FromShopper, now: MonotonicTime) {
-  // Reporting what's in a private field changes nothing, and sends nothing to anyone.
+  // Rule 1: directions never lapse untold, and go by the page and the focus that were reported.
+  claim reports_change(old self, self)
+  claim drops_page_on_misfit(old self, message, self)
+  claim shows_only_complete_page(old self, message, self)
+  claim follows_report(old self, message, self)
+
+  // Rule 3: reporting a private value changes nothing, and no other line lets one out.
   claim if message is :value(item, _) and (old self).is_private(item) { identical(self, old self) }
-
-  // A report about the speech changes only the estimate of it, and sends nothing to anyone.
-  claim if message is :speaking | :quiet | :rate(_) { differ_only_in_speech(self, old self) }
-
-  // A value is passed on only from a field that's known never to have been private, so not after a
-  // refusal.
-  claim @value_count() <= (old self).value_count()
-    or (message is :value(item, _)
-      and (old self).page()?.item(item) is some(field)
-      and field.kind is :field
-      and not field.has_been_private)
-
-  // Only a new page forgets that an item has been private.
+  claim passes_on_only_plain_value(old self, message, self)
   claim message is :page(_) or remembers_private(old self, self)
 
-  claim reports_change(old self, self)
+  // Rule 3: a report about the speech changes only its estimate, and a pause hides the timing.
+  claim if message is :speaking | :quiet | :rate(_) { differ_only_in_speech(self, old self) }
+  claim @pause == (old self).pause_after(message)
+  claim unhides_speech_only_if_safe(old self, message, self)
+
+  // Rule 4: no line lets speech out by itself, and the estimate follows the reports.
   claim @speech_count() == (old self).speech_count()
+  claim estimate_follows_report(old self, message, now, self)
 
-  // The shopper can end the pointing, but can't turn it to another item.
-  claim @guide.target() is none or @guide.target() == (old @guide).target()
-
-  claim remembers_directions(old self, self)
-  claim if message is :focus(focus) and (old self).fits(message) {
-    ends_on_arrival(old self, focus, self)
-  }
-
-  // Each page has a number of its own, so pointing that was meant for an earlier one can't count.
-  claim if message is :page(_) {
-    @pages_begun == old @pages_begun + 1 and @page()?.number == @pages_begun
-  } else {
-    @pages_begun == old @pages_begun
-      and (@page() is none or @page()?.number == (old self).page()?.number)
-  }
-
-  // Dismissing gets rid of the helper, and of all that they left waiting.
+  // Rules 4 and 5: only dismissing gets rid of the helper, and of all that they left waiting.
   claim if message is :dismiss {
     not @has_helper and @remarks.held.is_empty() and @guide.target() is none
   } else {
     @has_helper == old @has_helper and @remarks.held == old @remarks.held
   }
 
-  // The estimate of the speech follows the shopper's reports, and only those.
-  claim @speech.relay_ends == old @speech.relay_ends
-  claim @speech.rate == if message is :rate(rate) { rate } else { old @speech.rate }
-  claim match message {
-    :speaking => @speech.reader_ends is none
-    :quiet => @speech.reader_ends is some(ends) and ends <= now
-    :focus(focus)
-      if (old self).new_item(focus) is some(item) and old @speech.reader_ends is not none =>
-        @speech.reader_ends == now + @speech.time_to_say(wording.reading(item))
-    else => @speech.reader_ends == old @speech.reader_ends
-  }
-
-  // Whenever the shopper says where they are, and when a pause ends, speech goes unhidden only if
-  // the relay can see them on an item that isn't private.
-  claim if @pause is :off and (message is :focus(_) | :away or old @pause is not :off) {
-    @view is :shown(page) and @guide.focus is some(focus) and not page.is_private(focus.item)
-  }
-
-  // Only an accepted focus on an item that isn't private ends a pause, and only `ready` makes a gap
-  // in one. Any other focus begins one, and so does `away`, or the focused item's becoming private.
-  claim @pause == match message {
-    :focus(focus) if (old self).fits(message) and not (old self).is_private(focus.item) => :off
-    :focus(_) | :away if old @pause is :off => :holding
-    :change(change) if old @pause is :off and (old self).makes_focus_private(change) => :holding
-    :ready if old @pause is not :off => :ready
-    :dismiss if old @pause is not :off => :holding
-    else => old @pause
-  }
-
-  // The relay drops the page just when a line doesn't fit it, and then until the next one begins.
-  claim (@view is :dropped)
-    == (not (old self).fits(message) or (old @view is :dropped and message is not :page(_)))
-
-  // Otherwise its page and focus are the ones reported, and it shows only a complete page.
-  claim if @view is :shown(_) { message is :end or old @view is :shown(_) }
-  claim if @view is :loading(_) { message is :page(_) or old @view is :loading(_) }
-  claim @view is :dropped or match message {
-    :page(_) => @view is :loading(page) and page.items.is_empty() and @guide.focus is none
-    :item(kind, _) => @view is :loading(page) and page.kinds() == (old self).kinds() + [kind]
-    :end => @view is :shown(page) and page.kinds() == (old self).kinds()
-    :change(change) => @guide.focus
-      == if change is :remove(item) and old @guide.focus?.item == item {
-        none
-      } else {
-        old @guide.focus
-      }
-    :focus(focus) => @guide.focus == focus and @kinds() == (old self).kinds()
-    :away => @guide.focus is none and @kinds() == (old self).kinds()
-    else => @guide.focus == old @guide.focus and @kinds() == (old self).kinds()
-  }
-
+  // Rules 6 and 7: nothing turns the pointer to another item, and the helper can follow each edit.
+  claim keeps_or_ends_pointer(old self, self)
+  claim numbers_pages(old self, message, self)
+  claim numbers_items(old self, message, self)
   claim if message is :change(change) and (old self).fits(message) {
     is_edited(old self, change, self)
   }
 
-  // An outline numbers its items from 0, and after that only an edit changes the numbers.
-  claim if @page() is some(page) {
-    was = (old self).page()?.numbering
-    match message {
-      :page(_) => page.numbering.used_count == 0
-      :item(_, _) => was is some(before)
-        and page.numbering.numbers == before.numbers + [before.used_count]
-        and page.numbering.used_count == before.used_count + 1
-      :change(_) => true
-      else => page.numbering == was
-    }
+  // Rule 8: reaching the item ends a pointer that has had directions.
+  claim remembers_directions(old self, self)
+  claim if message is :focus(focus) and (old self).fits(message) {
+    ends_on_arrival(old self, focus, self)
   }
 
   @obey_shopper(message, now) catch e {
@@ -165,27 +95,18 @@ fn Session.show_page(edit self) {
 }
 
 fn Session.edit_page(edit self, asked: Edit) {
-  claim succeeds == (old @view is :shown(page) and page.allows(asked))
+  // These claims are an edit's share of those of `hear_shopper`.
+  claim succeeds == (old self).fits(:change(asked))
   claim if fails { identical(self, old self) }
   claim if succeeds { is_edited(old self, asked, self) }
   claim if succeeds {
     @view is :shown(page) and page.number == (old self).page()?.number
   }
 
-  spec begins_pause = old @pause is :off and (old self).makes_focus_private(asked)
-  spec pause = if begins_pause { Pause.holding } else { old @pause }
+  claim if succeeds { @guide.focus == (old self).focus_after(asked) }
+  spec pause = (old self).pause_after(:change(asked))
   claim identical(self, Session { ..old self, view: @view, guide: @guide, mail: @mail, pause })
-  claim @guide.target() is none or @guide.target() == (old @guide).target()
-  claim if succeeds {
-    @guide.focus
-      == if asked is :remove(item) and old @guide.focus?.item == item {
-        none
-      } else {
-        old @guide.focus
-      }
-  }
-
-  claim reports_change(old self, self)
+  claim keeps_or_ends_pointer(old self, self) and reports_change(old self, self)
   claim @speech_count() == (old self).speech_count() and @value_count() == (old self).value_count()
 
   if edit @view is not :shown(page) { fail Refusal.out_of_order }
@@ -205,28 +126,18 @@ fn Session.edit_page(edit self, asked: Edit) {
 }
 
 fn Session.move_to(edit self, focus: Focus, now: MonotonicTime) {
+  // These claims are a move's share of those of `hear_shopper`.
   claim succeeds == (old self).fits(:focus(focus))
-  claim if fails {
-    identical(self, Session { ..old self, pause: @pause })
-  } else {
-    @guide.focus == focus
+  claim if fails { identical(self, Session { ..old self, pause: @pause }) }
+  claim if succeeds {
+    @guide.focus == focus and ends_on_arrival(old self, focus, self)
   }
 
-  claim if succeeds { ends_on_arrival(old self, focus, self) }
-  claim identical(@view, old @view)
-    and (@guide.target() is none or @guide.target() == (old @guide).target())
-  claim @pause
-    == if succeeds and not @is_private(focus.item) {
-      :off
-    } else if old @pause is :off {
-      :holding
-    } else {
-      old @pause
-    }
-
-  claim reports_change(old self, self)
+  claim identical(@view, old @view) and @pause == (old self).pause_after(:focus(focus))
+  claim keeps_or_ends_pointer(old self, self) and reports_change(old self, self)
   claim @speech_count() == (old self).speech_count() and @value_count() == (old self).value_count()
 
+  // This comes first, so that a focus which is refused begins a pause too.
   @pause.note(:place_reported)
   :shown(page) = @view else fail Refusal.out_of_order
   item = page.item(focus.item) else fail Refusal.no_such_item

@@ -3,11 +3,13 @@ part of session
 
 // Sends the next thing that's waiting to be spoken, if the speech has room and no pause holds it.
 pub fn Session.speak(edit self, now: MonotonicTime) {
+  // Speaking changes nothing that either side has reported.
   claim @speech.rate == old @speech.rate and @speech.reader_ends == old @speech.reader_ends
   claim identical(@view, old @view) and @guide.focus == old @guide.focus
   claim @pages_begun == old @pages_begun and @has_helper == old @has_helper
 
-  // In a pause, each thing that's let out uses up a `ready`.
+  // Rules 3 and 4: one thing is let out just if the speech has room, and in a pause it uses up a
+  // `ready`.
   spec has_turn =
     (old @speech).has_room(now) and (old self).has_waiting() and old @pause is :off | :ready
   claim if has_turn {
@@ -17,6 +19,8 @@ pub fn Session.speak(edit self, now: MonotonicTime) {
     identical(self, old self)
   }
 
+  // Rules 1 and 4: it's the oldest remark, or directions that lead from the focus to the pointer,
+  // and the estimate allows time to say it.
   claim if has_turn {
     match @mail.to_shopper[(old @mail.to_shopper).size] {
       :remark(remark) => old @remarks.held == [remark] + @remarks.held

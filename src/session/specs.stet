@@ -47,6 +47,38 @@ spec fn reports_change(before: Session, after: Session) -> Bool {
   }
 }
 
+// The relay drops the page just when a line doesn't fit it, and then until the next one begins.
+spec fn drops_page_on_misfit(before: Session, message: FromShopper, after: Session) -> Bool {
+  (after.view is :dropped)
+    == (not before.fits(message) or (before.view is :dropped and message is not :page(_)))
+}
+
+// Only `page` begins an outline, and only `end` shows one.
+spec fn shows_only_complete_page(before: Session, message: FromShopper, after: Session) -> Bool {
+  match after.view {
+    :loading(_) => message is :page(_) or before.view is :loading(_)
+    :shown(_) => message is :end or before.view is :shown(_)
+    :blank | :dropped => true
+  }
+}
+
+// Unless the page is dropped, its kinds and the focus are the ones reported.
+spec fn follows_report(before: Session, message: FromShopper, after: Session) -> Bool {
+  after.view is :dropped or match message {
+    :page(_) => after.view is :loading(page) and page.items.is_empty() and after.guide.focus is none
+    :item(kind, _) => after.view is :loading(page) and page.kinds() == before.kinds() + [kind]
+    :end => after.view is :shown(page) and page.kinds() == before.kinds()
+    :change(change) => after.guide.focus == before.focus_after(change)
+    :focus(focus) => after.guide.focus == focus and after.kinds() == before.kinds()
+    :away => after.guide.focus is none and after.kinds() == before.kinds()
+    else => after.guide.focus == before.guide.focus and after.kinds() == before.kinds()
+  }
+}
+
+spec fn Session.focus_after(self, change: Edit) -> Focus? {
+  if change is :remove(item) and @guide.focus?.item == item { none } else { @guide.focus }
+}
+
 // Rule 3: the helper never learns what's in a private field.
 
 spec fn Session.is_private(self, item: Size) -> Bool {
@@ -57,6 +89,17 @@ spec fn Session.value_count(self) -> Int {
   @mail.to_helper.count(message => message is :value(_, _))
 }
 
+// A value is passed on only from a field that's known never to have been private, so not after a
+// refusal.
+spec fn passes_on_only_plain_value(before: Session, message: FromShopper, after: Session) -> Bool {
+  after.value_count() <= before.value_count()
+    or (message is :value(item, _)
+      and before.page()?.item(item) is some(field)
+      and field.kind is :field
+      and not field.has_been_private)
+}
+
+// An item that has been private is known to have been, for as long as it's on the page.
 spec fn remembers_private(before: Session, after: Session) -> Bool {
   opaque
   was = before.page() else return true
@@ -66,10 +109,33 @@ spec fn remembers_private(before: Session, after: Session) -> Bool {
   }
 }
 
+// Only an accepted focus on an item that isn't private ends a pause, and only `ready` makes a gap
+// in one. Any other focus begins one, and so does `away`, or the focused item's becoming private.
+spec fn Session.pause_after(self, message: FromShopper) -> Pause {
+  match message {
+    :focus(focus) if @fits(message) and not @is_private(focus.item) => :off
+    :focus(_) | :away if @pause is :off => :holding
+    :change(change) if @pause is :off and @makes_focus_private(change) => :holding
+    :ready if @pause is not :off => :ready
+    :dismiss if @pause is not :off => :holding
+    else => @pause
+  }
+}
+
 spec fn Session.makes_focus_private(self, change: Edit) -> Bool {
   @view is :shown(page)
     and page.counted_as(change) is :rekind(item, :private_field)
     and @guide.focus?.item == item
+}
+
+// Whenever the shopper says where they are, and when a pause ends, speech goes unhidden only if
+// the relay can see them on an item that isn't private.
+spec fn unhides_speech_only_if_safe(before: Session, message: FromShopper, after: Session) -> Bool {
+  if after.pause is :off and (message is :focus(_) | :away or before.pause is not :off) {
+    after.view is :shown(page)
+      and after.guide.focus is some(focus)
+      and not page.is_private(focus.item)
+  }
 }
 
 spec fn differ_only_in_speech(a: Session, b: Session) -> Bool {
@@ -88,6 +154,25 @@ spec fn Session.has_waiting(self) -> Bool {
     or (@guide.focus is not none and @guide.target() is not none and @guide.standing is none)
 }
 
+// The estimate of the speech follows the shopper's reports, and only those.
+spec fn estimate_follows_report(
+  before: Session,
+  message: FromShopper,
+  now: MonotonicTime,
+  after: Session,
+) -> Bool {
+  (was, speech) = (before.speech, after.speech)
+  speech.relay_ends == was.relay_ends
+    and speech.rate == (if message is :rate(rate) { rate } else { was.rate })
+    and match message {
+      :speaking => speech.reader_ends is none
+      :quiet => speech.reader_ends is some(ends) and ends <= now
+      :focus(focus) if before.new_item(focus) is some(item) and was.reader_ends is not none =>
+        speech.reader_ends == now + speech.time_to_say(wording.reading(item))
+      else => speech.reader_ends == was.reader_ends
+    }
+}
+
 // The item that this report moves the focus to, if it's on the page and the focus was elsewhere.
 spec fn Session.new_item(self, focus: Focus) -> Item? {
   :shown(page) = @view else return none
@@ -95,6 +180,33 @@ spec fn Session.new_item(self, focus: Focus) -> Item? {
 }
 
 // Rules 6 and 7: the pointer stays on its item, and the helper sees the same page.
+
+spec fn keeps_or_ends_pointer(before: Session, after: Session) -> Bool {
+  after.guide.target() is none or after.guide.target() == before.guide.target()
+}
+
+// Each page has a number of its own, so pointing that was meant for an earlier one can't count.
+spec fn numbers_pages(before: Session, message: FromShopper, after: Session) -> Bool {
+  if message is :page(_) {
+    after.pages_begun == before.pages_begun + 1 and after.page()?.number == after.pages_begun
+  } else {
+    after.pages_begun == before.pages_begun
+      and (after.page() is none or after.page()?.number == before.page()?.number)
+  }
+}
+
+// An outline numbers its items from 0, and after that only an edit changes the numbers.
+spec fn numbers_items(before: Session, message: FromShopper, after: Session) -> Bool {
+  now = after.page()?.numbering else return true
+  match message {
+    :page(_) => now.used_count == 0
+    :item(_, _) => before.page()?.numbering is some(was)
+      and now.numbers == was.numbers + [was.used_count]
+      and now.used_count == was.used_count + 1
+    :change(_) => true
+    else => now == before.page()?.numbering
+  }
+}
 
 // What an accepted edit does. The pointer stays on its item unless that's removed (rule 6), and
 // directions stand just if they still lead there (rule 1). The helper is first sent an edit that
