@@ -5,8 +5,16 @@ import shared_state { Queue, SharedState, Table, Visitor }
 import tasks
 import ./messages { FromHelper }
 
-// How far a helper may fall behind, in bytes of memory.
+// A helper is dropped who falls behind both in memory, by `max_backlog`, and in time, by `max_lag`.
+// Memory alone won't do, since a burst can fill the room before even the fastest helper has had
+// time to read. `Invitation.send_when_full` applies the rule.
 const max_backlog = 4 << 20
+
+// The shopper's next line waits while the room is full. If it spoils their directions, they have to
+// be told at once (rule 1 of NOTES.md).
+fn max_lag(has_directions: Bool) -> Duration {
+  if has_directions { 100ms } else { 1s }
+}
 
 // Each text is charged for its place in the queue too, which is most of what a short one takes.
 fn memory_for(text: Str) -> Int { text.size + 64 }
@@ -123,15 +131,15 @@ fn State.take_for_shopper(edit self, code: Str) -> List<FromHelper> {
   replace(edit @rooms.at_to_edit(code).from_helper, [])
 }
 
-// Returns false if the helper has fallen too far behind to be sent this.
+// Returns false, with nothing sent, if the room is too full for this just now.
 pub fn Invitation.send(self, text: Str) -> Bool {
   claim before State.post_to_helper(_, code, _) { code == @code }
 
   letter = Letter { text, sent_at: Clock.monotonic() }
   shared_state.change(Rooms, (state, tx) => {
-    has_room = state.post_to_helper(@code, letter)
-    if has_room { tx.wake_all(changes(@code)) }
-    has_room
+    is_posted = state.post_to_helper(@code, letter)
+    if is_posted { tx.wake_all(changes(@code)) }
+    is_posted
   })
 }
 
@@ -145,13 +153,19 @@ fn State.post_to_helper(edit self, code: Str, letter: Letter) -> Bool {
   true
 }
 
-// Waits until there's space to send this, or the helper is `max_lag` behind in time as well. So
-// only a backlog that built up faster than that can hold the shopper up, however the helper reads.
-pub fn Invitation.wait_for_space(self, text: Str, max_lag: Duration) {
+// For text that `send` had no space for. Returns false if the helper has to be dropped.
+pub fn Invitation.send_when_full(self, text: Str, has_directions: Bool) -> Bool {
+  @wait_for_space(text, max_lag(has_directions))
+  @send(text)
+}
+
+// Gives up once the oldest text in the room is `lag_limit` old. So only a backlog that built up
+// faster than that can hold the shopper up, however the helper reads.
+fn Invitation.wait_for_space(self, text: Str, lag_limit: Duration) {
   oldest = shared_state.read(Rooms, state => state.rooms.at(@code).to_helper.first()?.sent_at)
   lag = Clock.monotonic() - (oldest else return)
   _ = changes(@code).wait_until(
-    max(max_lag - lag, 0s),
+    max(lag_limit - lag, 0s),
     () => shared_state.read(Rooms, state => state.rooms.at(@code).has_space_for(text)),
   )
 }
@@ -207,9 +221,10 @@ pub fn Seat.is_unanswered(self) -> Bool {
   )
 }
 
-// Whether there's something to receive, or the room has closed.
+// Whether there's something to receive, or the room has closed. That's news too, since the helper's
+// connection has to wake up and say goodbye.
 pub fn Seat.has_news(self) -> Bool {
-  shared_state.read(Rooms, state => state.rooms.get(@code)?.backlog != 0)
+  shared_state.read(Rooms, state => state.rooms.get(@code) is not some(room) or room.backlog != 0)
 }
 
 // Returns the next texts, or an empty list if there are none.
@@ -230,6 +245,9 @@ fn State.take_for_helper(edit self, code: Str) -> List<Text> {
   claim changes_only(code, old self, self)
 
   edit room = @rooms.get_to_edit(code) else return []
+
+  // The batch is read first, and taken off the queue afterwards. That keeps each text at its old
+  // position while it's read, which is what lets the prover follow the first claim.
   var texts = List<Text>(), size = 0
   while size < batch_size and room.to_helper.get(texts.size) is some(letter) {
     size += memory_for(letter.text)

@@ -36,8 +36,7 @@ test "a helper who reads slowly can't make the shopper wait past the lag" with R
   _ = tasks.cancel_when(
     () => loop {
       if invitation.send(text) { continue }
-      invitation.wait_for_space(text, 1s)
-      if not invitation.send(text) { break }
+      if not invitation.send_when_full(text, has_directions: false) { break }
     },
     () => while tasks.sleep(300ms) is :woke { _ = seat.receive() },
   )

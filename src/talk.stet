@@ -3,7 +3,7 @@ import net
 import tasks
 import server/listener { Connection, EndReason }
 import ./rooms { Invitation, Seat }
-import ./session { Session }
+import ./session { Mail, Session }
 import ./wire
 
 const max_line_size = 8192
@@ -36,7 +36,7 @@ type Ending = helper_gone | bad_line
 fn serve_shopper(edit connection: Connection) {
   var session = Session.new()
   while host_one_helper(edit connection, edit session) is :helper_gone {
-    connection.send(session.take_mail().to_shopper.map(wire.for_shopper).join(""))
+    send_to_shopper(edit connection, session.take_mail())
   }
 
   connection.send("bye bad-line\n")
@@ -75,45 +75,57 @@ fn host_one_helper(edit connection: Connection, edit session: Session) -> Ending
   invitation = rooms.invite()
   connection.send("invite {invitation.code}\n")
   loop {
-    timeout = if is_caught_up(connection) {
-      session.time_until_speech(Clock.monotonic())
-    } else {
-      forever
-    }
-
-    if next_shopper_line(edit connection, invitation, timeout) is some(line) {
-      message = wire.parse_shopper(line) else return :bad_line
-      session.hear_shopper(message, Clock.monotonic())
-      if message is :dismiss { return :helper_gone }
-    }
-
-    for message in invitation.receive() {
-      session.hear_helper(message)
-      if message is :left { return :helper_gone }
-    }
-
+    if hear_both_sides(edit connection, edit session, invitation) is some(ending) { return ending }
     if is_caught_up(connection) { session.speak(Clock.monotonic()) }
-
-    mail = session.take_mail()
-    for_helper = mail.to_helper.map(wire.for_helper).join("")
-    is_sent = for_helper.is_empty() or invitation.send(for_helper)
-    connection.send(mail.to_shopper.map(wire.for_shopper).join(""))
-    if is_sent { continue }
-
-    // A burst can fill the room before even the fastest helper has had time to read.
-    connection.flush()
-    invitation.wait_for_space(for_helper, max_lag(session))
-    if not invitation.send(for_helper) {
+    if not send_mail(edit connection, edit session, invitation) {
       session.hear_helper(:left)
       return :helper_gone
     }
   }
 }
 
-// How far behind in time a helper may be while their room is full. The shopper's next line waits
-// meanwhile, and if it spoils their directions, they have to be told at once.
-fn max_lag(session: Session) -> Duration {
-  if session.has_directions() { 100ms } else { 1s }
+// Waits until either side has sent something, or it's time to speak, and tells the session what
+// came. Returns none unless that ends the invitation.
+fn hear_both_sides(
+  edit connection: Connection,
+  edit session: Session,
+  invitation: Invitation,
+) -> Ending? {
+  timeout = if is_caught_up(connection) {
+    session.time_until_speech(Clock.monotonic())
+  } else {
+    forever
+  }
+
+  if next_shopper_line(edit connection, invitation, timeout) is some(line) {
+    message = wire.parse_shopper(line) else return :bad_line
+    session.hear_shopper(message, Clock.monotonic())
+    if message is :dismiss { return :helper_gone }
+  }
+
+  for message in invitation.receive() {
+    session.hear_helper(message)
+    if message is :left { return :helper_gone }
+  }
+
+  none
+}
+
+// Sends each side what the session has for them. Returns false if the helper has to be dropped.
+fn send_mail(edit connection: Connection, edit session: Session, invitation: Invitation) -> Bool {
+  mail = session.take_mail()
+  for_helper = mail.to_helper.map(wire.for_helper).join("")
+  is_sent = for_helper.is_empty() or invitation.send(for_helper)
+  send_to_shopper(edit connection, mail)
+  if is_sent { return true }
+
+  // The shopper's own lines mustn't wait for the helper.
+  connection.flush()
+  invitation.send_when_full(for_helper, session.has_directions())
+}
+
+fn send_to_shopper(edit connection: Connection, mail: Mail) {
+  connection.send(mail.to_shopper.map(wire.for_shopper).join(""))
 }
 
 // Nothing is spoken while there's unread input, which may say that the shopper has moved on.
