@@ -55,7 +55,7 @@ type Action =
   | unpoint
   | say(long_words: Small)
   | say_too_much
-  | pause(seconds: Small)
+  | let_time_pass(seconds: Small)
   | wait_for_relay
 
 // Directions as the shopper's program holds them.
@@ -103,6 +103,11 @@ type Play {
   unheard: List<Text> = [],
   // The lines that the shopper is about to be sent, apart from those that `read` judges by itself.
   owed: List<Text> = [],
+}
+
+fn Play.new() -> Play {
+  now = Clock.monotonic()
+  Play { now, listening_until: now, reading_until: now }
 }
 
 fn Play.shopper(edit self, line: Str) {
@@ -283,10 +288,10 @@ fn Play.move(edit self, item: Int, is_typing: Bool) {
 
 fn Play.end_pause(edit self) {
   @is_paused = false
-  @renew_pause()
+  @forget_ready_and_signal()
 }
 
-fn Play.renew_pause(edit self) {
+fn Play.forget_ready_and_signal(edit self) {
   @is_ready = false
   @was_signaled = false
 }
@@ -322,21 +327,53 @@ fn Play.point(edit self, page_number: Int, item: Int) {
   @helper("point {page_number} {item}")
 }
 
+fn Play.show_page(edit self, kinds: [Kind]) {
+  @begin_page(kinds)
+  @end_page()
+  if not kinds.is_empty() { @move(0, false) }
+}
+
+fn Play.make_change(edit self, change: Change) {
+  match change {
+    :insert(place, kind) => @insert(@item_at(place), kind)
+    :append(kind) => @insert(none, kind)
+    :remove(place) => @remove(@item_at(place))
+    :relabel(place, length) => @relabel(@item_at(place), length)
+    :rekind(place, kind) => @rekind(@item_at(place), kind.word)
+    :rekind_focused(kind) => if @at is some(item) { @rekind(item, kind.word) }
+    :rekind_pointed(kind) => if @target is some(item) { @rekind(item, kind.word) }
+  }
+}
+
+fn Play.dismiss(edit self) {
+  @lose_helper()
+  @set_target(none)
+  @unheard.clear()
+  @forget_ready_and_signal()
+  @shopper("dismiss")
+}
+
+fn Play.say(edit self, long_words: Int) {
+  @said_count += 1
+  text = "I am at {@said_count}{" incomprehensibilities".repeat(long_words)}"
+  if @unheard.is_empty() { @was_signaled = false }
+  if @unheard.size < 100 { @unheard.push(text) }
+  @helper("say {text}")
+}
+
+// Takes one step, and judges what the relay makes of it.
 fn Play.act(edit self, action: Action) {
+  @perform(action)
+  mail = @collect_mail()
+  @judge(action, mail)
+}
+
+// Sends the action's lines, and notes what should come of them.
+fn Play.perform(edit self, action: Action) {
   match action {
-    :new_page(kinds) => {
-      @begin_page(kinds)
-      @end_page()
-      if not kinds.is_empty() { @move(0, false) }
-    }
+    :new_page(kinds) => @show_page(kinds)
     :begin_page(kinds) => @begin_page(kinds)
-    :change(:insert(place, kind)) => @insert(@item_at(place), kind)
-    :change(:append(kind)) => @insert(none, kind)
-    :change(:remove(place)) => @remove(@item_at(place))
-    :change(:relabel(place, length)) => @relabel(@item_at(place), length)
-    :change(:rekind(place, kind)) => @rekind(@item_at(place), kind.word)
-    :change(:rekind_focused(kind)) => if @at is some(item) { @rekind(item, kind.word) }
-    :change(:rekind_pointed(kind)) => if @target is some(item) { @rekind(item, kind.word) }
+    :change(change) => @make_change(change)
     :misfit(misfit) => @send_misfit(misfit)
     :wander(place, is_typing) => @move(@item_at(place), is_typing)
     :follow => if @held is some(held) {
@@ -363,13 +400,7 @@ fn Play.act(edit self, action: Action) {
       @rate = rate
       @shopper("rate {rate}")
     }
-    :dismiss => {
-      @lose_helper()
-      @set_target(none)
-      @unheard.clear()
-      @renew_pause()
-      @shopper("dismiss")
-    }
+    :dismiss => @dismiss()
     :leave => if @screen is not none {
       @lose_helper()
       @pass_on(:left)
@@ -381,26 +412,28 @@ fn Play.act(edit self, action: Action) {
       @set_target(none)
       @helper("unpoint")
     }
-    :say(long_words) => {
-      @said_count += 1
-      text = "I am at {@said_count}{" incomprehensibilities".repeat(long_words)}"
-      if @unheard.is_empty() { @was_signaled = false }
-      if @unheard.size < 100 { @unheard.push(text) }
-      @helper("say {text}")
-    }
+    :say(long_words) => @say(long_words)
     :say_too_much => @helper("say {"x".repeat(501)}")
-    :pause(seconds) => @now += Duration.from_seconds(seconds)
+    :let_time_pass(seconds) => @now += Duration.from_seconds(seconds)
     :wait_for_relay => {
       delay = @session.time_until_speech(@now)
       if delay != forever { @now += delay }
     }
   }
+}
 
-  held_before = @held
+// The twin, which is never told a private value, has to send just the same.
+fn Play.collect_mail(edit self) -> Mail {
   @session.speak(@now)
   @twin.speak(@now)
   mail = @session.take_mail()
   expect mail == @twin.take_mail()
+  mail
+}
+
+// Has both sides read the mail that followed the action, and checks what they're left holding.
+fn Play.judge(edit self, action: Action, mail: Mail) {
+  held_before = @held
   if not mail.to_helper.is_empty() {
     edit screen = @screen else panic("there's no helper to be sent anything")
     screen.show(mail.to_helper, @page_number)
@@ -522,7 +555,7 @@ fn Play.read(edit self, line: Str) {
 fn Play.hear(edit self, text: Str) {
   expect not @is_speaking and @now >= @listening_until and @now >= @reading_until
   expect @is_ready or not @is_paused
-  @renew_pause()
+  @forget_ready_and_signal()
   @listening_until = @now + @time_for(text)
 }
 
@@ -556,8 +589,7 @@ test "any session keeps the rules, and leaves nothing undone" (
   actions: List<Action>,
   reloads_at_once: Bool,
 ) {
-  now = Clock.monotonic()
-  var play = Play { now, listening_until: now, reading_until: now }
+  var play = Play.new()
   play.act(:unpoint)  // which brings in the first helper
   play.act(:new_page(kinds))
   for action in actions {
@@ -581,13 +613,12 @@ test "any session keeps the rules, and leaves nothing undone" (
   expect play.target is none and play.unheard.is_empty()
 }
 
-// The test above seldom edits a page while directions stand, so this one does little else.
+// Random actions seldom edit a page while directions stand, so this test does little else.
 test "a shopper gets there, or is told why not, while the page keeps changing" (
   kinds: Outline,
   trips: List<(Place, Place, Bool, List<Changes>)>,
 ) {
-  now = Clock.monotonic()
-  var play = Play { now, listening_until: now, reading_until: now }
+  var play = Play.new()
   play.act(:new_page(kinds.first_items(32) + Kind.all))
   for (from, to, is_typing, legs) in trips.first_items(6) {
     play.act(:wander(from, is_typing))
@@ -601,14 +632,13 @@ test "a shopper gets there, or is told why not, while the page keeps changing" (
   }
 }
 
-// The first test seldom types in an item whose kind has changed, so this one always does.
+// Random actions seldom type in an item whose kind has changed, so this test always does.
 test "what's typed in an item that has been private stays secret, whatever it becomes" (
   kinds: Outline,
   changes: List<Change>,
 ) {
-  now = Clock.monotonic()
-  var play = Play { now, listening_until: now, reading_until: now }
-  play.act(:unpoint)
+  var play = Play.new()
+  play.act(:unpoint)  // which brings in the first helper
   play.act(:new_page([Kind.private_field, Kind.field] + kinds.first_items(2)))
   for change in changes.first_items(12) {
     play.act(:change(change))
@@ -616,13 +646,12 @@ test "what's typed in an item that has been private stays secret, whatever it be
   }
 }
 
-// The first test seldom reaches an item without its directions, so this one does on every trip.
+// Random actions seldom reach an item without its directions, so this test does on every trip.
 test "a shopper who finds the item alone isn't sent back to it, whatever came between" (
   kinds: Outline,
   trips: List<(Place, Action, Action, Bool)>,
 ) {
-  now = Clock.monotonic()
-  var play = Play { now, listening_until: now, reading_until: now }
+  var play = Play.new()
   for (to, first, second, is_typing) in trips.first_items(6) {
     if play.stage is not :shown { play.act(:new_page(kinds.first_items(32) + Kind.all)) }
     for action in [Action.wander(0, false), :stop_speaking, :point(to), :wait_for_relay] {

@@ -1,4 +1,7 @@
-// Tries the built relay over real sockets, with the largest page and with many sessions at once.
+// Tries the built relay over real sockets. It crosses the largest page and edits it under standing
+// directions, sends long bursts to a helper who reads and to one who doesn't, and runs many
+// sessions at once.
+//
 // It's run in an empty folder, with the program's path in PROGRAM and a free port in PORT.
 import exec
 import net
