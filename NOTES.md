@@ -18,72 +18,63 @@
    points again.
 
 ## Other rules
-- The keys are those of NVDA's browse mode, where one arrow press moves by one item of the outline, and
-  F stops at buttons as well as fields.
-- A private field's label isn't private, since the helper has to see "Card number" to point at it. The
-  shopper's program decides which fields are private.
-- `page` drops the pointer, however small the change, since the relay can't tell whether an item is
-  still the one that the helper meant. The helper points again.
+
+### Directions
+- The keys are those of NVDA's browse mode.
 - Any move but the next step withdraws the directions, unless it lands on the target. The pointer
   stays, and new directions follow once the speech has room.
-- Once directions have been given for the present pointer, a `focus` on its item ends it, even if they've
-  been withdrawn. Both get `arrived` at once. Until then, passing over the item changes nothing. Pointing
-  at the item that's already pointed at doesn't make a new pointer.
-- After an edit, directions stand just if the keys that are left would still land on the pointed item,
-  even by other stops or a longer way than needed. A jump or an arrow with nothing ahead of it lands
-  nowhere. Otherwise they're withdrawn as `page-changed`, and the pointer stays.
-- Relabeling never withdraws directions. Later sentences use the new label.
-- `rekind` keeps an item's number, label and place, and whether the shopper is typing in it. Jumps go by
-  the new kind at once, and later sentences name it.
-- An item whose kind changes has no value afterwards, and no `value` line says so. That includes a field
-  that becomes private. Giving an item the kind that it has changes nothing, but is answered and passed
-  on.
-- Removing the pointed item withdraws them as `gone`, and the helper then gets `not-pointing`, even if
-  none stood.
+- Directions name an item by its present label and kind, with one space between words. A label of over 80
+  bytes is cut to between 60 and 80, and a blank one is "unlabeled".
+- Pointing at the item that's already pointed at doesn't make a new pointer, so reaching it still brings
+  `arrived`.
+
+### Edits
+- Keys that still land on the pointed item stand, even by other stops or a longer way than needed. A jump
+  or an arrow with nothing ahead of it lands nowhere. Directions that an edit spoils are withdrawn as
+  `page-changed`.
+- Removing the pointed item withdraws the directions as `gone`, and the helper then gets `not-pointing`,
+  even if none stood.
 - Removing the focused item withdraws them as `page-changed`, and the helper gets `away` straight after
   `remove`. New directions wait for the next `focus`.
-- The helper is sent an edit ahead of its other lines. The shopper's `edited` comes after any
-  `withdrawn` that the edit causes, and before any new directions.
-- An edit is refused as `out-of-order` with no complete page, else `no-such-item`, else
-  `page-too-large`. A removed item is `no-such-item` in every line, from either side.
-- Speech takes a word's time for each word, or for each 6 bytes if that's longer. A move counts as
-  reading the new item aloud, until `quiet`. After `speaking`, only `quiet` makes room.
-- A new page or an edit doesn't count as speech, and nor does a move while the relay has no complete
-  page.
+- Giving an item the kind that it has changes nothing, but is answered and passed on.
+- The shopper's `edited` comes before any new directions.
+
+### Speech
+- A move counts as reading the new item aloud, until `quiet`. After `speaking`, only `quiet` makes room.
 - `quiet` and a new rate don't change the time allowed for what the relay has already sent.
-- When directions and remarks are both waiting, they take turns.
-- A pause begins when a `focus` on a private field is accepted, with or without `typing`, when `rekind`
-  makes the focused item private, with `away`, and with a `focus` that's refused or ignored. Other
-  refusals, a new page and removing the focused item begin none. Beginning one during one changes
+- Directions and remarks wait for the rest of a shopper's line.
+
+### Private fields and the pause
+- A private field's label isn't private, since the helper has to see "Card number" to point at it.
+- A `focus` on a private field begins a pause with or without `typing`. Refusing any line but `focus`
+  begins none, and nor does a new page or removing the focused item. Beginning one during one changes
   nothing.
-- A pause ends only with an accepted `focus` on an item that isn't private. So it outlasts a move to
-  another private field, `away`, a new page, a refusal, a change of helper and any edit, even one that
-  removes the field or changes its kind.
-- In a pause, directions and remarks wait, even after `quiet`, and every other line is sent at once.
-- In a pause, `ready` lets out one set of directions or one remark, by the usual turns, when the speech
-  has room. If nothing is waiting, it's kept for the next to come. Several unused ones count as one,
-  and `dismiss` or the end of the pause forgets it. Outside a pause it does nothing.
+- In a pause, every line but directions and remarks is sent at once.
+- What `ready` lets out goes by the usual turns, when the speech has room. If nothing is waiting, it's
+  kept for the next to come. Several unused ones count as one, and `dismiss` or the end of the pause
+  forgets it. Outside a pause it does nothing.
 - `waiting` is sent to the shopper as soon as directions or a remark are waiting in a pause with no
   unused `ready`, even during speech, and after the other lines from the same event. It isn't sent again
   in that pause until something has been let out, the shopper says `dismiss`, or a remark is held when
-  no other is.
-- Directions count as waiting only once there's a focus on the present page for them to start from.
-- Held remarks outlast a page change. They and the pointer outlast a helper who leaves, but `dismiss`
-  drops both.
-- A helper who joins late is told the pointer, but not the directions that stand. So they may be sent
-  `progress`, `arrived` or `delivered` for something that they never saw.
-- Whenever a helper goes, the shopper gets a new code.
-- A helper who reads as fast as the lines come gets every one, however long the burst. A helper is
-  dropped who falls both 4 MiB and a second behind, where each event counts for 64 bytes more than its
-  lines. At 4 MiB, the shopper's next line waits for the rest of that second, or until there's space.
-  While directions stand it's a tenth of a second, so that a withdrawal still comes at once.
-- After a shopper's line is refused, the relay forgets the page, and ignores lines about it until the
-  next `page`. A shopper's line that can't be read at all ends the session.
-- A session may be silent for any time, but a line has 60 seconds from its first byte. A new connection
-  also has 60 seconds in which to begin its first line, so that one can take two minutes in all.
-- Directions and remarks wait for the rest of a shopper's line.
-- Control characters and direction marks in any text become spaces.
-- Directions name an item by its label, with one space between words. A label of over 80 bytes is cut
-  to between 60 and 80, and a blank one is "unlabeled".
+  no other is. Directions count as waiting only once there's a focus on the present page for them to
+  start from.
 - The helper can tell that the focus is on a private field, and when directions and remarks are sent.
   They're sent no line about a pause, `ready` or `waiting`.
+
+### Helpers who come and go
+- Whenever a helper goes, the shopper gets a new code. The pointer outlasts a helper who leaves, but
+  `dismiss` drops it.
+- A helper who joins late is told the pointer, but not the directions that stand. So they may be sent
+  `progress`, `arrived` or `delivered` for something that they never saw.
+- A helper is dropped who falls both 4 MiB and a second behind, where each event counts for 64 bytes more
+  than its lines. At 4 MiB, the shopper's next line waits for the rest of that second, or until there's
+  space. While directions stand it's a tenth of a second, so that a withdrawal still comes at once.
+
+### Lines
+- After a shopper's line is refused, the relay ignores lines about the page until the next `page`. A
+  shopper's line that can't be read at all ends the session.
+- An edit is refused as `out-of-order` with no complete page, else `no-such-item`, else
+  `page-too-large`. A removed item is `no-such-item` in every line, from either side.
+- A session may be silent for any time, but a line has 60 seconds from its first byte. A new connection
+  also has 60 seconds in which to begin its first line, so that one can take two minutes in all.
+- Control characters and direction marks in any text become spaces.

@@ -559,7 +559,7 @@ fn Play.hear(edit self, text: Str) {
   @listening_until = @now + @time_for(text)
 }
 
-// The least that it takes to say this, by the rule in NOTES.md.
+// The least that it takes to say this, by the rule in README.md.
 fn Play.time_for(self, text: Str) -> Duration {
   Duration.from_ms(max(text.split(' ').count() * 60_000, text.size * 10_000) / @rate)
 }
