@@ -61,8 +61,10 @@ pub fn Session.speak(edit self, now: MonotonicTime) {
   has_remark = not @remarks.held.is_empty()
   if @guide.is_due() and not (has_remark and @were_directions_last) {
     @give_directions(now)
+    prove @mail.to_shopper[(old @mail.to_shopper).size] is :guidance(:given(_, _, _))
   } else {
     @deliver_remark(now)
+    prove @mail.to_shopper[(old @mail.to_shopper).size] is :remark(_)
   }
 }
 
