@@ -36,7 +36,7 @@ type Ending = helper_gone | bad_line
 fn serve_shopper(edit connection: Connection) {
   var session = Session.new()
   while host_one_helper(edit connection, edit session) is :helper_gone {
-    send_to_shopper(edit connection, session.take_mail())
+    connection.send(text_for_shopper(session.take_mail()))
   }
 
   connection.send("bye bad-line\n")
@@ -75,7 +75,8 @@ fn host_one_helper(edit connection: Connection, edit session: Session) -> Ending
   invitation = rooms.invite()
   connection.send("invite {invitation.code}\n")
   loop {
-    if hear_both_sides(edit connection, edit session, invitation) is some(ending) { return ending }
+    line = next_shopper_line(edit connection, invitation, time_to_listen(connection, session))
+    if hear_both_sides(edit session, line, invitation) is some(ending) { return ending }
     if is_caught_up(connection) { session.speak(Clock.monotonic()) }
     if not send_mail(edit connection, edit session, invitation) {
       session.hear_helper(:left)
@@ -84,21 +85,17 @@ fn host_one_helper(edit connection: Connection, edit session: Session) -> Ending
   }
 }
 
-// Waits until either side has sent something, or it's time to speak, and tells the session what
-// came. Returns none unless that ends the invitation.
-fn hear_both_sides(
-  edit connection: Connection,
-  edit session: Session,
-  invitation: Invitation,
-) -> Ending? {
-  timeout = if is_caught_up(connection) {
-    session.time_until_speech(Clock.monotonic())
-  } else {
-    forever
-  }
+// How long to wait for either side, before it's time to speak.
+fn time_to_listen(connection: Connection, session: Session) -> Duration {
+  if is_caught_up(connection) { session.time_until_speech(Clock.monotonic()) } else { forever }
+}
 
-  if next_shopper_line(edit connection, invitation, timeout) is some(line) {
-    message = wire.parse_shopper(line) else return :bad_line
+// Tells the session of the shopper's line, if there's one, and of all that the helper has sent.
+// Returns none unless that ends the invitation. Like `send_mail`, it's inline since as a call it
+// made the runtime grow its frames for every line.
+inline fn hear_both_sides(edit session: Session, line: Text?, invitation: Invitation) -> Ending? {
+  if line is some(text) {
+    message = wire.parse_shopper(text) else return :bad_line
     session.hear_shopper(message, Clock.monotonic())
     if message is :dismiss { return :helper_gone }
   }
@@ -112,11 +109,15 @@ fn hear_both_sides(
 }
 
 // Sends each side what the session has for them. Returns false if the helper has to be dropped.
-fn send_mail(edit connection: Connection, edit session: Session, invitation: Invitation) -> Bool {
+inline fn send_mail(
+  edit connection: Connection,
+  edit session: Session,
+  invitation: Invitation,
+) -> Bool {
   mail = session.take_mail()
   for_helper = mail.to_helper.map(wire.for_helper).join("")
   is_sent = for_helper.is_empty() or invitation.send(for_helper)
-  send_to_shopper(edit connection, mail)
+  connection.send(text_for_shopper(mail))
   if is_sent { return true }
 
   // The shopper's own lines mustn't wait for the helper.
@@ -124,9 +125,7 @@ fn send_mail(edit connection: Connection, edit session: Session, invitation: Inv
   invitation.send_when_full(for_helper, session.has_directions())
 }
 
-fn send_to_shopper(edit connection: Connection, mail: Mail) {
-  connection.send(mail.to_shopper.map(wire.for_shopper).join(""))
-}
+fn text_for_shopper(mail: Mail) -> Text { mail.to_shopper.map(wire.for_shopper).join("") }
 
 // Nothing is spoken while there's unread input, which may say that the shopper has moved on.
 fn is_caught_up(connection: Connection) -> Bool { connection.buffered_size() == 0 }
