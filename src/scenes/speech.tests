@@ -17,11 +17,12 @@ test "a withdrawal comes at once, and the correction once the new item has been 
     with scenarios {
   with_server(() => {
     point_at_add_to_cart()
-    expect send("shopper", "rate 30\nfocus 7\n") == "withdrawn 1 moved\n"
+    expect send("shopper", "relabel 5 We never keep it\n") == "edited\n"
+    expect send("shopper", "rate 30\nfocus 5\n") == "withdrawn 1 moved\n"
 
-    // "Pay now, button" is three words, at two seconds each.
+    // "We never keep it, text" is five words, at two seconds each.
     (text, seconds) = next_speech()
-    expect text.starts_with("directions 2 1 7 2 ") and seconds == 6
+    expect text.starts_with("directions 2 1 5 2 ") and seconds == 10
   })
 }
 
